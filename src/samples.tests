@@ -1,5 +1,6 @@
-// Trees for tests.
+// Trees and fossils for tests.
 import random
+import ./fossil { Form, Fossil, Fossils, layer_count }
 import ./tree { Tree }
 
 // Reads a tree in prefix form, where * is a fork and a to l are fossils. "**abc" is ((a, b), c).
@@ -29,4 +30,32 @@ pub fn random_tree(size: Int, seed: u64) -> Tree {
   }
 
   parts[0]
+}
+
+// Makes fossils whose shells are spelled out, as - for none, p or s for a form and ? for unknown.
+// Their layers are digits. Every other trait is absent, and the remaining fossils are in layer 1.
+pub fn fossils_of(shells: Str = "", layers: Str = "") -> Fossils {
+  var fossils: Fossils = [Fossil { name: "", layer: 1, traits: [some(Form.absent); 6] }; 12]
+  for id, digit in layers.bytes { fossils[id].layer = Int(digit) - '0' }
+  for id, letter in shells.bytes {
+    fossils[id].traits[0] = match letter {
+      '-' => some(Form.absent)
+      'p' => some(Form.plain)
+      's' => some(Form.showy)
+      else => none
+    }
+  }
+
+  fossils
+}
+
+// Makes fossils with any layers and traits, of which about a quarter are unknown.
+pub fn random_fossils(seed: u64) -> Fossils {
+  var rng = random.stream(seed, 1), fossils = fossils_of()
+  for edit each_fossil in fossils {
+    each_fossil.layer = rng.between(1, layer_count)
+    for edit form in each_fossil.traits { form = Form.all.get(rng.below(4)) }
+  }
+
+  fossils
 }
