@@ -1,0 +1,76 @@
+// A tree's score, which weighs its changes against its gaps. Lower is better.
+import ./changes
+import ./fossil { Fossils, Trait }
+import ./gaps
+import ./tree { Side, Tree, is_same_family }
+
+pub const points_per_change = 2
+
+pub data Score { changes: Int, gaps: Int }
+
+pub fn Score.points(self) -> Int { points_per_change * @changes + @gaps }
+
+pub fn of(tree: Tree, fossils: Fossils) -> Score {
+  // Traits evolve independently, so the fewest changes in all is the sum of each one's fewest.
+  claim result.changes == Trait.all.sum(part => changes.fitch(tree, fossils, part).count)
+  claim result.gaps == gaps.unseen_time(gaps.latest_dating(tree, fossils))
+
+  Score {
+    changes: Trait.all.sum(part => changes.fewest(tree, fossils, part)),
+    gaps: gaps.shortest(tree, fossils),
+  }
+}
+
+pub proof fn a_swap_never_changes_a_score(tree: Tree, route: [Side], fossils: Fossils) {
+  claim if tree.swapped(route) returns after { of(after, fossils) == of(tree, fossils) }
+
+  if tree.swapped(route) returns after { order_is_ignored(tree, after, fossils) }
+}
+
+// This covers any number of swaps.
+pub proof fn order_is_ignored(a: Tree, b: Tree, fossils: Fossils) {
+  require is_same_family(a, b)
+  claim of(a, fossils) == of(b, fossils)
+
+  prove every part: Trait {
+    changes.fitch(a, fossils, part) == changes.fitch(b, fossils, part)
+  } by {
+    same_changes(a, b, fossils, part)
+  }
+
+  same_gaps(a, b, fossils)
+}
+
+proof fn same_changes(a: Tree, b: Tree, fossils: Fossils, part: Trait) {
+  require is_same_family(a, b)
+  claim changes.fitch(a, fossils, part) == changes.fitch(b, fossils, part)
+
+  if a is :fork(a_upper, a_lower) and b is :fork(b_upper, b_lower) {
+    if is_same_family(a_upper, b_upper) and is_same_family(a_lower, b_lower) {
+      same_changes(a_upper, b_upper, fossils, part)
+      same_changes(a_lower, b_lower, fossils, part)
+    } else {
+      same_changes(a_upper, b_lower, fossils, part)
+      same_changes(a_lower, b_upper, fossils, part)
+    }
+  }
+}
+
+proof fn same_gaps(a: Tree, b: Tree, fossils: Fossils) {
+  require is_same_family(a, b)
+
+  spec a_dating = gaps.latest_dating(a, fossils)
+  spec b_dating = gaps.latest_dating(b, fossils)
+  claim gaps.date_of(a_dating) == gaps.date_of(b_dating)
+  claim gaps.unseen_time(a_dating) == gaps.unseen_time(b_dating)
+
+  if a is :fork(a_upper, a_lower) and b is :fork(b_upper, b_lower) {
+    if is_same_family(a_upper, b_upper) and is_same_family(a_lower, b_lower) {
+      same_gaps(a_upper, b_upper, fossils)
+      same_gaps(a_lower, b_lower, fossils)
+    } else {
+      same_gaps(a_upper, b_lower, fossils)
+      same_gaps(a_lower, b_upper, fossils)
+    }
+  }
+}

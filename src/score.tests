@@ -1,0 +1,15 @@
+import ./samples { fossils_of, tree_of }
+
+test "fewer changes can cost longer gaps" {
+  fossils = fossils_of("p-p-", "1256")
+  by_shell = of(tree_of("**ac*bd"), fossils)
+  by_layer = of(tree_of("*a*b*cd"), fossils)
+  expect by_shell == Score { changes: 1, gaps: 9 } and by_shell.points() == 11
+  expect by_layer == Score { changes: 2, gaps: 5 } and by_layer.points() == 9
+}
+
+test "every trait counts" {
+  var fossils = fossils_of()
+  for edit form in fossils[0].traits { form = some(:showy) }
+  expect of(tree_of("*ab"), fossils).changes == 6
+}
