@@ -3,7 +3,7 @@
 ## Open questions about the spec
 - **Which traits count when the two trees are compared?** Those that the player has seen, for both trees, so the score on screen is the one that's judged. A dig can therefore raise the history's score as well as the player's.
 - **May the player see the history's score before the end?** Yes, as the target. Its shape stays hidden.
-- **How do changes weigh against gaps?** A change costs 2 points, and a layer of gap costs 1.
+- **How do changes weigh against gaps?** A change costs 3 points, and a layer of gap costs 1.
 
 ## Rules that must always hold
 1. The change count is the true minimum for the tree on screen.

@@ -4,7 +4,7 @@ import ./fossil { Fossils, Trait }
 import ./gaps
 import ./tree { Side, Tree, is_same_family }
 
-pub const points_per_change = 2
+pub const points_per_change = 3
 
 pub data Score { changes: Int, gaps: Int }
 

@@ -4,8 +4,8 @@ test "fewer changes can cost longer gaps" {
   fossils = fossils_of("p-p-", "1256")
   by_shell = of(tree_of("**ac*bd"), fossils)
   by_layer = of(tree_of("*a*b*cd"), fossils)
-  expect by_shell == Score { changes: 1, gaps: 9 } and by_shell.points() == 11
-  expect by_layer == Score { changes: 2, gaps: 5 } and by_layer.points() == 9
+  expect by_shell == Score { changes: 1, gaps: 9 } and by_shell.points() == 12
+  expect by_layer == Score { changes: 2, gaps: 5 } and by_layer.points() == 11
 }
 
 test "every trait counts" {

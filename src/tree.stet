@@ -140,3 +140,14 @@ pub fn Tree.routes(self) -> List<List<Side>> {
 
   routes
 }
+
+// Whether a tree has every fossil exactly once.
+pub spec fn is_complete(tree: Tree) -> Bool {
+  every id: FossilId { copies(tree, id) == 1 }
+}
+
+pub fn all_ids() -> List<FossilId> {
+  claim every id: FossilId { result.count_of(id) == 1 }
+
+  [0, 1, 2, 3, 4, 5, 6, 7, 8, 9, 10, 11]
+}

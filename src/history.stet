@@ -1,0 +1,97 @@
+// Invents the hidden history: a family that splits and changes as the rock is laid down.
+import arrays
+import random { Rng }
+import ./fossil { Form, Fossil, Fossils, Layer, Trait, layer_count, trait_count }
+import ./score
+import ./tree { FossilId, Tree, copies, fossil_count }
+
+// Its fossils have all of their traits.
+pub type History { pub readonly tree: Tree, pub readonly fossils: Fossils }
+  claim tree.is_complete(@tree)
+
+// A living creature, whose forms are in the order of `Trait.all`.
+type Creature { forms: [Form; trait_count], layer: Layer }
+
+const name_starts = [
+  "Ab", "Bry", "Cor", "Dov", "Eld", "Fen", "Gal", "Hux", "Isk", "Jor", "Kel", "Lum",
+]
+
+const name_ends = ["odon", "ites", "ella", "opus", "aris", "ina", "ax", "ura"]
+
+const min_layers_used = 6
+
+// About one history in a thousand makes a good puzzle, and finding one takes some 30 ms.
+pub fn invent(edit rng: Rng) -> History {
+  loop {
+    history = evolve(edit rng)
+    if history.is_varied() and history.is_hard_to_beat() { return history }
+  }
+}
+
+fn evolve(edit rng: Rng) -> History {
+  var fossils: Fossils = [Fossil { name: "", layer: 1, traits: [none; trait_count] }; fossil_count]
+  for id, edit found in fossils {
+    found.name = "{name_starts[id]}{name_ends[rng.below(name_ends.size)]}"
+  }
+
+  // Ids are dealt at random, so that neither they nor the names give away who's related.
+  var ids = tree.all_ids()
+  rng.shuffle(edit ids)
+
+  var founder = Creature { forms: [Form.absent; trait_count], layer: 1 }
+  for _ in 0..3 { founder.mutate(edit rng) }
+  family = descend(founder, ids, edit fossils, edit rng)
+  History { tree: family, fossils }
+}
+
+// Grows a creature's family until it has left the fossils in `ids`, and fills those in.
+fn descend(creature: Creature, ids: [FossilId], edit fossils: Fossils, edit rng: Rng) -> Tree {
+  claim every id: FossilId { copies(result, id) == ids.count_of(id) }
+
+  if ids is [id] {
+    fossils[id].layer = creature.layer
+    fossils[id].traits = arrays.map(creature.forms, form => some(form))
+    return :tip(id)
+  }
+
+  split = rng.between(1, ids.size - 1)
+  first = creature.descendant(has_heirs: split > 1, rng: edit rng)
+  second = creature.descendant(has_heirs: ids.size - split > 1, rng: edit rng)
+  upper = descend(first, ids[..split], edit fossils, edit rng)
+  lower = descend(second, ids[split..], edit fossils, edit rng)
+  :fork(upper, lower)
+}
+
+// One with heirs always changes, so that its family has a trait to be known by.
+fn Creature.descendant(self, has_heirs: Bool, edit rng: Rng) -> Creature {
+  longest_wait = min(if has_heirs { 2 } else { 3 }, layer_count - @layer)
+  var child = Creature { forms: @forms, layer: @layer + rng.between(0, longest_wait) }
+  if has_heirs or rng.chance(0.6) { child.mutate(edit rng) }
+  child
+}
+
+fn Creature.mutate(edit self, edit rng: Rng) {
+  edit form = @forms[rng.below(trait_count)]
+  form = Form.all[(Int(form) + rng.between(1, 2)) % 3]
+}
+
+fn History.is_varied(self) -> Bool {
+  Set.of(@fossils.map(found => found.layer)).size >= min_layers_used
+    and Set.of(@fossils.map(found => found.traits)).size == fossil_count
+    and Trait.all.all(part => @fossils.any(found => found.form(part) != @fossils[0].form(part)))
+}
+
+// Whether no single move improves on it. Most other histories can be beaten by a tree that looks
+// nothing like them.
+fn History.is_hard_to_beat(self) -> Bool {
+  points = score.of(@tree, @fossils).points()
+  routes = @tree.routes()
+  for from in routes {
+    for to in routes {
+      if tree.is_within(to, from) { continue }
+      if score.of(@tree.moved(from, to), @fossils).points() < points { return false }
+    }
+  }
+
+  true
+}

@@ -1,0 +1,23 @@
+fn invented(seed: Int) -> History {
+  var rng = random.new(seed)
+  invent(edit rng)
+}
+
+test "a history leaves a dozen different fossils, each with a name and every trait" {
+  history = invented(each(0..10))
+  expect history.tree.fossils().sorted() == tree.all_ids()
+  expect Set.of(history.fossils.map(found => found.name)).size == 12
+  expect Set.of(history.fossils.map(found => found.traits)).size == 12
+  expect history.fossils.all(found => found.traits.all(form => form is not none))
+}
+
+test "a seed always gives the same history, and another seed gives another" {
+  expect invented(1) == invented(1) and invented(1).tree != invented(2).tree
+}
+
+test "a history that one move would improve is passed over" {
+  history = invented(3)
+  youngest = history.fossils.find_max_by(found => found.layer) else panic("there are no fossils")
+  route = history.tree.route_to(youngest) else panic("it isn't on the tree")
+  expect not History { ..history, tree: history.tree.moved(route, []) }.is_hard_to_beat()
+}
