@@ -141,6 +141,11 @@ pub fn Tree.routes(self) -> List<List<Side>> {
   routes
 }
 
+// Returns the fossils that descend from each fork but the root, with each family in order of id.
+pub fn Tree.families(self) -> List<List<FossilId>> {
+  @routes()[1..].map(route => @branch(route).fossils().sorted()).filter(family => family.size > 1)
+}
+
 // Whether a tree has every fossil exactly once.
 pub spec fn is_complete(tree: Tree) -> Bool {
   every id: FossilId { copies(tree, id) == 1 }

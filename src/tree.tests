@@ -35,3 +35,7 @@ test "a moved branch is whole, and is the sister of its destination" (seed: u64,
       and lower == cutting
   })
 }
+
+test "a family is the fossils below a fork, other than the root" {
+  expect tree_of("**c*ba*de").families() == [[0, 1, 2], [0, 1], [3, 4]]
+}

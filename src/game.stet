@@ -1,0 +1,164 @@
+// One puzzle in play. The hidden history is private to this module until the game is finished.
+import random { Rng }
+import ./fossil { Fossil, Fossils, trait_count }
+import ./history { History }
+import ./score { Score }
+import ./tree { FossilId, Side, Tree, copies, fossil_count, is_complete, is_same_family }
+
+pub const digs_allowed = 3
+
+// How many traits each of the damaged fossils has lost. There are too many to dig for them all.
+const losses = [3, 3, 2, 2, 2, 2]
+
+// `fossils` are as the player has seen them, and `earlier` has the trees that undo goes back to.
+pub type Game {
+  pub readonly number: u64,
+  pub readonly tree: Tree,
+  pub readonly fossils: Fossils,
+  pub readonly digs_left: Size = digs_allowed,
+  pub readonly is_finished: Bool = false,
+  earlier: List<Tree> = [],
+  truth: History,
+}
+  claim is_complete(@tree)
+  claim every past in @earlier { is_complete(past) }
+  claim is_part_of(@fossils, @truth.fossils)
+  claim every method {
+    @truth == (old self).truth
+      and is_part_of((old self).fossils, @fossils)
+      and @digs_left <= (old self).digs_left
+  }
+  claim every method {
+    if (old self).is_finished { self == old self }
+  }
+
+// Whether `whole` says all that `part` does about each fossil.
+pub spec fn is_part_of(part: Fossils, whole: Fossils) -> Bool {
+  every id in 0..fossil_count {
+    part[id].name == whole[id].name
+      and part[id].layer == whole[id].layer
+      and every at in 0..trait_count {
+        part[id].traits[at] is none or part[id].traits[at] == whole[id].traits[at]
+      }
+  }
+}
+
+// The same number always gives the same puzzle.
+pub fn Game.new(number: u64) -> Game {
+  claim result.digs_left == 3 and not result.is_finished
+
+  var rng = random.new(number)
+  loop {
+    truth = history.invent(edit rng)
+    fossils = damaged(truth.fossils, edit rng)
+    game = Game { number, tree: balanced(tree.all_ids()), fossils, truth }
+    if game.needs_thought() { return game }
+  }
+}
+
+fn damaged(whole: Fossils, edit rng: Rng) -> Fossils {
+  claim is_part_of(result, whole)
+
+  var fossils = whole
+  for rank, id in rng.sample(tree.all_ids(), losses.size) {
+    invariant is_part_of(fossils, whole)
+
+    for at in rng.sample(List.filled_by(trait_count, at => at), losses[rank]) {
+      invariant is_part_of(fossils, whole)
+
+      fossils[id].traits[at] = none
+    }
+  }
+
+  fossils
+}
+
+fn balanced(ids: [FossilId]) -> Tree {
+  require not ids.is_empty()
+  claim every id: FossilId { copies(result, id) == ids.count_of(id) }
+
+  if ids is [id] { return :tip(id) }
+  :fork(balanced(ids[..ids.size / 2]), balanced(ids[ids.size / 2..]))
+}
+
+// Whether the player has to do better than leave the tree alone, or line the fossils up by age.
+fn Game.needs_thought(self) -> Bool {
+  youngest_first = tree.all_ids().sorted_by(id => -@fossils[id].layer)
+  var ladder = Tree.tip(youngest_first[0])
+  for id in youngest_first[1..] { ladder = :fork(:tip(id), ladder) }
+
+  not @is_winning() and score.of(ladder, @fossils).points() > @target().points()
+}
+
+pub fn Game.score(self) -> Score { score.of(@tree, @fossils) }
+
+// The hidden history's score, on the same evidence as the player's.
+pub fn Game.target(self) -> Score { score.of(@truth.tree, @fossils) }
+
+pub fn Game.is_winning(self) -> Bool {
+  claim result == (score.of(@tree, @fossils).points() <= score.of(@truth.tree, @fossils).points())
+
+  // Nobody who has found the real family loses, whichever way up they've drawn its branches.
+  claim if is_same_family(@tree, @truth.tree) { result }
+
+  (own, target) = (@score(), @target())
+  prove if is_same_family(@tree, @truth.tree) { own == target } by {
+    score.order_is_ignored(@tree, @truth.tree, @fossils)
+  }
+
+  own.points() <= target.points()
+}
+
+pub type DigRefusal = nothing_missing | no_digs_left
+
+pub fn Game.dig_refusal(self, id: FossilId) -> DigRefusal? {
+  if not @fossils[id].traits.has(none) { return :nothing_missing }
+  if @digs_left == 0 { :no_digs_left } else { none }
+}
+
+// Finds a better specimen of a fossil, which shows all of its traits.
+pub fn Game.dig(edit self, id: FossilId) {
+  require not @is_finished
+  claim fails == ((old self).digs_left == 0 or not (old self).fossils[id].traits.has(none))
+  claim if fails { self == old self }
+  claim if succeeds {
+    @fossils[id] == @truth.fossils[id] and @digs_left == (old self).digs_left - 1
+  }
+
+  claim every other: FossilId { other == id or @fossils[other] == (old self).fossils[other] }
+
+  if @dig_refusal(id) is some(refusal) { fail refusal }
+  @fossils[id] = @truth.fossils[id]
+  @digs_left -= 1
+}
+
+pub fn Game.swap_sisters(edit self, route: [Side]) {
+  require not @is_finished
+  claim is_same_family((old self).tree, @tree) and @fossils == (old self).fossils
+
+  swapped = @tree.swapped(route)
+  @earlier.push(replace(edit @tree, swapped))
+}
+
+pub fn Game.move_branch(edit self, from: [Side], to: [Side]) {
+  require not @is_finished
+
+  moved = @tree.moved(from, to)
+  @earlier.push(replace(edit @tree, moved))
+}
+
+// Takes back the last move or swap, and returns false if there's none. Digs stay spent.
+pub fn Game.undo(edit self) -> Bool {
+  require not @is_finished
+
+  @tree = @earlier.pop() else return false
+  true
+}
+
+pub fn Game.finish(edit self) { @is_finished = true }
+
+pub fn Game.revealed(self) -> History? {
+  claim result == if @is_finished { some(@truth) } else { none }
+
+  if @is_finished { @truth } else { none }
+}

@@ -1,0 +1,66 @@
+fn damaged_ids(game: Game) -> List<FossilId> {
+  tree.all_ids().filter(id => game.fossils[id].traits.has(none))
+}
+
+test "a new puzzle isn't won, and has more damaged fossils than digs" {
+  game = Game.new(each(0, 1, 2, 3, 999_999, u64.max_value()))
+  expect not game.is_winning() and game.revealed() is none
+  expect damaged_ids(game).size == 6 and game.digs_left == 3
+  expect game.fossils.sum(found => found.traits.count(form => form is none)) == 14
+  expect game == Game.new(game.number)
+}
+
+test "three digs show what really lived, and a fourth is refused" {
+  var game = Game.new(1)
+  ids = damaged_ids(game)
+  for id in ids[..3] {
+    game.dig(id)
+    expect game.fossils[id] == game.truth.fossils[id]
+  }
+
+  expect game.dig(ids[3]) fails :no_digs_left
+  expect damaged_ids(game) == ids[3..]
+}
+
+test "a dig that could show nothing isn't spent" {
+  var game = Game.new(1)
+  id = damaged_ids(game)[0]
+  game.dig(id)
+  expect game.dig(id) fails :nothing_missing
+  expect game.digs_left == 2
+}
+
+test "undo takes back moves and swaps, but not digs" {
+  var game = Game.new(1)
+  start = game.tree
+  game.move_branch([:upper, :upper], [:lower, :lower])
+  game.dig(damaged_ids(game)[0])
+  game.swap_sisters([])
+  expect game.undo() and game.tree != start
+  expect game.undo() and game.tree == start
+  expect not game.undo() and game.digs_left == 2 and damaged_ids(game).size == 5
+}
+
+test "the history wins after any number of digs, and is revealed at the end" {
+  var game = Game.new(each(1, 2, 3))
+  for id in damaged_ids(game)[..each(0..=3)] { game.dig(id) }
+  game.tree = game.truth.tree.swapped([])
+  game.finish()
+  expect game.is_winning() and game.revealed() == game.truth
+}
+
+test "another tree wins on a tie, and loses by one point" {
+  var game = Game.new(1), margins = Set<Int>()
+  routes = game.truth.tree.routes()
+  for from in routes {
+    for to in routes.filter(route => not tree.is_within(route, from)) {
+      game.tree = game.truth.tree.moved(from, to)
+      if game.tree.families().sorted() == game.truth.tree.families().sorted() { continue }
+      margin = game.score().points() - game.target().points()
+      expect game.is_winning() == (margin <= 0)
+      margins.add(margin)
+    }
+  }
+
+  expect margins.has(0) and margins.has(1)
+}
