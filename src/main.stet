@@ -1,4 +1,4 @@
-// fossils
+// fossils [NUMBER]
 //
 // Plays Branches and Missing Fossils on the terminal until the player quits.
 import cli
@@ -10,7 +10,14 @@ import ./app { App }
 import ./view
 
 // Rearrange a family tree of fossils until it scores as well as their hidden history.
-data Options is cli.Cli {}
+data Options {
+  puzzle: u64?,  // the puzzle to play, or else one is picked at random
+}
+
+Options is cli.Cli { puzzle as "NUMBER" }
+
+// A puzzle that's picked at random has a number that's short enough to pass on.
+const random_puzzles = 1_000_000
 
 // How long the program has to finish after a signal such as SIGTERM.
 const time_to_stop = 5s
@@ -29,8 +36,8 @@ fn run_on_screen(edit app: App) -> ui.Ending {
 }
 
 fn main() -> u8 {
-  _ = cli.read<Options>("fossils") catch e { return cli.report(e) }
-  var app = App.new()
+  options = cli.read<Options>("fossils") catch e { return cli.report(e) }
+  var app = App.new(options.puzzle else u64(Random.below(random_puzzles)))
   ending = run_on_screen(edit app) catch e {
     return io.report(1, "fossils: can't use the terminal: {e}")
   }

@@ -35,3 +35,8 @@ test "it says so if there's no terminal" {
   Terminal.attached = false
   expect main() == 1 and Log.lines.any(line => line.contains("can't use the terminal"))
 }
+
+test "a puzzle's number has to be a whole number" {
+  Env.arguments = [each("-1", "seven", "18446744073709551616")]
+  expect main() == 2 and Terminal.mode is :normal
+}

@@ -1,0 +1,68 @@
+// Draws a tree beside its fossils' traits and rock layers, with what each column costs.
+import extra/tui { Frame, Style }
+import ./branches { Look }
+import ./changes
+import ./fossil { Fossil, Fossils, Layer, Trait, layer_count }
+import ./gaps
+import ./page
+import ./tree { Tree, fossil_count }
+
+const name_column = branches.width + 1
+const traits_column = name_column + 8
+const rock_column = page.columns - (2 * layer_count - 1)
+
+pub data Board { tree: Tree, fossils: Fossils }
+
+pub fn Board.draw(self, edit frame: Frame) {
+  place = page.tree_place(frame, 0)
+  @draw_headings(edit frame, place.top - 1)
+  branches.draw(edit frame, @tree, place, _ => Look {})
+
+  starts = gaps.lineage_starts(@tree, @fossils)
+  for position, id in @tree.fossils() {
+    row = place.row(position)
+    frame.put(name_column, row, @fossils[id].name, page.plain)
+    draw_traits(edit frame, row, @fossils[id])
+    draw_rock(edit frame, row, starts[id], @fossils[id].layer)
+  }
+
+  @draw_totals(edit frame, place.row(fossil_count - 1) + 1)
+}
+
+fn trait_column(part: Trait) -> Int {
+  traits_column + Trait.all[..Int(part)].sum(before => before.name.size + 1)
+}
+
+fn layer_column(layer: Layer) -> Int { rock_column + 2 * (layer - 1) }
+
+fn Board.draw_headings(self, edit frame: Frame, row: Int) {
+  for part in Trait.all { frame.put(trait_column(part), row, part.name, page.strong) }
+  frame.put(rock_column, row - 1, "rock: old → new", page.muted)
+  for layer in 1..=layer_count { frame.put(layer_column(layer), row, "{layer}", page.strong) }
+}
+
+fn draw_traits(edit frame: Frame, row: Int, found: Fossil) {
+  for part in Trait.all {
+    match found.form(part) {
+      none => frame.put(trait_column(part), row, "?", Style { color: :magenta, bold: true })
+      some(form) => frame.put(trait_column(part), row, part.word(form), page.form_style(form))
+    }
+  }
+}
+
+// Shades the layers in which a fossil's lineage lived unseen.
+fn draw_rock(edit frame: Frame, row: Int, start: Layer, found_in: Layer) {
+  for layer in 1..=layer_count { frame.put(layer_column(layer), row, "·", page.muted) }
+  frame.put(layer_column(start), row, "░░".repeat(found_in - start), page.gap)
+  frame.put(layer_column(found_in), row, "●", page.strong)
+}
+
+fn Board.draw_totals(self, edit frame: Frame, row: Int) {
+  frame.put(name_column, row, "changes", page.muted)
+  for part in Trait.all {
+    frame.put(trait_column(part), row, "{changes.fewest(@tree, @fossils, part)}", page.strong)
+  }
+
+  frame.put(rock_column, row, "gaps", page.muted)
+  frame.put(rock_column + 5, row, "{gaps.shortest(@tree, @fossils)}", page.strong)
+}
