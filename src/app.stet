@@ -1,6 +1,105 @@
 // The state of the interface, and what the player can do to it.
+import ./cursor { Cursor }
 import ./game { Game }
+import ./tree { FossilId, Side, Tree }
 
-pub type App { pub readonly game: Game }
+// `held` is a branch that has been picked up. It stays where it is until it's dropped, and
+// meanwhile the cursor chooses its new sister. `notice` answers the last key.
+pub type App {
+  pub readonly game: Game,
+  pub readonly cursor: Cursor,
+  pub readonly held: Cursor? = none,
+  pub readonly notice: Text = "",
+}
 
-pub fn App.new(number: u64) -> App { App { game: Game.new(number) } }
+pub fn App.new(number: u64) -> App {
+  game = Game.new(number)
+  App { cursor: Cursor { fossil: game.tree.fossils()[0] }, game }
+}
+
+pub type Action = up | down | widen | narrow | pick_up | drop | put_back | swap | dig | undo
+
+pub fn App.act(edit self, action: Action) {
+  @notice = ""
+  match action {
+    :up => @cursor.step(@game.tree, -1, @held_fossils())
+    :down => @cursor.step(@game.tree, 1, @held_fossils())
+    :widen => @cursor.widen(@game.tree)
+    :narrow => @cursor.narrow()
+    :pick_up => @pick_up()
+    :drop => @drop()
+    :put_back => @put_back()
+    :swap => @swap()
+    :dig => @dig()
+    :undo => @undo()
+  }
+}
+
+pub fn App.selected_route(self) -> List<Side> { @cursor.route(@game.tree) }
+
+pub fn App.held_route(self) -> List<Side>? { (try @held).route(@game.tree) }
+
+fn App.held_fossils(self) -> List<FossilId> {
+  route = @held_route() else return []
+  @game.tree.branch(route).fossils()
+}
+
+// Returns the routes of the move that a drop would make. It's none if nothing is held, or if the
+// branch would end up beside the sister that it already has.
+fn App.pending_move(self) -> (List<Side>, List<Side>)? {
+  from = try @held_route()
+  to = @selected_route()
+  parent = from[..from.size - 1]
+  if tree.is_within(to, parent) and to.size <= from.size { none } else { (from, to) }
+}
+
+// Returns none if nothing is held.
+pub fn App.tree_after_drop(self) -> Tree? {
+  if @held is none { return none }
+  (from, to) = @pending_move() else return @game.tree
+  @game.tree.moved(from, to)
+}
+
+fn App.pick_up(edit self) {
+  sister = @cursor.sister(@game.tree) else {
+    @notice = "That's the whole tree. Press → to choose a smaller branch."
+    return
+  }
+
+  @held = replace(edit @cursor, sister)
+}
+
+fn App.drop(edit self) {
+  if @pending_move() is some((from, to)) { @game.move_branch(from, to) }
+  @put_back()
+}
+
+fn App.put_back(edit self) {
+  if @held.take() is some(held) { @cursor = held }
+}
+
+// A fossil has no branches of its own, so it's swapped with its sister.
+fn App.swap(edit self) {
+  fork = Cursor { ..@cursor, climbed: max(@cursor.climbed, 1) }
+  @game.swap_sisters(fork.route(@game.tree))
+  @notice = "Swapped. It's the same family either way up, so the score is the same."
+}
+
+fn App.dig(edit self) {
+  name = @game.fossils[@cursor.fossil].name
+  @game.dig(@cursor.fossil) catch refusal {
+    @notice = match refusal {
+      :nothing_missing => "{name} is already complete. Dig for a fossil that has a ?."
+      :no_digs_left => "There are no digs left."
+    }
+
+    return
+  }
+
+  @cursor.climbed = 0
+  @notice = "You found a whole {name}! Both trees have been scored again."
+}
+
+fn App.undo(edit self) {
+  if @game.undo() { @cursor.climbed = 0 } else { @notice = "There's no move to undo." }
+}

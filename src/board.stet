@@ -2,31 +2,56 @@
 import extra/tui { Frame, Style }
 import ./branches { Look }
 import ./changes
+import ./cursor { Cursor }
 import ./fossil { Fossil, Fossils, Layer, Trait, layer_count }
 import ./gaps
 import ./page
-import ./tree { Tree, fossil_count }
+import ./tree { FossilId, Side, Tree, fossil_count }
 
 const name_column = branches.width + 1
 const traits_column = name_column + 8
 const rock_column = page.columns - (2 * layer_count - 1)
 
-pub data Board { tree: Tree, fossils: Fossils }
+pub data Board { tree: Tree, fossils: Fossils, cursor: Cursor, held: List<Side>? = none }
 
 pub fn Board.draw(self, edit frame: Frame) {
   place = page.tree_place(frame, 0)
   @draw_headings(edit frame, place.top - 1)
-  branches.draw(edit frame, @tree, place, _ => Look {})
+  branches.draw(edit frame, @tree, place, route => @look(route))
 
   starts = gaps.lineage_starts(@tree, @fossils)
   for position, id in @tree.fossils() {
     row = place.row(position)
-    frame.put(name_column, row, @fossils[id].name, page.plain)
+    @draw_name(edit frame, row, id)
     draw_traits(edit frame, row, @fossils[id])
     draw_rock(edit frame, row, starts[id], @fossils[id].layer)
   }
 
   @draw_totals(edit frame, place.row(fossil_count - 1) + 1)
+}
+
+fn Board.is_held(self, route: [Side]) -> Bool {
+  @held is some(held) and tree.is_within(route, held)
+}
+
+fn Board.is_selected(self, route: [Side]) -> Bool {
+  tree.is_within(route, @cursor.route(@tree)) and not @is_held(route)
+}
+
+fn Board.look(self, route: [Side]) -> Look {
+  if @is_held(route) { return Look { style: page.held } }
+  Look { is_heavy: @is_selected(route) }
+}
+
+fn Board.draw_name(self, edit frame: Frame, row: Int, id: FossilId) {
+  route = Cursor { fossil: id }.route(@tree)
+  if @is_held(route) {
+    frame.put(name_column - 1, row, "»{@fossils[id].name}", page.held)
+    return
+  }
+
+  if id == @cursor.fossil { frame.put(name_column - 1, row, "▸", page.strong) }
+  frame.put(name_column, row, @fossils[id].name, Style { reverse: @is_selected(route) })
 }
 
 fn trait_column(part: Trait) -> Int {
@@ -44,7 +69,7 @@ fn Board.draw_headings(self, edit frame: Frame, row: Int) {
 fn draw_traits(edit frame: Frame, row: Int, found: Fossil) {
   for part in Trait.all {
     match found.form(part) {
-      none => frame.put(trait_column(part), row, "?", Style { color: :magenta, bold: true })
+      none => frame.put(trait_column(part), row, "?", page.strong)
       some(form) => frame.put(trait_column(part), row, part.word(form), page.form_style(form))
     }
   }

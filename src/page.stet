@@ -14,6 +14,7 @@ pub const plain = Style {}
 pub const muted = Style { dim: true }
 pub const strong = Style { bold: true }
 pub const good = Style { color: :green, bold: true }
+pub const held = Style { color: :magenta, bold: true }
 pub const gap = Style { color: :red }
 
 pub table form_style(form: Form) -> Style {
@@ -42,6 +43,10 @@ pub fn draw_title(edit frame: Frame, status: Str) {
 
 pub fn draw_rule(edit frame: Frame) {
   frame.put(0, panel_top(frame) - 1, "─".repeat(columns), muted)
+}
+
+pub fn draw_message(edit frame: Frame, text: Str, style: Style) {
+  frame.put(1, frame.rows - 2, text, style)
 }
 
 // Each entry is a key and what it does.

@@ -3,14 +3,19 @@ import extra/tui { Frame, Style }
 import ./game { Game }
 import ./page
 import ./score { Score, points_per_change }
+import ./tree { Tree }
 
 pub const left = 44
 
-pub fn draw(edit frame: Frame, game: Game) {
+// `proposed` is the tree that the player is about to make.
+pub fn draw(edit frame: Frame, game: Game, proposed: Tree?) {
   top = page.panel_top(frame)
   page.put_right(edit frame, page.columns - 1, top, "changes  gaps  score", page.muted)
   draw_score(edit frame, top + 1, "Your tree", game.score(), page.strong)
   draw_score(edit frame, top + 2, "Hidden history", game.target(), page.plain)
+  if proposed is some(next) {
+    draw_score(edit frame, top + 3, "If dropped here", score.of(next, game.fossils), page.held)
+  }
 
   behind = game.score().points() - game.target().points()
   if game.is_winning() {

@@ -1,7 +1,7 @@
 // What the screen shows, and what each key does.
 import extra/term_ui as ui
-import extra/tui { Frame }
-import ./app { App }
+import extra/tui { Frame, Key }
+import ./app { Action, App }
 import ./board { Board }
 import ./page
 import ./scoreboard
@@ -16,8 +16,41 @@ pub fn show(edit app: App) {
       )
     }
 
+    handle_keys(edit app)
     ui.canvas((edit frame) => draw_centered(edit frame, app))
   })
+}
+
+const cursor_keys: List<(Key, Action)> = [
+  (:up, :up),
+  (:down, :down),
+  (:left, :widen),
+  (:right, :narrow),
+  (:char('k'), :up),
+  (:char('j'), :down),
+  (:char('h'), :widen),
+  (:char('l'), :narrow),
+]
+
+const tree_keys: List<(Key, Action)> = [
+  (:enter, :pick_up),
+  (:char(' '), :pick_up),
+  (:char('s'), :swap),
+  (:char('d'), :dig),
+  (:char('u'), :undo),
+]
+
+const holding_keys: List<(Key, Action)> = [
+  (:enter, :drop),
+  (:char(' '), :drop),
+  (:escape, :put_back),
+]
+
+fn handle_keys(edit app: App) {
+  bindings = cursor_keys + if app.held is none { tree_keys } else { holding_keys }
+  for (key, action) in bindings {
+    if ui.is_pressed(key) { app.act(action) }
+  }
 }
 
 fn draw_centered(edit frame: Frame, app: App) {
@@ -35,8 +68,40 @@ fn draw(edit frame: Frame, app: App) {
     edit frame,
     "Puzzle {game.number}   {game.digs_left.with_noun("dig", "digs")} left",
   )
-  Board { tree: game.tree, fossils: game.fossils }.draw(edit frame)
+  Board { tree: game.tree, fossils: game.fossils, cursor: app.cursor, held: app.held_route() }.draw(
+    edit frame
+  )
   page.draw_rule(edit frame)
-  scoreboard.draw(edit frame, game)
-  page.draw_keys(edit frame, [("q", "quit")])
+  scoreboard.draw(edit frame, game, app.tree_after_drop())
+  if app.notice.is_empty() {
+    page.draw_message(edit frame, hint(app), page.muted)
+  } else {
+    page.draw_message(edit frame, app.notice, page.strong)
+  }
+
+  if app.held is none {
+    page.draw_keys(edit frame, [
+      ("↑↓←→", "select"),
+      ("Enter", "pick up"),
+      ("s", "swap"),
+      ("d", "dig"),
+      ("u", "undo"),
+      ("q", "quit"),
+    ])
+  } else {
+    page.draw_keys(edit frame, [
+      ("↑↓←→", "select"),
+      ("Enter", "drop"),
+      ("Esc", "put back"),
+      ("q", "quit"),
+    ])
+  }
+}
+
+fn hint(app: App) -> Str {
+  if app.held is not none {
+    return "Choose a new sister for the » branch, and press Enter to drop it there."
+  }
+
+  "↑↓ choose a fossil, and ← takes in its relatives. Enter picks the branch up."
 }

@@ -6,6 +6,25 @@ fn render(edit session: ui.Session, edit app: App) -> Frame {
   session.render((edit provider) => with ui.View = edit provider { show(edit app) })
 }
 
+const up = "\x1b[A"
+const down = "\x1b[B"
+const right = "\x1b[C"
+const left = "\x1b[D"
+const escape = "\x1b"
+
+// Returns the first puzzle after these keys.
+fn after(keys: Str) -> App {
+  var app = first_puzzle, session = ui.Session.new((80, 24))
+  _ = render(edit session, edit app)
+  session.send_keys(keys, uses_alt: false)
+  _ = render(edit session, edit app)
+  app
+}
+
+fn selected(app: App) -> List<Int> {
+  app.game.tree.branch(app.selected_route()).fossils().map(id => Int(id))
+}
+
 fn screen_of(take app: App, size: (Int, Int) = (80, 24)) -> Text {
   var session = ui.Session.new(size)
   render(edit session, edit app).text()
@@ -15,7 +34,7 @@ test "the board shows the tree, the traits, the gaps and what each costs" {
   screen = screen_of(first_puzzle)
   expect screen.lines()[2..16].map(line => Text(line.trim_end())) == [
     "                                shell spines eyes legs tail jaws 1 2 3 4 5 6 7 8",
-    "        ╭────┬───────── Abax    dome  long   many fins none fang · · ░░● · · · ·",
+    "        ╭────┬━━━━━━━━━▸Abax    dome  long   many fins none fang · · ░░● · · · ·",
     "   ╭────┤    ╰────┬──── Bryura  none  long   pair fins none fang · ░░● · · · · ·",
     "   │    │         ╰──── Corites none  ?      many ?    ?    fang · · ░░░░░░● · ·",
     "   │    ╰────┬───────── Dovodon none  long   many fins fork fang · ● · · · · · ·",
@@ -39,4 +58,61 @@ test "a screen of any size is drawn whole, or asks for more room" (columns: u8, 
   fits = columns >= 80 and rows >= 24
   expect first_puzzle.game.fossils.all(found => screen.contains(found.name)) == fits
   if not fits and columns >= 20 and rows >= 5 { expect screen.contains("Make the terminal") }
+}
+
+test "the arrows choose a fossil, and then more or fewer of its relatives" {
+  expect selected(after(down)) == [1] and selected(after(up)) == [11]
+  expect selected(after(down + left)) == [1, 2] and selected(after("jhh")) == [0, 1, 2]
+  expect selected(after(down + left + left + right)) == [1, 2] and selected(after("ll")) == [0]
+  expect selected(after("hhhhhhhh")).size == 12
+}
+
+test "a dropped branch becomes the sister of the selection, and scores what was promised" {
+  holding = after("jh\rjj")
+  moved = after("jh\rjj\r")
+  expect holding.game == first_puzzle.game and selected(holding) == [4]
+  expect moved.game.tree.families().has([1, 2, 4]) and selected(moved) == [1, 2]
+  expect holding.tree_after_drop() == moved.game.tree
+
+  promise = screen_of(holding).lines()[20].last_bytes(19)
+  expect screen_of(holding).contains("If dropped here")
+    and screen_of(moved).lines()[18].ends_with(promise)
+}
+
+test "a branch that's put back, or dropped where it was, changes nothing" {
+  expect after(each("j\rjj" + escape, "j\r\r", "j\rh\r")).game == first_puzzle.game
+}
+
+test "the whole tree can't be picked up" {
+  app = after("hhhhh\r")
+  expect app.held is none and screen_of(app).contains("That's the whole tree.")
+}
+
+test "s swaps sisters, and u takes that back" {
+  expect after("s").game.tree.fossils()[..3] == [1, 2, 0]
+  expect after("s").game.score() == first_puzzle.game.score()
+  expect after("su").game == first_puzzle.game
+  expect screen_of(after("u")).contains("There's no move to undo.")
+}
+
+test "d fills in a fossil, or says why it can't" {
+  expect screen_of(after("d")).contains("Abax is already complete.")
+  dug = screen_of(after("jjd"))
+  expect not dug.lines()[5].contains("?") and dug.contains("2 digs left")
+  expect screen_of(after("jjdjjjdjdjd")).contains("There are no digs left.")
+}
+
+test "any keys leave a whole tree on screen, with its own score" (choices: List<u8>) {
+  var app = first_puzzle, session = ui.Session.new((80, 24))
+  _ = render(edit session, edit app)
+  for choice in choices.first_items(100) {
+    events = session.active_events().filter(event => event is not :key(:char('q'), _))
+    session.send_event(events[choice % events.size])
+    screen = render(edit session, edit app).text()
+    for row, id in app.game.tree.fossils() {
+      expect screen.lines()[3 + row].contains(app.game.fossils[id].name)
+    }
+
+    expect screen.lines()[18].trim_end().ends_with(" {app.game.score().points()}")
+  }
 }
