@@ -1,5 +1,6 @@
 // The state of the interface, and what the player can do to it.
 import ./cursor { Cursor }
+import ./fossil { Trait }
 import ./game { Game }
 import ./tree { FossilId, Side, Tree }
 
@@ -9,6 +10,7 @@ pub type App {
   pub readonly game: Game,
   pub readonly cursor: Cursor,
   pub readonly held: Cursor? = none,
+  pub readonly traced: Trait? = none,
   pub readonly notice: Text = "",
 }
 
@@ -17,7 +19,18 @@ pub fn App.new(number: u64) -> App {
   App { cursor: Cursor { fossil: game.tree.fossils()[0] }, game }
 }
 
-pub type Action = up | down | widen | narrow | pick_up | drop | put_back | swap | dig | undo
+pub type Action =
+  | up
+  | down
+  | widen
+  | narrow
+  | pick_up
+  | drop
+  | put_back
+  | swap
+  | dig
+  | undo
+  | trace(Trait)
 
 pub fn App.act(edit self, action: Action) {
   @notice = ""
@@ -32,6 +45,7 @@ pub fn App.act(edit self, action: Action) {
     :swap => @swap()
     :dig => @dig()
     :undo => @undo()
+    :trace(part) => @traced = if @traced == part { none } else { some(part) }
   }
 }
 

@@ -1,5 +1,6 @@
 // Draws a tree beside its fossils' traits and rock layers, with what each column costs.
 import extra/tui { Frame, Style }
+import ./ancestry { Ancestry }
 import ./branches { Look }
 import ./changes
 import ./cursor { Cursor }
@@ -12,12 +13,20 @@ const name_column = branches.width + 1
 const traits_column = name_column + 8
 const rock_column = page.columns - (2 * layer_count - 1)
 
-pub data Board { tree: Tree, fossils: Fossils, cursor: Cursor, held: List<Side>? = none }
+// If a trait is `traced`, the branches show just its forms and its changes.
+pub data Board {
+  tree: Tree,
+  fossils: Fossils,
+  cursor: Cursor,
+  held: List<Side>? = none,
+  traced: Trait? = none,
+}
 
 pub fn Board.draw(self, edit frame: Frame) {
   place = page.tree_place(frame, 0)
   @draw_headings(edit frame, place.top - 1)
-  branches.draw(edit frame, @tree, place, route => @look(route))
+  ancestry = Ancestry(@tree, @fossils)
+  branches.draw(edit frame, @tree, place, route => @look(route, ancestry))
 
   starts = gaps.lineage_starts(@tree, @fossils)
   for position, id in @tree.fossils() {
@@ -38,9 +47,15 @@ fn Board.is_selected(self, route: [Side]) -> Bool {
   tree.is_within(route, @cursor.route(@tree)) and not @is_held(route)
 }
 
-fn Board.look(self, route: [Side]) -> Look {
-  if @is_held(route) { return Look { style: page.held } }
-  Look { is_heavy: @is_selected(route) }
+fn Board.look(self, route: [Side], ancestry: Ancestry) -> Look {
+  count = ancestry.changed(route).count(part => @traced is none or @traced == part)
+  style = match @traced {
+    _ if @is_held(route) => page.held
+    some(part) => page.form_style(ancestry.form(route, part))
+    none => page.plain
+  }
+
+  Look { style, is_heavy: @is_selected(route), mark: if count == 0 { "" } else { "{count}" } }
 }
 
 fn Board.draw_name(self, edit frame: Frame, row: Int, id: FossilId) {
@@ -61,7 +76,12 @@ fn trait_column(part: Trait) -> Int {
 fn layer_column(layer: Layer) -> Int { rock_column + 2 * (layer - 1) }
 
 fn Board.draw_headings(self, edit frame: Frame, row: Int) {
-  for part in Trait.all { frame.put(trait_column(part), row, part.name, page.strong) }
+  frame.put(name_column, row - 1, "trace:", page.muted)
+  for part in Trait.all {
+    frame.put(trait_column(part), row - 1, "{Int(part) + 1}", page.muted)
+    frame.put(trait_column(part), row, part.name, Style { bold: true, reverse: @traced == part })
+  }
+
   frame.put(rock_column, row - 1, "rock: old → new", page.muted)
   for layer in 1..=layer_count { frame.put(layer_column(layer), row, "{layer}", page.strong) }
 }

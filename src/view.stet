@@ -3,6 +3,7 @@ import extra/term_ui as ui
 import extra/tui { Frame, Key }
 import ./app { Action, App }
 import ./board { Board }
+import ./fossil { Trait }
 import ./page
 import ./scoreboard
 
@@ -32,6 +33,8 @@ const cursor_keys: List<(Key, Action)> = [
   (:char('l'), :narrow),
 ]
 
+const trace_keys = Trait.all.map(part => (Key.char(Char(u8('1' + Int(part)))), Action.trace(part)))
+
 const tree_keys: List<(Key, Action)> = [
   (:enter, :pick_up),
   (:char(' '), :pick_up),
@@ -47,7 +50,7 @@ const holding_keys: List<(Key, Action)> = [
 ]
 
 fn handle_keys(edit app: App) {
-  bindings = cursor_keys + if app.held is none { tree_keys } else { holding_keys }
+  bindings = cursor_keys + trace_keys + if app.held is none { tree_keys } else { holding_keys }
   for (key, action) in bindings {
     if ui.is_pressed(key) { app.act(action) }
   }
@@ -68,9 +71,14 @@ fn draw(edit frame: Frame, app: App) {
     edit frame,
     "Puzzle {game.number}   {game.digs_left.with_noun("dig", "digs")} left",
   )
-  Board { tree: game.tree, fossils: game.fossils, cursor: app.cursor, held: app.held_route() }.draw(
-    edit frame
-  )
+  Board {
+    tree: game.tree,
+    fossils: game.fossils,
+    cursor: app.cursor,
+    held: app.held_route(),
+    traced: app.traced,
+  }.draw(edit frame)
+
   page.draw_rule(edit frame)
   scoreboard.draw(edit frame, game, app.tree_after_drop())
   if app.notice.is_empty() {
@@ -98,9 +106,13 @@ fn draw(edit frame: Frame, app: App) {
   }
 }
 
-fn hint(app: App) -> Str {
+fn hint(app: App) -> Text {
   if app.held is not none {
     return "Choose a new sister for the » branch, and press Enter to drop it there."
+  }
+
+  if app.traced is some(part) {
+    return "Tracing {part.name}: each 1 on the tree is a change. Press {Int(part) + 1} again to stop."
   }
 
   "↑↓ choose a fossil, and ← takes in its relatives. Enter picks the branch up."

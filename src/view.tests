@@ -34,18 +34,18 @@ test "the board shows the tree, the traits, the gaps and what each costs" {
   screen = screen_of(first_puzzle)
   expect screen.lines()[2..16].map(line => Text(line.trim_end())) == [
     "                                shell spines eyes legs tail jaws 1 2 3 4 5 6 7 8",
-    "        ╭────┬━━━━━━━━━▸Abax    dome  long   many fins none fang · · ░░● · · · ·",
-    "   ╭────┤    ╰────┬──── Bryura  none  long   pair fins none fang · ░░● · · · · ·",
+    "        ╭────┬━━━━1━━━━▸Abax    dome  long   many fins none fang · · ░░● · · · ·",
+    "   ╭─3──┤    ╰────┬─1── Bryura  none  long   pair fins none fang · ░░● · · · · ·",
     "   │    │         ╰──── Corites none  ?      many ?    ?    fang · · ░░░░░░● · ·",
-    "   │    ╰────┬───────── Dovodon none  long   many fins fork fang · ● · · · · · ·",
-    "  ─┤         ╰────┬──── Eldites none  none   pair feet none fang · ░░░░░░░░░░● ·",
-    "   │              ╰──── Fenopus coil  ?      ?    fins none fang · · · · · · ● ·",
-    "   │    ╭────┬───────── Galella none  ?      none ?    fork ?    · ░░░░░░░░░░░░●",
-    "   ╰────┤    ╰────┬──── Huxax   ?     ?      pair fins none none · ● · · · · · ·",
+    "   │    ╰────┬────1──── Dovodon none  long   many fins fork fang · ● · · · · · ·",
+    "  ─┤         ╰─2──┬─1── Eldites none  none   pair feet none fang · ░░░░░░░░░░● ·",
+    "   │              ╰─1── Fenopus coil  ?      ?    fins none fang · · · · · · ● ·",
+    "   │    ╭────┬────1──── Galella none  ?      none ?    fork ?    · ░░░░░░░░░░░░●",
+    "   ╰─1──┤    ╰────┬─1── Huxax   ?     ?      pair fins none none · ● · · · · · ·",
     "        │         ╰──── Iskites none  ?      ?    fins fork none · ░░░░░░░░● · ·",
-    "        ╰────┬───────── Jorites none  none   pair feet ?    ?    · · · · ░░░░● ·",
-    "             ╰────┬──── Kelites coil  none   pair fins none none · ░░░░░░● · · ·",
-    "                  ╰──── Lumax   dome  short  none fins fork none · · · · ● · · ·",
+    "        ╰────┬────1──── Jorites none  none   pair feet ?    ?    · · · · ░░░░● ·",
+    "             ╰─1──┬─2── Kelites coil  none   pair fins none none · ░░░░░░● · · ·",
+    "                  ╰─2── Lumax   dome  short  none fins fork none · · · · ● · · ·",
     "                        changes 4     3      5    2    4    1    gaps 25",
   ]
   expect screen.contains("Your tree         19×3 +  25 =   82")
@@ -115,4 +115,16 @@ test "any keys leave a whole tree on screen, with its own score" (choices: List<
 
     expect screen.lines()[18].trim_end().ends_with(" {app.game.score().points()}")
   }
+}
+
+// Adds up the digits that are drawn on the branches.
+fn marked_changes(app: App) -> Int {
+  rows = screen_of(app).lines()[3..15].map(line => line.char_list())
+  rows.sum(row => row[..23].sum(char => Int(char.to_digit(10) else 0)))
+}
+
+test "the branches are marked with every change, or with just one trait's" {
+  expect marked_changes(first_puzzle) == 19
+  expect marked_changes(after("3")) == 5 and marked_changes(after("36")) == 1
+  expect marked_changes(after("33")) == 19
 }
