@@ -5,7 +5,7 @@ import ./page
 import ./score { Score, points_per_change }
 import ./tree { Tree }
 
-pub const left = 44
+const left = 45
 
 // `proposed` is the tree that the player is about to make.
 pub fn draw(edit frame: Frame, game: Game, proposed: Tree?) {

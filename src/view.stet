@@ -5,6 +5,7 @@ import ./app { Action, App }
 import ./board { Board }
 import ./fossil { Trait }
 import ./page
+import ./portrait
 import ./scoreboard
 
 // This runs again after every key, so it changes the state only inside a handler.
@@ -80,6 +81,7 @@ fn draw(edit frame: Frame, app: App) {
   }.draw(edit frame)
 
   page.draw_rule(edit frame)
+  portrait.draw(edit frame, game.tree, game.fossils, app.selected_route())
   scoreboard.draw(edit frame, game, app.tree_after_drop())
   if app.notice.is_empty() {
     page.draw_message(edit frame, hint(app), page.muted)

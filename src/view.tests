@@ -48,8 +48,8 @@ test "the board shows the tree, the traits, the gaps and what each costs" {
     "                  ╰─2── Lumax   dome  short  none fins fork none · · · · ● · · ·",
     "                        changes 4     3      5    2    4    1    gaps 25",
   ]
-  expect screen.contains("Your tree         19×3 +  25 =   82")
-  expect screen.contains("Hidden history    14×3 +  16 =   58")
+  expect screen.contains("Your tree        19×3 +  25 =   82")
+  expect screen.contains("Hidden history   14×3 +  16 =   58")
   expect screen.contains("24 points too many")
 }
 

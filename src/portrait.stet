@@ -1,0 +1,67 @@
+// Draws the selected creature from its traits, with a caption, in the left of the panel.
+import extra/tui { Frame }
+import ./ancestry { Ancestry }
+import ./fossil { Form, Fossils, Trait }
+import ./gaps
+import ./page
+import ./tree { Side, Tree }
+
+const caption_column = 24
+
+// The body faces right, and its parts are drawn over it.
+const body = ["", "     ╭─────────╮╭───╮", "     │ ) ) ) ) ╰╯   │", "     ╰──────────────╯"]
+
+data Art { column: Int, row: Int, plain: Str, showy: Str }
+
+table art(part: Trait) -> Art {
+  :shell  => Art { column: 6, row: 1, plain: "▄▆█████▆▄", showy: "(@@@@@@@)" }
+  :spines => Art { column: 6, row: 0, plain: " ^ ^ ^ ^ ", showy: `\ \ | / /` }
+  :eyes   => Art { column: 16, row: 0, plain: " O O ", showy: "o°o°o" }
+  :legs   => Art { column: 7, row: 4, plain: "╙╴ ╙╴ ╙╴ ╙╴", showy: `/_/    /_/ ` }
+  :tail   => Art { column: 1, row: 2, plain: "~~~~", showy: " >══" }
+  :jaws   => Art { column: 20, row: 2, plain: "├=>", showy: "├VV" }
+}
+
+// A fossil is drawn as it was found, and an ancestor as the tree suggests that it was.
+pub fn draw(edit frame: Frame, whole: Tree, fossils: Fossils, route: [Side]) {
+  top = page.panel_top(frame)
+  branch = whole.branch(route)
+  ancestry = Ancestry(whole, fossils)
+  for row, line in body { frame.put(0, top + row, line, page.plain) }
+  for part in Trait.all {
+    form = if branch is :tip(id) {
+      fossils[id].form(part)
+    } else {
+      some(ancestry.form(route, part))
+    }
+
+    draw_part(edit frame, top, art(part), form)
+  }
+
+  for row, line in caption(branch, fossils, ancestry.changed(route)) {
+    frame.put(caption_column, top + row, line, if row == 0 { page.strong } else { page.plain })
+  }
+}
+
+fn draw_part(edit frame: Frame, top: Int, picture: Art, form: Form?) {
+  (column, row) = (picture.column, top + picture.row)
+  match form {
+    none => frame.put(column + picture.plain.char_count() / 2, row, "?", page.strong)
+    some(:absent) => {}
+    some(:plain) => frame.put(column, row, picture.plain, page.form_style(:plain))
+    some(:showy) => frame.put(column, row, picture.showy, page.form_style(:showy))
+  }
+}
+
+fn caption(branch: Tree, fossils: Fossils, changed: [Trait]) -> List<Text> {
+  oldest = fossils[gaps.oldest(branch, fossils)]
+  var lines: List<Text> = if branch is :tip(_) {
+    [oldest.name, "found in layer {oldest.layer}"]
+  } else {
+    ["Ancestor of {branch.fossils().size}", "lived by layer {oldest.layer}"]
+  }
+
+  if not changed.is_empty() { lines.push("changes here:") }
+  for parts in changed.chunks(3) { lines.push(parts.map(part => part.name).join(", ")) }
+  lines
+}
