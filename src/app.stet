@@ -1,15 +1,21 @@
 // The state of the interface, and what the player can do to it.
+import ./comparison
 import ./cursor { Cursor }
 import ./fossil { Trait }
 import ./game { Game }
 import ./tree { FossilId, Side, Tree }
 
-// `held` is a branch that has been picked up. It stays where it is until it's dropped, and
-// meanwhile the cursor chooses its new sister. `notice` answers the last key.
+pub type Mode =
+  | arranging
+  | holding(Cursor)  // a branch stays where it is, while the cursor chooses its new sister
+  | confirming       // the player has asked to finish
+  | comparing        // the game is over, and both trees are shown
+
+// `notice` answers the last key.
 pub type App {
   pub readonly game: Game,
   pub readonly cursor: Cursor,
-  pub readonly held: Cursor? = none,
+  pub readonly mode: Mode = :arranging,
   pub readonly traced: Trait? = none,
   pub readonly notice: Text = "",
 }
@@ -26,11 +32,14 @@ pub type Action =
   | narrow
   | pick_up
   | drop
-  | put_back
+  | cancel
   | swap
   | dig
   | undo
   | trace(Trait)
+  | offer_finish
+  | finish
+  | next_puzzle
 
 pub fn App.act(edit self, action: Action) {
   @notice = ""
@@ -41,17 +50,22 @@ pub fn App.act(edit self, action: Action) {
     :narrow => @cursor.narrow()
     :pick_up => @pick_up()
     :drop => @drop()
-    :put_back => @put_back()
+    :cancel => @resume_arranging()
     :swap => @swap()
     :dig => @dig()
     :undo => @undo()
     :trace(part) => @traced = if @traced == part { none } else { some(part) }
+    :offer_finish => @mode = :confirming
+    :finish => @finish()
+    :next_puzzle => self = App.new(@game.number +% 1)
   }
 }
 
 pub fn App.selected_route(self) -> List<Side> { @cursor.route(@game.tree) }
 
-pub fn App.held_route(self) -> List<Side>? { (try @held).route(@game.tree) }
+pub fn App.held_route(self) -> List<Side>? {
+  if @mode is :holding(held) { held.route(@game.tree) } else { none }
+}
 
 fn App.held_fossils(self) -> List<FossilId> {
   route = @held_route() else return []
@@ -69,7 +83,7 @@ fn App.pending_move(self) -> (List<Side>, List<Side>)? {
 
 // Returns none if nothing is held.
 pub fn App.tree_after_drop(self) -> Tree? {
-  if @held is none { return none }
+  if @mode is not :holding(_) { return none }
   (from, to) = @pending_move() else return @game.tree
   @game.tree.moved(from, to)
 }
@@ -80,16 +94,17 @@ fn App.pick_up(edit self) {
     return
   }
 
-  @held = replace(edit @cursor, sister)
+  @mode = :holding(replace(edit @cursor, sister))
 }
 
 fn App.drop(edit self) {
   if @pending_move() is some((from, to)) { @game.move_branch(from, to) }
-  @put_back()
+  @resume_arranging()
 }
 
-fn App.put_back(edit self) {
-  if @held.take() is some(held) { @cursor = held }
+fn App.resume_arranging(edit self) {
+  if @mode is :holding(held) { @cursor = held }
+  @mode = :arranging
 }
 
 // A fossil has no branches of its own, so it's swapped with its sister.
@@ -116,4 +131,15 @@ fn App.dig(edit self) {
 
 fn App.undo(edit self) {
   if @game.undo() { @cursor.climbed = 0 } else { @notice = "There's no move to undo." }
+}
+
+fn App.finish(edit self) {
+  @game.finish()
+  @mode = :comparing
+}
+
+// Returns the hidden history's tree, turned to match the player's.
+pub fn App.real_tree(self) -> Tree {
+  truth = @game.revealed() else panic("the game isn't over")
+  comparison.arranged(truth.tree, @game.tree.fossils())
 }

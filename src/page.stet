@@ -14,6 +14,7 @@ pub const plain = Style {}
 pub const muted = Style { dim: true }
 pub const strong = Style { bold: true }
 pub const good = Style { color: :green, bold: true }
+pub const bad = Style { color: :red, bold: true }
 pub const held = Style { color: :magenta, bold: true }
 pub const gap = Style { color: :red }
 

@@ -22,7 +22,7 @@ pub fn draw(edit frame: Frame, game: Game, proposed: Tree?) {
     standing = if behind == 0 { "Level with history" } else { "Ahead by {-behind}" }
     frame.put(left, top + 4, "{standing}: a winning tree", page.good)
   } else {
-    frame.put(left, top + 4, "{behind.with_noun("point", "points")} too many", page.gap)
+    frame.put(left, top + 4, "{behind.with_noun("point", "points")} too many", page.bad)
   }
 }
 

@@ -1,9 +1,10 @@
 // What the screen shows, and what each key does.
 import extra/term_ui as ui
-import extra/tui { Frame, Key }
-import ./app { Action, App }
+import extra/tui { Frame }
+import ./app { App }
 import ./board { Board }
-import ./fossil { Trait }
+import ./comparison
+import ./controls
 import ./page
 import ./portrait
 import ./scoreboard
@@ -23,36 +24,8 @@ pub fn show(edit app: App) {
   })
 }
 
-const cursor_keys: List<(Key, Action)> = [
-  (:up, :up),
-  (:down, :down),
-  (:left, :widen),
-  (:right, :narrow),
-  (:char('k'), :up),
-  (:char('j'), :down),
-  (:char('h'), :widen),
-  (:char('l'), :narrow),
-]
-
-const trace_keys = Trait.all.map(part => (Key.char(Char(u8('1' + Int(part)))), Action.trace(part)))
-
-const tree_keys: List<(Key, Action)> = [
-  (:enter, :pick_up),
-  (:char(' '), :pick_up),
-  (:char('s'), :swap),
-  (:char('d'), :dig),
-  (:char('u'), :undo),
-]
-
-const holding_keys: List<(Key, Action)> = [
-  (:enter, :drop),
-  (:char(' '), :drop),
-  (:escape, :put_back),
-]
-
 fn handle_keys(edit app: App) {
-  bindings = cursor_keys + trace_keys + if app.held is none { tree_keys } else { holding_keys }
-  for (key, action) in bindings {
+  for (key, action) in controls.bindings(app.mode) {
     if ui.is_pressed(key) { app.act(action) }
   }
 }
@@ -68,54 +41,53 @@ fn draw_centered(edit frame: Frame, app: App) {
 
 fn draw(edit frame: Frame, app: App) {
   game = app.game
-  page.draw_title(
-    edit frame,
-    "Puzzle {game.number}   {game.digs_left.with_noun("dig", "digs")} left",
-  )
-  Board {
-    tree: game.tree,
-    fossils: game.fossils,
-    cursor: app.cursor,
-    held: app.held_route(),
-    traced: app.traced,
-  }.draw(edit frame)
+  digs = game.digs_left.with_noun("dig", "digs")
+  page.draw_title(edit frame, "Puzzle {game.number}   {digs} left")
+  if app.mode is :comparing {
+    comparison.draw(edit frame, game, app.real_tree())
+  } else {
+    draw_board(edit frame, app)
+  }
 
   page.draw_rule(edit frame)
-  portrait.draw(edit frame, game.tree, game.fossils, app.selected_route())
   scoreboard.draw(edit frame, game, app.tree_after_drop())
   if app.notice.is_empty() {
-    page.draw_message(edit frame, hint(app), page.muted)
+    page.draw_message(
+      edit frame,
+      hint(app),
+      if app.mode is :confirming { page.held } else { page.muted },
+    )
   } else {
     page.draw_message(edit frame, app.notice, page.strong)
   }
 
-  if app.held is none {
-    page.draw_keys(edit frame, [
-      ("↑↓←→", "select"),
-      ("Enter", "pick up"),
-      ("s", "swap"),
-      ("d", "dig"),
-      ("u", "undo"),
-      ("q", "quit"),
-    ])
-  } else {
-    page.draw_keys(edit frame, [
-      ("↑↓←→", "select"),
-      ("Enter", "drop"),
-      ("Esc", "put back"),
-      ("q", "quit"),
-    ])
+  page.draw_keys(edit frame, controls.legend(app.mode) + [("q", "quit")])
+}
+
+fn draw_board(edit frame: Frame, app: App) {
+  shown = Board {
+    tree: app.game.tree,
+    fossils: app.game.fossils,
+    cursor: app.cursor,
+    held: app.held_route(),
+    traced: app.traced,
   }
+
+  shown.draw(edit frame)
+  portrait.draw(edit frame, shown.tree, shown.fossils, app.selected_route())
 }
 
 fn hint(app: App) -> Text {
-  if app.held is not none {
-    return "Choose a new sister for the » branch, and press Enter to drop it there."
+  match app.mode {
+    :holding(_) => "Choose a new sister for the » branch, and press Enter to drop it there."
+    :confirming if app.game.is_winning() => "This tree wins. Finish, and see the hidden history?"
+    :confirming => "This tree would lose. Give up, and see the hidden history?"
+    :comparing => "A family is all that descends from one fork. Thick ones are in both trees."
+    :arranging if app.traced is some(part) => {
+      "Tracing {part.name}: each 1 on the tree is a change. Press {Int(part) + 1} again to stop."
+    }
+    :arranging if app.game.is_winning() =>
+      "Press f to finish, or keep looking for the real families."
+    :arranging => "↑↓ choose a fossil, and ← takes in its relatives. Enter picks the branch up."
   }
-
-  if app.traced is some(part) {
-    return "Tracing {part.name}: each 1 on the tree is a change. Press {Int(part) + 1} again to stop."
-  }
-
-  "↑↓ choose a fossil, and ← takes in its relatives. Enter picks the branch up."
 }

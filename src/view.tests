@@ -1,4 +1,6 @@
 // A Session runs the view with no terminal.
+import ./score
+import ./tree
 
 const first_puzzle = App.new(1)
 
@@ -12,9 +14,8 @@ const right = "\x1b[C"
 const left = "\x1b[D"
 const escape = "\x1b"
 
-// Returns the first puzzle after these keys.
-fn after(keys: Str) -> App {
-  var app = first_puzzle, session = ui.Session.new((80, 24))
+fn after(keys: Str, start: App = first_puzzle) -> App {
+  var app = start, session = ui.Session.new((80, 24))
   _ = render(edit session, edit app)
   session.send_keys(keys, uses_alt: false)
   _ = render(edit session, edit app)
@@ -85,7 +86,7 @@ test "a branch that's put back, or dropped where it was, changes nothing" {
 
 test "the whole tree can't be picked up" {
   app = after("hhhhh\r")
-  expect app.held is none and screen_of(app).contains("That's the whole tree.")
+  expect app.mode is :arranging and screen_of(app).contains("That's the whole tree.")
 }
 
 test "s swaps sisters, and u takes that back" {
@@ -127,4 +128,56 @@ test "the branches are marked with every change, or with just one trait's" {
   expect marked_changes(first_puzzle) == 19
   expect marked_changes(after("3")) == 5 and marked_changes(after("36")) == 1
   expect marked_changes(after("33")) == 19
+}
+
+test "f asks first, and the history stays hidden until y" {
+  expect screen_of(after("f")).contains("This tree would lose.")
+  expect after("f").game.revealed() is none
+  expect after(each("fn", "f" + escape, "y")) == first_puzzle
+}
+
+test "a tree that scores worse than the history loses, and can't be changed after that" {
+  screen = screen_of(after("fy"))
+  expect screen.contains("History wins.") and screen.contains("The hidden history")
+  expect after("fyjjdsu\rj\r").game == after("fy").game
+}
+
+test "n starts the next puzzle afresh" { expect after("jjd1fyn") == App.new(2) }
+
+// Returns the keys that take the cursor to a branch.
+fn keys_to(app: App, route: [tree.Side]) -> Text {
+  var walker = app, keys = ""
+  held = if app.held_route() is some(from) { app.game.tree.branch(from).fossils() } else { [] }
+  goal = app.game.tree.branch(route).fossils().filter(id => not held.has(id))[0]
+  loop {
+    walker.act(:down)
+    keys.add("j")
+    if walker.cursor.fossil == goal { break }
+  }
+
+  keys + "h".repeat(walker.selected_route().size - route.size)
+}
+
+// Returns the keys for the move that lowers the score most.
+fn best_move(app: App) -> Text {
+  whole = app.game.tree
+  moves = whole.routes().flat_map(from => {
+    whole.routes().filter(to => not tree.is_within(to, from)).map(to => (from, to))
+  })
+
+  (from, to) = moves.min_by(((a, b)) => score.of(whole.moved(a, b), app.game.fossils).points())
+    else panic("there's always a move")
+
+  pick_up = keys_to(app, from) + "\r"
+  pick_up + keys_to(after(pick_up, app), to) + "\r"
+}
+
+test "a puzzle can be won from the keyboard" {
+  var app = after("jjd")
+  for _ in 0..10 {
+    if not app.game.is_winning() { app = after(best_move(app), app) }
+  }
+
+  expect screen_of(after("f", app)).contains("This tree wins.")
+  expect screen_of(after("fy", app)).contains("You win!")
 }

@@ -1,0 +1,68 @@
+// Draws the ending: the player's tree beside the hidden history, and the verdict.
+import extra/tui { Frame }
+import ./branches { Look }
+import ./fossil { Fossils }
+import ./game { Game }
+import ./page
+import ./tree { FossilId, Tree, is_same_family }
+
+const history_column = 41
+
+// Swaps sisters so that the fossils come in about this order, which makes two trees easier to
+// compare.
+pub fn arranged(whole: Tree, order: [FossilId]) -> Tree {
+  claim is_same_family(whole, result)
+
+  :fork(upper, lower) = whole else return whole
+  (a, b) = (arranged(upper, order), arranged(lower, order))
+  if mean_position(a, order) <= mean_position(b, order) { :fork(a, b) } else { :fork(b, a) }
+}
+
+fn mean_position(branch: Tree, order: [FossilId]) -> F64 {
+  ids = branch.fossils()
+  F64(ids.sum(id => order.find(id) else panic("both trees have every fossil"))) / F64(ids.size)
+}
+
+pub fn draw(edit frame: Frame, game: Game, real: Tree) {
+  found = game.tree.families().filter(family => real.families().has(family))
+  draw_tree(edit frame, 0, "Your tree", game.tree, game.fossils, found)
+  draw_tree(edit frame, history_column, "The hidden history", real, game.fossils, found)
+
+  top = page.panel_top(frame)
+  if game.is_winning() {
+    frame.put(1, top, "You win!", page.good)
+    frame.put(1, top + 1, "Your tree explains the fossils at least", page.plain)
+    frame.put(1, top + 2, "as well as what really happened.", page.plain)
+  } else {
+    frame.put(1, top, "History wins.", page.bad)
+    frame.put(1, top + 1, "What really happened explains the", page.plain)
+    frame.put(1, top + 2, "fossils better than your tree does.", page.plain)
+  }
+
+  total = real.families().size
+  tally = if found.size == total { "all" } else { "{found.size} of the" }
+  frame.put(1, top + 4, "You found {tally} {total} real families.", page.strong)
+}
+
+fn draw_tree(
+  edit frame: Frame,
+  left: Int,
+  title: Str,
+  whole: Tree,
+  fossils: Fossils,
+  found: [List<FossilId>],
+) {
+  place = page.tree_place(frame, left)
+  name_column = left + branches.width + 1
+  frame.put(left + 1, place.top - 1, title, page.strong)
+  frame.put(name_column + 6, place.top - 1, "layer", page.muted)
+  branches.draw(edit frame, whole, place, route => {
+    is_found = found.has(whole.branch(route).fossils().sorted())
+    Look { style: if is_found { page.good } else { page.plain }, is_heavy: is_found }
+  })
+
+  for position, id in whole.fossils() {
+    frame.put(name_column, place.row(position), fossils[id].name, page.plain)
+    frame.put(name_column + 8, place.row(position), "{fossils[id].layer}", page.muted)
+  }
+}

@@ -1,0 +1,55 @@
+// What each key does in each mode, and how the last row describes that.
+import extra/tui { Key }
+import ./app { Action, Mode }
+import ./fossil { Trait }
+
+type Binding = (Key, Action)
+
+const cursor_keys: List<Binding> = [
+  (:up, :up),
+  (:down, :down),
+  (:left, :widen),
+  (:right, :narrow),
+  (:char('k'), :up),
+  (:char('j'), :down),
+  (:char('h'), :widen),
+  (:char('l'), :narrow),
+]
+
+const trace_keys = Trait.all.map(part => (Key.char(Char(u8('1' + Int(part)))), Action.trace(part)))
+
+const arranging_keys: List<Binding> = [
+  (:enter, :pick_up),
+  (:char(' '), :pick_up),
+  (:char('s'), :swap),
+  (:char('d'), :dig),
+  (:char('u'), :undo),
+  (:char('f'), :offer_finish),
+]
+
+const holding_keys: List<Binding> = [(:enter, :drop), (:char(' '), :drop), (:escape, :cancel)]
+
+pub fn bindings(mode: Mode) -> List<Binding> {
+  match mode {
+    :arranging => cursor_keys + trace_keys + arranging_keys
+    :holding(_) => cursor_keys + trace_keys + holding_keys
+    :confirming => [(:char('y'), :finish), (:char('n'), :cancel), (:escape, :cancel)]
+    :comparing => [(:char('n'), :next_puzzle)]
+  }
+}
+
+pub fn legend(mode: Mode) -> List<(Str, Str)> {
+  match mode {
+    :arranging => [
+      ("↑↓←→", "select"),
+      ("Enter", "pick up"),
+      ("s", "swap"),
+      ("d", "dig"),
+      ("u", "undo"),
+      ("f", "finish"),
+    ]
+    :holding(_) => [("↑↓←→", "select"), ("Enter", "drop"), ("Esc", "put back")]
+    :confirming => [("y", "finish"), ("n", "keep playing")]
+    :comparing => [("n", "next puzzle")]
+  }
+}
