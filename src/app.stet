@@ -10,6 +10,7 @@ pub type Mode =
   | holding(Cursor)  // a branch stays where it is, while the cursor chooses its new sister
   | confirming       // the player has asked to finish
   | comparing        // the game is over, and both trees are shown
+  | exploring        // the game is over, and the hidden history is on the board
 
 // `notice` answers the last key.
 pub type App {
@@ -39,14 +40,16 @@ pub type Action =
   | trace(Trait)
   | offer_finish
   | finish
+  | explore
+  | compare
   | next_puzzle
 
 pub fn App.act(edit self, action: Action) {
   @notice = ""
   match action {
-    :up => @cursor.step(@game.tree, -1, @held_fossils())
-    :down => @cursor.step(@game.tree, 1, @held_fossils())
-    :widen => @cursor.widen(@game.tree)
+    :up => @cursor.step(@shown_tree(), -1, @held_fossils())
+    :down => @cursor.step(@shown_tree(), 1, @held_fossils())
+    :widen => @cursor.widen(@shown_tree())
     :narrow => @cursor.narrow()
     :pick_up => @pick_up()
     :drop => @drop()
@@ -57,11 +60,17 @@ pub fn App.act(edit self, action: Action) {
     :trace(part) => @traced = if @traced == part { none } else { some(part) }
     :offer_finish => @mode = :confirming
     :finish => @finish()
+    :explore => @explore()
+    :compare => @mode = :comparing
     :next_puzzle => self = App.new(@game.number +% 1)
   }
 }
 
-pub fn App.selected_route(self) -> List<Side> { @cursor.route(@game.tree) }
+pub fn App.shown_tree(self) -> Tree {
+  if @mode is :exploring { @real_tree() } else { @game.tree }
+}
+
+pub fn App.selected_route(self) -> List<Side> { @cursor.route(@shown_tree()) }
 
 pub fn App.held_route(self) -> List<Side>? {
   if @mode is :holding(held) { held.route(@game.tree) } else { none }
@@ -136,6 +145,11 @@ fn App.undo(edit self) {
 fn App.finish(edit self) {
   @game.finish()
   @mode = :comparing
+}
+
+fn App.explore(edit self) {
+  @mode = :exploring
+  @cursor = Cursor { fossil: @real_tree().fossils()[0] }
 }
 
 // Returns the hidden history's tree, turned to match the player's.

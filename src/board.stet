@@ -4,7 +4,7 @@ import ./ancestry { Ancestry }
 import ./branches { Look }
 import ./changes
 import ./cursor { Cursor }
-import ./fossil { Fossil, Fossils, Layer, Trait, layer_count }
+import ./fossil { Form, Fossils, Layer, Trait, layer_count }
 import ./gaps
 import ./page
 import ./tree { FossilId, Side, Tree, fossil_count }
@@ -20,6 +20,12 @@ pub data Board {
   cursor: Cursor,
   held: List<Side>? = none,
   traced: Trait? = none,
+  real_fossils: Fossils? = none,  // these fill in the unknown traits of the hidden history
+}
+
+// Returns a fossil's form if that's known, or has been revealed.
+pub fn Board.form(self, id: FossilId, part: Trait) -> Form? {
+  if @real_fossils is some(real) { real[id].form(part) } else { @fossils[id].form(part) }
 }
 
 pub fn Board.draw(self, edit frame: Frame) {
@@ -32,7 +38,7 @@ pub fn Board.draw(self, edit frame: Frame) {
   for position, id in @tree.fossils() {
     row = place.row(position)
     @draw_name(edit frame, row, id)
-    draw_traits(edit frame, row, @fossils[id])
+    @draw_traits(edit frame, row, id)
     draw_rock(edit frame, row, starts[id], @fossils[id].layer)
   }
 
@@ -76,6 +82,12 @@ fn trait_column(part: Trait) -> Int {
 fn layer_column(layer: Layer) -> Int { rock_column + 2 * (layer - 1) }
 
 fn Board.draw_headings(self, edit frame: Frame, row: Int) {
+  frame.put(
+    1,
+    row,
+    if @real_fossils is none { "Your tree" } else { "The hidden history" },
+    page.strong,
+  )
   frame.put(name_column, row - 1, "trace:", page.muted)
   for part in Trait.all {
     frame.put(trait_column(part), row - 1, "{Int(part) + 1}", page.muted)
@@ -86,11 +98,15 @@ fn Board.draw_headings(self, edit frame: Frame, row: Int) {
   for layer in 1..=layer_count { frame.put(layer_column(layer), row, "{layer}", page.strong) }
 }
 
-fn draw_traits(edit frame: Frame, row: Int, found: Fossil) {
+fn Board.draw_traits(self, edit frame: Frame, row: Int, id: FossilId) {
   for part in Trait.all {
-    match found.form(part) {
-      none => frame.put(trait_column(part), row, "?", page.strong)
-      some(form) => frame.put(trait_column(part), row, part.word(form), page.form_style(form))
+    column = trait_column(part)
+    match @form(id, part) {
+      none => frame.put(column, row, "?", page.strong)
+      some(form) if @fossils[id].form(part) is none => {
+        frame.put(column, row, part.word(form).upper_ascii(), page.form_style(form))
+      }
+      some(form) => frame.put(column, row, part.word(form), page.form_style(form))
     }
   }
 }

@@ -34,7 +34,8 @@ pub fn bindings(mode: Mode) -> List<Binding> {
     :arranging => cursor_keys + trace_keys + arranging_keys
     :holding(_) => cursor_keys + trace_keys + holding_keys
     :confirming => [(:char('y'), :finish), (:char('n'), :cancel), (:escape, :cancel)]
-    :comparing => [(:char('n'), :next_puzzle)]
+    :comparing => [(:tab, :explore), (:char('n'), :next_puzzle)]
+    :exploring => cursor_keys + trace_keys + [(:tab, :compare), (:char('n'), :next_puzzle)]
   }
 }
 
@@ -50,6 +51,7 @@ pub fn legend(mode: Mode) -> List<(Str, Str)> {
     ]
     :holding(_) => [("↑↓←→", "select"), ("Enter", "drop"), ("Esc", "put back")]
     :confirming => [("y", "finish"), ("n", "keep playing")]
-    :comparing => [("n", "next puzzle")]
+    :comparing => [("Tab", "explore the history"), ("n", "next puzzle")]
+    :exploring => [("↑↓←→", "select"), ("Tab", "compare the trees"), ("n", "next puzzle")]
   }
 }

@@ -1,10 +1,11 @@
 // Draws the selected creature from its traits, with a caption, in the left of the panel.
 import extra/tui { Frame }
 import ./ancestry { Ancestry }
+import ./board { Board }
 import ./fossil { Form, Fossils, Trait }
 import ./gaps
 import ./page
-import ./tree { Side, Tree }
+import ./tree { Tree }
 
 const caption_column = 24
 
@@ -23,22 +24,19 @@ table art(part: Trait) -> Art {
 }
 
 // A fossil is drawn as it was found, and an ancestor as the tree suggests that it was.
-pub fn draw(edit frame: Frame, whole: Tree, fossils: Fossils, route: [Side]) {
+pub fn draw(edit frame: Frame, shown: Board) {
+  route = shown.cursor.route(shown.tree)
   top = page.panel_top(frame)
-  branch = whole.branch(route)
-  ancestry = Ancestry(whole, fossils)
+  branch = shown.tree.branch(route)
+  ancestry = Ancestry(shown.tree, shown.fossils)
   for row, line in body { frame.put(0, top + row, line, page.plain) }
   for part in Trait.all {
-    form = if branch is :tip(id) {
-      fossils[id].form(part)
-    } else {
-      some(ancestry.form(route, part))
-    }
+    form = if branch is :tip(id) { shown.form(id, part) } else { some(ancestry.form(route, part)) }
 
     draw_part(edit frame, top, art(part), form)
   }
 
-  for row, line in caption(branch, fossils, ancestry.changed(route)) {
+  for row, line in caption(branch, shown.fossils, ancestry.changed(route)) {
     frame.put(caption_column, top + row, line, if row == 0 { page.strong } else { page.plain })
   }
 }

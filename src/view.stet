@@ -66,15 +66,16 @@ fn draw(edit frame: Frame, app: App) {
 
 fn draw_board(edit frame: Frame, app: App) {
   shown = Board {
-    tree: app.game.tree,
+    tree: app.shown_tree(),
     fossils: app.game.fossils,
     cursor: app.cursor,
     held: app.held_route(),
     traced: app.traced,
+    real_fossils: app.game.revealed()?.fossils,
   }
 
   shown.draw(edit frame)
-  portrait.draw(edit frame, shown.tree, shown.fossils, app.selected_route())
+  portrait.draw(edit frame, shown)
 }
 
 fn hint(app: App) -> Text {
@@ -83,6 +84,7 @@ fn hint(app: App) -> Text {
     :confirming if app.game.is_winning() => "This tree wins. Finish, and see the hidden history?"
     :confirming => "This tree would lose. Give up, and see the hidden history?"
     :comparing => "A family is all that descends from one fork. Thick ones are in both trees."
+    :exploring => "Traits in CAPITALS were never dug up, so they count for neither tree."
     :arranging if app.traced is some(part) => {
       "Tracing {part.name}: each 1 on the tree is a change. Press {Int(part) + 1} again to stop."
     }

@@ -23,7 +23,7 @@ fn after(keys: Str, start: App = first_puzzle) -> App {
 }
 
 fn selected(app: App) -> List<Int> {
-  app.game.tree.branch(app.selected_route()).fossils().map(id => Int(id))
+  app.shown_tree().branch(app.selected_route()).fossils().map(id => Int(id))
 }
 
 fn screen_of(take app: App, size: (Int, Int) = (80, 24)) -> Text {
@@ -34,7 +34,7 @@ fn screen_of(take app: App, size: (Int, Int) = (80, 24)) -> Text {
 test "the board shows the tree, the traits, the gaps and what each costs" {
   screen = screen_of(first_puzzle)
   expect screen.lines()[2..16].map(line => Text(line.trim_end())) == [
-    "                                shell spines eyes legs tail jaws 1 2 3 4 5 6 7 8",
+    " Your tree                      shell spines eyes legs tail jaws 1 2 3 4 5 6 7 8",
     "        ╭────┬━━━━1━━━━▸Abax    dome  long   many fins none fang · · ░░● · · · ·",
     "   ╭─3──┤    ╰────┬─1── Bryura  none  long   pair fins none fang · ░░● · · · · ·",
     "   │    │         ╰──── Corites none  ?      many ?    ?    fang · · ░░░░░░● · ·",
@@ -110,7 +110,7 @@ test "any keys leave a whole tree on screen, with its own score" (choices: List<
     events = session.active_events().filter(event => event is not :key(:char('q'), _))
     session.send_event(events[choice % events.size])
     screen = render(edit session, edit app).text()
-    for row, id in app.game.tree.fossils() {
+    for row, id in app.shown_tree().fossils() {
       expect screen.lines()[3 + row].contains(app.game.fossils[id].name)
     }
 
@@ -140,6 +140,19 @@ test "a tree that scores worse than the history loses, and can't be changed afte
   screen = screen_of(after("fy"))
   expect screen.contains("History wins.") and screen.contains("The hidden history")
   expect after("fyjjdsu\rj\r").game == after("fy").game
+}
+
+test "Tab puts the history on the board, with the traits that digs would have shown" {
+  screen = screen_of(after("fy\t"))
+  expect screen.contains("The hidden history")
+    and not screen.lines()[3..15].any(line => line.contains("?"))
+  expect marked_changes(after("fy\t")) == first_puzzle.game.target().changes
+
+  dug = screen_of(after("jjd")).lines()[5].cut_text("Corites").1 else panic("it's in the third row")
+  revealed =
+    screen.lines().first_where(line => line.contains("Corites none")) else panic("it's missing")
+  expect revealed.lower_ascii().contains(dug[..33]) and not revealed.contains(dug[..33])
+  expect screen_of(after("fy\thhh\t")) == screen_of(after("fy"))
 }
 
 test "n starts the next puzzle afresh" { expect after("jjd1fyn") == App.new(2) }
