@@ -58,7 +58,7 @@ fn draw_tree(
   frame.put(name_column + 6, place.top - 1, "layer", page.muted)
   branches.draw(edit frame, whole, place, route => {
     is_found = found.has(whole.branch(route).fossils().sorted())
-    Look { style: if is_found { page.good } else { page.plain }, is_heavy: is_found }
+    if is_found { Look { style: page.good, mark: "✓" } } else { Look {} }
   })
 
   for position, id in whole.fossils() {

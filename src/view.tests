@@ -192,5 +192,7 @@ test "a puzzle can be won from the keyboard" {
   }
 
   expect screen_of(after("f", app)).contains("This tree wins.")
-  expect screen_of(after("fy", app)).contains("You win!")
+  ending = screen_of(after("fy", app))
+  expect ending.contains("You win!") and ending.contains("You found 1 of the 10 real families.")
+  expect ending.lines()[3..15].sum(line => line.count("✓")) == 2
 }
