@@ -7,6 +7,7 @@ import ./tree { FossilId, Side, Tree }
 
 pub type Mode =
   | arranging
+  | reading_help
   | holding(Cursor)  // a branch stays where it is, while the cursor chooses its new sister
   | confirming       // the player has asked to finish
   | comparing        // the game is over, and both trees are shown
@@ -38,6 +39,7 @@ pub type Action =
   | dig
   | undo
   | trace(Trait)
+  | open_help
   | offer_finish
   | finish
   | explore
@@ -58,6 +60,7 @@ pub fn App.act(edit self, action: Action) {
     :dig => @dig()
     :undo => @undo()
     :trace(part) => @traced = if @traced == part { none } else { some(part) }
+    :open_help => @mode = :reading_help
     :offer_finish => @mode = :confirming
     :finish => @finish()
     :explore => @explore()

@@ -25,6 +25,7 @@ const arranging_keys: List<Binding> = [
   (:char('d'), :dig),
   (:char('u'), :undo),
   (:char('f'), :offer_finish),
+  (:char('?'), :open_help),
 ]
 
 const holding_keys: List<Binding> = [(:enter, :drop), (:char(' '), :drop), (:escape, :cancel)]
@@ -32,6 +33,7 @@ const holding_keys: List<Binding> = [(:enter, :drop), (:char(' '), :drop), (:esc
 pub fn bindings(mode: Mode) -> List<Binding> {
   match mode {
     :arranging => cursor_keys + trace_keys + arranging_keys
+    :reading_help => [Key.enter, :char(' '), :escape, :char('?')].map(key => (key, Action.cancel))
     :holding(_) => cursor_keys + trace_keys + holding_keys
     :confirming => [(:char('y'), :finish), (:char('n'), :cancel), (:escape, :cancel)]
     :comparing => [(:tab, :explore), (:char('n'), :next_puzzle)]
@@ -48,7 +50,9 @@ pub fn legend(mode: Mode) -> List<(Str, Str)> {
       ("d", "dig"),
       ("u", "undo"),
       ("f", "finish"),
+      ("?", "help"),
     ]
+    :reading_help => [("Enter", "play")]
     :holding(_) => [("↑↓←→", "select"), ("Enter", "drop"), ("Esc", "put back")]
     :confirming => [("y", "finish"), ("n", "keep playing")]
     :comparing => [("Tab", "explore the history"), ("n", "next puzzle")]

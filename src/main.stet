@@ -38,6 +38,7 @@ fn run_on_screen(edit app: App) -> ui.Ending {
 fn main() -> u8 {
   options = cli.read<Options>("fossils") catch e { return cli.report(e) }
   var app = App.new(options.puzzle else u64(Random.below(random_puzzles)))
+  app.act(:open_help)
   ending = run_on_screen(edit app) catch e {
     return io.report(1, "fossils: can't use the terminal: {e}")
   }

@@ -5,6 +5,7 @@ import ./app { App }
 import ./board { Board }
 import ./comparison
 import ./controls
+import ./help
 import ./page
 import ./portrait
 import ./scoreboard
@@ -43,6 +44,9 @@ fn draw(edit frame: Frame, app: App) {
   game = app.game
   digs = game.digs_left.with_noun("dig", "digs")
   page.draw_title(edit frame, "Puzzle {game.number}   {digs} left")
+  page.draw_keys(edit frame, controls.legend(app.mode) + [("q", "quit")])
+  if app.mode is :reading_help { return help.draw(edit frame) }
+
   if app.mode is :comparing {
     comparison.draw(edit frame, game, app.real_tree())
   } else {
@@ -60,8 +64,6 @@ fn draw(edit frame: Frame, app: App) {
   } else {
     page.draw_message(edit frame, app.notice, page.strong)
   }
-
-  page.draw_keys(edit frame, controls.legend(app.mode) + [("q", "quit")])
 }
 
 fn draw_board(edit frame: Frame, app: App) {
@@ -90,6 +92,7 @@ fn hint(app: App) -> Text {
     }
     :arranging if app.game.is_winning() =>
       "Press f to finish, or keep looking for the real families."
-    :arranging => "↑↓ choose a fossil, and ← takes in its relatives. Enter picks the branch up."
+    :arranging | :reading_help =>
+      "↑↓ choose a fossil, and ← takes in its relatives. Enter picks the branch up."
   }
 }

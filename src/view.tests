@@ -110,6 +110,11 @@ test "any keys leave a whole tree on screen, with its own score" (choices: List<
     events = session.active_events().filter(event => event is not :key(:char('q'), _))
     session.send_event(events[choice % events.size])
     screen = render(edit session, edit app).text()
+    if app.mode is :reading_help {
+      expect screen.contains("A tie wins.")
+      continue
+    }
+
     for row, id in app.shown_tree().fossils() {
       expect screen.lines()[3 + row].contains(app.game.fossils[id].name)
     }
@@ -195,4 +200,13 @@ test "a puzzle can be won from the keyboard" {
   ending = screen_of(after("fy", app))
   expect ending.contains("You win!") and ending.contains("You found 1 of the 10 real families.")
   expect ending.lines()[3..15].sum(line => line.count("✓")) == 2
+}
+
+test "? shows the rules, and leaves the game as it was" {
+  expect screen_of(after("?")).contains("A tie wins.")
+  expect after(each("?\r", "??", "?jdsf ")) == first_puzzle
+}
+
+test "the last row has room for every key" {
+  expect screen_of(after(each("", "?", "\r", "f", "fy", "fy\t"))).lines()[23].contains("q quit")
 }

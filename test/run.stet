@@ -1,6 +1,5 @@
 // Types into the built program, PROGRAM, on a terminal of its own, and checks what it draws.
-//
-// Keep this to starting, a key or two and quitting. Test whole screens with a ui.Session.
+// It wins one game, starts the next and quits.
 import exec
 import net
 import settings
@@ -25,10 +24,29 @@ fn main() {
     input_permit: exec.any_input(),
   }
 
-  :started(child) = exec.start(program, options) else panic("it didn't start")
+  :started(child) = exec.start("{program} 1", options) else panic("it didn't start")
   terminal = Exec.stream(child, :input) else panic("it has no terminal")
   var screen = tui.Pane.new(80, 24, 0)
-  wait_for(terminal, edit screen, "Missing Fossils")
+  wait_for(terminal, edit screen, "A tie wins.")
+  terminal.add("\r".bytes)
+  wait_for(terminal, edit screen, "24 points too many")
+
+  // One dig and five moves win puzzle 1.
+  for keys in [
+    "jjd",
+    "jjh\rjjjjjjjjj\r",
+    "jjjj\rjjjjhhh\r",
+    "jjjh\rjjjj\r",
+    "jjjjjjjjjh\rjjjjj\r",
+    "jjjj\rjjhh\r",
+    "fy",
+  ] {
+    terminal.add(keys.bytes)
+  }
+
+  wait_for(terminal, edit screen, "You win!")
+  terminal.add("n".bytes)
+  wait_for(terminal, edit screen, "Puzzle 2")
   terminal.add("q".bytes)
 
   // Read to the end, since it can't end while the terminal's buffer is full.
