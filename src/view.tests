@@ -1,4 +1,5 @@
 // A Session runs the view with no terminal.
+import random
 import ./score
 import ./tree
 
@@ -103,10 +104,11 @@ test "d fills in a fossil, or says why it can't" {
   expect screen_of(after("jjdjjjdjdjd")).contains("There are no digs left.")
 }
 
-test "any keys leave a whole tree on screen, with its own score" (choices: List<u8>) {
+// Presses the chosen ones of the keys that work, and checks the screen after each.
+fn check_keys(choices: [u8]) {
   var app = first_puzzle, session = ui.Session.new((80, 24))
   _ = render(edit session, edit app)
-  for choice in choices.first_items(100) {
+  for choice in choices {
     events = session.active_events().filter(event => event is not :key(:char('q'), _))
     session.send_event(events[choice % events.size])
     screen = render(edit session, edit app).text()
@@ -119,15 +121,33 @@ test "any keys leave a whole tree on screen, with its own score" (choices: List<
       expect screen.lines()[3 + row].contains(app.game.fossils[id].name)
     }
 
+    // What's drawn on the board is counted separately from the score, and has to agree with it.
+    if app.mode is not :comparing {
+      shown = score.of(app.shown_tree(), app.game.fossils)
+      expect screen.count("░░") == shown.gaps
+      expect app.traced is not none or marked_in(screen) == shown.changes
+    }
+
     expect screen.lines()[18].trim_end().ends_with(" {app.game.score().points()}")
   }
 }
 
+test "any keys leave a whole tree on screen, with its own score" (choices: List<u8>) {
+  check_keys(choices.first_items(100))
+}
+
+test "so does a long session, over several games" {
+  var rng = random.new(1)
+  check_keys(rng.bytes(2000))
+}
+
 // Adds up the digits that are drawn on the branches.
-fn marked_changes(app: App) -> Int {
-  rows = screen_of(app).lines()[3..15].map(line => line.char_list())
+fn marked_in(screen: Str) -> Int {
+  rows = screen.lines()[3..15].map(line => line.char_list())
   rows.sum(row => row[..23].sum(char => Int(char.to_digit(10) else 0)))
 }
+
+fn marked_changes(app: App) -> Int { marked_in(screen_of(app)) }
 
 test "the branches are marked with every change, or with just one trait's" {
   expect marked_changes(first_puzzle) == 19
