@@ -22,10 +22,13 @@ const random_puzzles = 1_000_000
 // How long the program has to finish after a signal such as SIGTERM.
 const time_to_stop = 5s
 
+// The game only reads single keys, so Esc and a quick second key are two of them.
+const input_options = ui.Options { uses_mouse: false, uses_alt: false }
+
 // Takes over the terminal, runs the view until it ends, and then puts the terminal back.
 fn run_on_screen(edit app: App) -> ui.Ending {
   (ending, received) = terminal.full_screen(time_to_stop, screen => with ScreenIo = screen.io() {
-    ui.run(edit app, (edit draft, edit provider) => with ui.View = edit provider {
+    ui.run(edit app, input_options, (edit draft, edit provider) => with ui.View = edit provider {
       view.show(edit draft)
     })
   })

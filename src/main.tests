@@ -40,3 +40,9 @@ test "a puzzle's number has to be a whole number" {
   Env.arguments = [each("-1", "seven", "18446744073709551616")]
   expect main() == 2 and Terminal.mode is :normal
 }
+
+test "Esc and a quick second key are read as two keys" {
+  run_as_written()
+  Stdin.after(1s, "\x1bq")
+  expect main() == 0
+}
