@@ -1,5 +1,4 @@
 // Invents the hidden history: a family that splits and changes as the rock is laid down.
-import arrays
 import random { Rng }
 import ./fossil { Form, Fossil, Fossils, Layer, Trait, layer_count, trait_count }
 import ./score
@@ -20,7 +19,7 @@ const name_ends = ["odon", "ites", "ella", "opus", "aris", "ina", "ax", "ura"]
 
 const min_layers_used = 6
 
-// About one history in a thousand makes a good puzzle, and finding one takes some 30 ms.
+// About one history in a thousand makes a good puzzle, and finding one takes a few milliseconds.
 pub fn invent(edit rng: Rng) -> History {
   loop {
     history = evolve(edit rng)
@@ -50,7 +49,7 @@ fn descend(creature: Creature, ids: [FossilId], edit fossils: Fossils, edit rng:
 
   if ids is [id] {
     fossils[id].layer = creature.layer
-    fossils[id].traits = arrays.map(creature.forms, form => some(form))
+    for at, form in creature.forms { fossils[id].traits[at] = some(form) }
     return :tip(id)
   }
 
