@@ -64,8 +64,6 @@ fn damaged(whole: Fossils, edit rng: Rng) -> Fossils {
     invariant is_part_of(fossils, whole)
 
     for at in rng.sample(List.filled_by(trait_count, at => at), losses[rank]) {
-      invariant is_part_of(fossils, whole)
-
       fossils[id].traits[at] = none
     }
   }

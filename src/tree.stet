@@ -70,6 +70,8 @@ pub fn Tree.swapped(self, route: [Side]) -> Tree {
   claim every id: FossilId { copies(result, id) == copies(self, id) }
 
   :fork(upper, lower) = self else panic("the route doesn't lead to a fork")
+
+  // The side that the route passes by is left as it was.
   proof is_own_family(upper)
   proof is_own_family(lower)
   match route.first() {
