@@ -32,6 +32,11 @@ pub type Game {
     if (old self).is_finished { self == old self }
   }
 
+  // A dig is spent just when the player learns something.
+  claim every method {
+    (@digs_left == (old self).digs_left) == (@fossils == (old self).fossils)
+  }
+
 // Whether `whole` says all that `part` does about each fossil.
 pub spec fn is_part_of(part: Fossils, whole: Fossils) -> Bool {
   every id in 0..fossil_count {

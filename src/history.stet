@@ -4,9 +4,15 @@ import ./fossil { Form, Fossil, Fossils, Layer, Trait, layer_count, trait_count 
 import ./score
 import ./tree { FossilId, Tree, copies, fossil_count }
 
-// Its fossils have all of their traits.
 pub type History { pub readonly tree: Tree, pub readonly fossils: Fossils }
   claim tree.is_complete(@tree)
+  claim has_every_trait(@fossils)
+
+pub spec fn has_every_trait(fossils: Fossils) -> Bool {
+  every id in 0..fossil_count {
+    every at in 0..trait_count { fossils[id].traits[at] is not none }
+  }
+}
 
 // A living creature, whose forms are in the order of `Trait.all`.
 type Creature { forms: [Form; trait_count], layer: Layer }
@@ -28,7 +34,8 @@ pub fn invent(edit rng: Rng) -> History {
 }
 
 fn evolve(edit rng: Rng) -> History {
-  var fossils: Fossils = [Fossil { name: "", layer: 1, traits: [none; trait_count] }; fossil_count]
+  blank = Fossil { name: "", layer: 1, traits: [some(Form.absent); trait_count] }
+  var fossils: Fossils = [blank; fossil_count]
   for id, edit found in fossils {
     found.name = "{name_starts[id]}{name_ends[rng.below(name_ends.size)]}"
   }
@@ -46,6 +53,7 @@ fn evolve(edit rng: Rng) -> History {
 // Grows a creature's family until it has left the fossils in `ids`, and fills those in.
 fn descend(creature: Creature, ids: [FossilId], edit fossils: Fossils, edit rng: Rng) -> Tree {
   claim every id: FossilId { copies(result, id) == ids.count_of(id) }
+  claim if has_every_trait(old fossils) { has_every_trait(fossils) }
 
   if ids is [id] {
     fossils[id].layer = creature.layer
