@@ -13,3 +13,15 @@
 5. However I move the branches, every fossil is on my tree exactly once.
 6. I never get more digs than I started with, and never lose one for nothing.
 7. The gap count is the shortest that the tree on screen allows.
+
+## Other rules
+- Any form of a trait can become any other in one change, and losing a part costs the same as gaining one. No form is assumed for the first ancestor.
+- Fossils are always tips, never each other's ancestors. The time before the oldest fossil isn't a gap.
+- Where several accounts need equally few changes, the digits and the ancestors' portraits show one of them.
+- With every trait known, no two fossils are alike, and no single move improves on the hidden history. Another tree may still beat it.
+- Neither the starting tree nor the fossils lined up by age wins a new puzzle.
+- A winning tree doesn't end the game until the player finishes. Finishing asks first, and is final. Quitting doesn't ask.
+- Undo doesn't give a dig back.
+- Traits that were never dug up are shown with the revealed history, and count for neither tree.
+- With a fork selected, a dig is for the fossil that ▸ points at.
+- In a terminal that's too small, the game waits, and only quitting works.
