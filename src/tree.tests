@@ -1,3 +1,4 @@
+import ./model
 import ./samples { random_tree, tree_of }
 
 test "a swap turns over just the fork that it names" {
@@ -34,6 +35,17 @@ test "a moved branch is whole, and is the sister of its destination" (seed: u64,
       and upper.fossils() == destination
       and lower == cutting
   })
+}
+
+test "every move matches the model's, and so leaves the other branches alone" (seed: u64) {
+  tree = random_tree(7, seed)
+  expect tree.routes().map(route => tree.branch(route)) == model.branches_of(tree)
+  for from in tree.routes() {
+    for to in tree.routes() {
+      moved = if is_within(to, from) { none } else { some(tree.moved(from, to)) }
+      expect moved == model.after_move(tree, tree.branch(from), tree.branch(to))
+    }
+  }
 }
 
 test "a family is the fossils below a fork, other than the root" {
