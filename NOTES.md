@@ -19,7 +19,7 @@
 - Fossils are always tips, never each other's ancestors. The time before the oldest fossil isn't a gap.
 - Where several accounts need equally few changes, the digits and the ancestors' portraits show one of them.
 - With every trait known, no two fossils are alike, and no single move improves on the hidden history. Another tree may still beat it.
-- Neither the starting tree nor the fossils lined up by age wins a new puzzle.
+- Neither the starting tree nor the fossils lined up by age wins a new puzzle, in whatever order those of one layer come.
 - A winning tree doesn't end the game until the player finishes. Finishing asks first, and is final. Quitting doesn't ask.
 - Undo doesn't give a dig back.
 - Traits that were never dug up are shown with the revealed history, and count for neither tree.

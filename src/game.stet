@@ -86,11 +86,20 @@ fn balanced(ids: [FossilId]) -> Tree {
 
 // Whether the player has to do better than leave the tree alone, or line the fossils up by age.
 fn Game.needs_thought(self) -> Bool {
-  youngest_first = tree.all_ids().sorted_by(id => -@fossils[id].layer)
-  var ladder = Tree.tip(youngest_first[0])
-  for id in youngest_first[1..] { ladder = :fork(:tip(id), ladder) }
+  target = @target().points()
+  not @is_winning()
+    and ladders(tree.all_ids(), @fossils)
+      .all(ladder => score.of(ladder, @fossils).points() > target)
+}
 
-  not @is_winning() and score.of(ladder, @fossils).points() > @target().points()
+// Returns every tree on which these fossils branch off one at a time, from the oldest to the
+// youngest. There are several, as those that share a layer can come in any order.
+fn ladders(ids: [FossilId], fossils: Fossils) -> List<Tree> {
+  if ids is [id] { return [:tip(id)] }
+  deepest = ids.map(id => fossils[id].layer).min()
+  ids.filter(id => fossils[id].layer == deepest).flat_map(first => {
+    ladders(ids.filter(id => id != first), fossils).map(rest => Tree.fork(:tip(first), rest))
+  })
 }
 
 pub fn Game.score(self) -> Score { score.of(@tree, @fossils) }

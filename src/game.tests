@@ -1,3 +1,5 @@
+import ./model
+
 fn damaged_ids(game: Game) -> List<FossilId> {
   tree.all_ids().filter(id => game.fossils[id].traits.has(none))
 }
@@ -8,6 +10,36 @@ test "a new puzzle isn't won, and has more damaged fossils than digs" {
   expect damaged_ids(game).size == 6 and game.digs_left == 3
   expect game.fossils.sum(found => found.traits.count(form => form is none)) == 14
   expect game == Game.new(game.number)
+}
+
+// Returns every way to list these fossils from the oldest to the youngest.
+fn orders_by_age(ids: [FossilId], fossils: Fossils) -> List<List<FossilId>> {
+  if ids.is_empty() { return [[]] }
+  oldest = ids.filter(id => ids.all(other => fossils[id].layer <= fossils[other].layer))
+  oldest.flat_map(first => {
+    orders_by_age(ids.filter(id => id != first), fossils).map(rest => [first] + rest)
+  })
+}
+
+// Returns the tree on which the fossils branch off one at a time.
+fn ladder_of(order: [FossilId]) -> Tree {
+  if order is [id] { :tip(id) } else { :fork(:tip(order[0]), ladder_of(order[1..])) }
+}
+
+fn check_needs_thought(game: Game) {
+  target = model.points(game.truth.tree, game.fossils)
+  expect model.points(game.tree, game.fossils) > target
+  for order in orders_by_age(tree.all_ids(), game.fossils) {
+    expect model.points(ladder_of(order), game.fossils) > target
+  }
+}
+
+test "neither the starting tree nor any line-up by age wins a new puzzle" (number: u64) {
+  check_needs_thought(Game.new(number))
+}
+
+test "nor does a line-up that reorders the fossils of one layer" {
+  check_needs_thought(Game.new(each(0, 2, 7, 11, 16, 21)))
 }
 
 test "three digs show what really lived, and a fourth is refused" {
