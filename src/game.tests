@@ -12,6 +12,18 @@ test "a new puzzle isn't won, and has more damaged fossils than digs" {
   expect game == Game.new(game.number)
 }
 
+// People pass numbers on, so a change that deals other puzzles should be a deliberate one.
+test "a number gives the puzzle that it gave before" {
+  (number, layers, points) = each(
+    (0, [4, 8, 3, 6, 7, 7, 3, 4, 3, 8, 6, 5], 57),
+    (1, [4, 3, 6, 2, 7, 7, 8, 2, 6, 7, 5, 5], 58),
+    (2, [4, 7, 6, 4, 2, 6, 8, 5, 3, 2, 4, 4], 52),
+  )
+
+  game = Game.new(u64(number))
+  expect game.fossils.map(found => Int(found.layer)) == layers and game.target().points() == points
+}
+
 // Returns every way to list these fossils from the oldest to the youngest.
 fn orders_by_age(ids: [FossilId], fossils: Fossils) -> List<List<FossilId>> {
   if ids.is_empty() { return [[]] }

@@ -1,3 +1,5 @@
+import ./model
+
 fn invented(seed: Int) -> History {
   var rng = random.new(seed)
   invent(edit rng)
@@ -20,4 +22,31 @@ test "a history that one move would improve is passed over" {
   youngest = history.fossils.find_max_by(found => found.layer) else panic("there are no fossils")
   route = history.tree.route_to(youngest) else panic("it isn't on the tree")
   expect not History { ..history, tree: history.tree.moved(route, []) }.is_hard_to_beat()
+}
+
+test "no two fossils are alike, and no single move improves on a history" (seed: u32) {
+  history = invented(seed)
+  expect Set.of(history.fossils.map(found => found.traits)).size == 12
+
+  points = model.points(history.tree, history.fossils)
+  branches = model.branches_of(history.tree)
+  for cutting in branches {
+    for moved in branches.filter_map(target => model.after_move(history.tree, cutting, target)) {
+      expect model.points(moved, history.fossils) >= points
+    }
+  }
+}
+
+// Names and the starting tree both follow the ids. By chance, 11 of the 66 pairs are neighbors.
+test "sisters have neighboring ids no more often than chance would give" {
+  var rng = random.new(1), sisters = 0, neighbors = 0
+  for _ in 0..500 {
+    for branch in model.branches_of(evolve(edit rng).tree) {
+      :fork(:tip(a), :tip(b)) = branch else continue
+      sisters += 1
+      if (a - b).abs() == 1 { neighbors += 1 }
+    }
+  }
+
+  expect sisters / 7 < neighbors < sisters / 5
 }
