@@ -1,4 +1,6 @@
-import ./samples { tree_of }
+import ./model
+import ./reader { Sheet }
+import ./samples { random_tree, tree_of }
 
 fn drawn(text: Str, spacing: Int, look: fn([Side]) -> Look) -> List<Text> {
   var frame = Frame.new((width, 24))
@@ -33,4 +35,34 @@ test "a branch can be heavy and marked, and the tips spread out" {
 test "the tallest tree just fits" {
   lines = drawn("*a*b*c*d*e*f*g*h*i*j*kl", 1, _ => Look {})
   expect lines[0] == "─┬─────────────────────" and lines[11] == "                     ╰─"
+}
+
+// Marks each branch with the length of its route, and makes the lower sisters heavy.
+fn check_reads_back(whole: Tree, spacing: Int) {
+  var frame = Frame.new((width + 2, 23))
+  draw(edit frame, whole, Place { left: 0, top: 0, spacing }, route => {
+    Look { is_heavy: route.last() == :lower, mark: "{route.size % 10}" }
+  })
+
+  for position, id in model.tips(whole) {
+    frame.put(width + 1, position * spacing, "{Char(u8('A' + id))}", Style {})
+  }
+
+  drawing = Sheet(frame).drawing(0, 22, 0, width)
+  expect drawing.tree == whole
+  for route in whole.routes() {
+    limb =
+      drawing.limbs.first_where(limb => limb.branch == whole.branch(route)) else panic("it's lost")
+    expect limb.mark == "{route.size % 10}"
+    expect limb.is_heavy is none or limb.is_heavy == (route.last() == :lower)
+  }
+}
+
+test "any tree can be read back from its lines" (seed: u64) {
+  check_reads_back(random_tree(fossil_count, seed), each(1, 2))
+}
+
+test "so can the tallest trees" {
+  text = each("*a*b*c*d*e*f*g*h*i*j*kl", "***********abcdefghijkl", "*a**c**e**g**i**kljhfdb")
+  check_reads_back(tree_of(text), each(1, 2))
 }
