@@ -17,6 +17,28 @@ pub fn Sheet.new(frame: Frame) -> Sheet {
 
 pub fn Sheet.at(self, row: Int, column: Int) -> Cell { @cells[row].get(column) else Cell {} }
 
+pub fn Sheet.text(self, row: Int, column: Int, size: Int) -> Text {
+  var text = ""
+  for at in column..column + size { text.push_char(@at(row, at).char) }
+  text
+}
+
+// Returns all of a row from this column on.
+pub fn Sheet.rest(self, row: Int, column: Int) -> Text {
+  @text(row, column, @cells[row].size - column).trim_end()
+}
+
+pub fn Sheet.word(self, row: Int, column: Int) -> Text { @text(row, column, 12).cut(' ').0 }
+
+// Returns the row and column where `text` first appears, in row `top` or below it.
+pub fn Sheet.find(self, text: Str, top: Int = 0) -> (Int, Int) {
+  for row in top..@cells.size {
+    if @rest(row, 0).cut_text(text) is (before, some(_)) { return (row, before.char_count()) }
+  }
+
+  panic("the screen doesn't show {text}")
+}
+
 // The line that leads to a branch, and what's written on it. `is_heavy` is none if the mark covers
 // all of the line.
 pub data Limb { branch: Tree, mark: Text, is_heavy: Bool?, style: Style }
@@ -101,4 +123,62 @@ fn Pen.tip(edit self, row: Int, column: Int) -> Tree {
   id = FossilId.of(Int(@sheet.at(row, column).char) - 'A') else panic("a line leads to no fossil")
   @labels.push(Label { id, row, column })
   :tip(id)
+}
+
+// One fossil's row. `pointer` is what stands before the name, and `rock` is what's under the
+// layers.
+pub data Entry {
+  id: FossilId,
+  pointer: Char,
+  name: Text,
+  is_highlighted: Bool,
+  words: List<Text>,
+  rock: Text,
+}
+
+// What the board shows. `entries` runs from top to bottom.
+pub data Listing {
+  heading: Text,
+  drawing: Drawing,
+  entries: List<Entry>,
+  change_counts: List<Int>,
+  gaps: Int,
+}
+
+fn number(text: Str) -> Int { text.to_int() else panic("{text} isn't a number") }
+
+pub fn Sheet.listing(self) -> Listing {
+  (top, rock_column) = @find("1 2 3 4 5 6 7 8")
+  (bottom, name_column) = @find("changes", top)
+  columns = ["shell", "spines", "eyes", "legs", "tail", "jaws"].map(name => @find(name, top).1)
+  drawing = @drawing(top + 1, bottom - 1, 0, name_column - 1)
+  for row in top + 1..bottom {
+    expect drawing.labels.any(label => label.row == row) or @rest(row, name_column - 1).is_empty()
+  }
+
+  entries = drawing.labels.map(label => Entry {
+    id: label.id,
+    pointer: @at(label.row, name_column - 1).char,
+    name: @word(label.row, name_column),
+    is_highlighted: @at(label.row, name_column).style.reverse,
+    words: columns.map(column => @word(label.row, column)),
+    rock: @rest(label.row, rock_column),
+  })
+
+  Listing {
+    heading: @text(top, 0, name_column).trim(),
+    drawing,
+    entries,
+    change_counts: columns.map(column => number(@word(bottom, column))),
+    gaps: number(@rest(bottom, rock_column).trim_prefix("gaps ")),
+  }
+}
+
+pub fn Listing.limb(self, branch: Tree) -> Limb {
+  @drawing.limbs.first_where(limb => limb.branch == branch) else panic("that branch isn't drawn")
+}
+
+// Returns the number of changes that are marked on a line.
+pub fn Limb.count(self) -> Int {
+  if @mark.is_empty() { 0 } else { number(@mark) }
 }

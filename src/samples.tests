@@ -49,10 +49,11 @@ pub fn fossils_of(shells: Str = "", layers: Str = "") -> Fossils {
   fossils
 }
 
-// Makes fossils with any layers and traits, of which about a quarter are unknown.
+// Makes fossils, named Aina to Lina, with any layers and traits. About a quarter are unknown.
 pub fn random_fossils(seed: u64) -> Fossils {
   var rng = random.stream(seed, 1), fossils = fossils_of()
-  for edit each_fossil in fossils {
+  for id, edit each_fossil in fossils {
+    each_fossil.name = "{Char(u8('A' + id))}ina"
     each_fossil.layer = rng.between(1, layer_count)
     for edit form in each_fossil.traits { form = Form.all.get(rng.below(4)) }
   }

@@ -1,0 +1,99 @@
+import ./model
+import ./reader { Listing, Sheet }
+import ./samples { random_fossils, random_tree }
+
+// For each trait, the words for its three forms.
+const words = [
+  ["none", "dome", "coil"],
+  ["none", "short", "long"],
+  ["none", "pair", "many"],
+  ["none", "feet", "fins"],
+  ["none", "whip", "fork"],
+  ["none", "beak", "fang"],
+]
+
+fn word_for(id: FossilId, at: Int, seen: Fossils, real: Fossils?) -> Text {
+  if seen[id].traits[at] is some(form) { return words[at][Int(form)] }
+  whole = real else return "?"
+  words[at][Int(whole[id].traits[at] else panic("a real fossil has every trait"))].upper_ascii()
+}
+
+// Checks that each row tells the truth about its fossil, and that the counts are those of the tree
+// that's drawn. Only the `seen` traits count.
+pub fn check_listing(listing: Listing, seen: Fossils, real: Fossils?, traced: Trait?) {
+  whole = listing.drawing.tree
+  expect model.tips(whole).sorted() == tree.all_ids()
+  expect listing.heading == if real is none { "Your tree" } else { "The hidden history" }
+
+  waits = model.gap_lengths(whole, seen)
+  for entry in listing.entries {
+    (layer, wait) = (seen[entry.id].layer, waits[entry.id])
+    expect entry.name == seen[entry.id].name
+    expect entry.words == List.filled_by(6, at => word_for(entry.id, at, seen, real))
+    expect entry.rock
+      == "{"· ".repeat(layer - wait - 1)}{"░░".repeat(wait)}●{" ·".repeat(8 - layer)}"
+  }
+
+  counts = model.change_counts(whole, seen)
+  marked = listing.drawing.limbs.sum(limb => limb.count())
+  expect listing.change_counts == counts and listing.gaps == waits.sum()
+  expect marked == if traced is some(part) { counts[Int(part)] } else { counts.sum() }
+}
+
+fn drawn(shown: Board, rows: Int) -> Listing {
+  var frame = Frame.new((80, rows))
+  shown.draw(edit frame)
+  Sheet(frame).listing()
+}
+
+fn random_board(seed: u64) -> Board {
+  Board {
+    tree: random_tree(fossil_count, seed),
+    fossils: random_fossils(seed),
+    cursor: Cursor { fossil: 0 },
+  }
+}
+
+test "any board reads back as its tree, its fossils and their counts" (seed: u64, traced: Trait?) {
+  shown = Board { ..random_board(seed), traced }
+  listing = drawn(shown, each(24, 35))
+  expect listing.drawing.tree == shown.tree
+  check_listing(listing, shown.fossils, none, traced)
+}
+
+test "revealed traits are shown in capitals, and aren't counted" (seed: u64, unseen: Form) {
+  shown = random_board(seed)
+  var real = shown.fossils
+  for edit found in real {
+    for edit form in found.traits { form = some(form else unseen) }
+  }
+
+  check_listing(
+    drawn(Board { ..shown, real_fossils: real }, each(24, 35)),
+    shown.fossils,
+    real,
+    none,
+  )
+}
+
+test "a traced trait's colors agree with the fossils, and change just at its digits" (seed: u64) {
+  shown = random_board(seed)
+  traces = Trait.all.map(part => drawn(Board { ..shown, traced: part }, 24))
+  for at, listing in traces {
+    // A digit is bold, so the colors are all that's compared.
+    for limb in listing.drawing.limbs {
+      match limb.branch {
+        :tip(id) => if shown.fossils[id].traits[at] is some(form) {
+          expect limb.style.color == page.form_style(form).color
+        }
+        :fork(upper, lower) => for child in [listing.limb(upper), listing.limb(lower)] {
+          expect child.mark == if child.style.color == limb.style.color { "" } else { "1" }
+        }
+      }
+    }
+  }
+
+  for limb in drawn(shown, 24).drawing.limbs {
+    expect limb.count() == traces.sum(listing => listing.limb(limb.branch).count())
+  }
+}
