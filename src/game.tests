@@ -1,5 +1,10 @@
 import ./model
 
+// Returns the hidden history of a game that's still being played.
+pub fn secret_of(game: Game) -> History { game.truth }
+
+pub fn with_tree(game: Game, whole: Tree) -> Game { Game { ..game, tree: whole } }
+
 fn damaged_ids(game: Game) -> List<FossilId> {
   tree.all_ids().filter(id => game.fossils[id].traits.has(none))
 }

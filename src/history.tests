@@ -29,11 +29,8 @@ test "no two fossils are alike, and no single move improves on a history" (seed:
   expect Set.of(history.fossils.map(found => found.traits)).size == 12
 
   points = model.points(history.tree, history.fossils)
-  branches = model.branches_of(history.tree)
-  for cutting in branches {
-    for moved in branches.filter_map(target => model.after_move(history.tree, cutting, target)) {
-      expect model.points(moved, history.fossils) >= points
-    }
+  for moved in model.neighbors(history.tree) {
+    expect model.points(moved, history.fossils) >= points
   }
 }
 

@@ -18,6 +18,12 @@ pub fn branches_of(whole: Tree) -> List<Tree> {
   found
 }
 
+// Returns the fossils below each fork but the root, in an order that no swap changes.
+pub fn family_list(whole: Tree) -> List<List<FossilId>> {
+  forks = branches_of(whole)[1..].filter(branch => branch is :fork(_, _))
+  forks.map(branch => tips(branch).sorted()).sorted()
+}
+
 const impossible = 1000
 
 // Returns, for each form that the root might have, the fewest changes below it (Sankoff's method).
@@ -83,4 +89,10 @@ fn with_sister(whole: Tree, sister: Tree, cutting: Tree) -> Tree {
 pub fn after_move(whole: Tree, cutting: Tree, target: Tree) -> Tree? {
   if tips(target).all(id => tips(cutting).has(id)) { return none }
   with_sister(try without(whole, cutting), try without(target, cutting), cutting)
+}
+
+// Returns every tree that's one move away.
+pub fn neighbors(whole: Tree) -> List<Tree> {
+  all = branches_of(whole)
+  all.flat_map(cutting => all.filter_map(target => after_move(whole, cutting, target)))
 }

@@ -1,5 +1,6 @@
 // A Session runs the view with no terminal.
 import random
+import ./reader { Sheet }
 import ./score
 import ./tree
 
@@ -15,7 +16,7 @@ const right = "\x1b[C"
 const left = "\x1b[D"
 const escape = "\x1b"
 
-fn after(keys: Str, start: App = first_puzzle) -> App {
+pub fn after(keys: Str, start: App = first_puzzle) -> App {
   var app = start, session = ui.Session.new((80, 24))
   _ = render(edit session, edit app)
   session.send_keys(keys, uses_alt: false)
@@ -27,9 +28,14 @@ fn selected(app: App) -> List<Int> {
   app.shown_tree().branch(app.selected_route()).fossils().map(id => Int(id))
 }
 
-fn screen_of(take app: App, size: (Int, Int) = (80, 24)) -> Text {
+pub fn screen_of(take app: App, size: (Int, Int) = (80, 24)) -> Text {
   var session = ui.Session.new(size)
   render(edit session, edit app).text()
+}
+
+pub fn sheet_of(take app: App, size: (Int, Int)) -> Sheet {
+  var session = ui.Session.new(size)
+  Sheet(render(edit session, edit app))
 }
 
 test "the board shows the tree, the traits, the gaps and what each costs" {
