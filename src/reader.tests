@@ -39,6 +39,12 @@ pub fn Sheet.find(self, text: Str, top: Int = 0) -> (Int, Int) {
   panic("the screen doesn't show {text}")
 }
 
+// Cuts off the columns to the left of the title bar.
+pub fn Sheet.without_margin(self) -> Sheet {
+  left = @find("Branches and Missing Fossils").1 - 1
+  Sheet { cells: @cells.map(row => copy row[min(left, row.size)..]) }
+}
+
 // The line that leads to a branch, and what's written on it. `is_heavy` is none if the mark covers
 // all of the line.
 pub data Limb { branch: Tree, mark: Text, is_heavy: Bool?, style: Style }

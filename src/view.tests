@@ -6,7 +6,7 @@ import ./tree
 
 const first_puzzle = App.new(1)
 
-fn render(edit session: ui.Session, edit app: App) -> Frame {
+pub fn render(edit session: ui.Session, edit app: App) -> Frame {
   session.render((edit provider) => with ui.View = edit provider { show(edit app) })
 }
 

@@ -1,0 +1,136 @@
+// Plays whole sessions, and after each step compares what can be read off the screen with the
+// model.
+import random
+import extra/term_ui as ui
+import extra/tui { Key }
+import ./app { App }
+import ./board
+import ./comparison
+import ./model { tips }
+import ./player { Player }
+import ./reader { Listing, Sheet }
+import ./scoreboard
+import ./view
+
+// Every key that ever works but q, and two that never do.
+const all_keys: List<Key> = [Key.up, :down, :left, :right, :enter, :escape, :tab]
+  + "hjkl sdufyn?1234567x".char_list().map(char => Key.char(char))
+
+type KeyChoice = Int where 0 <= it < all_keys.size
+
+table Window   | columns: Int | rows: Int | fits: Bool {
+  smallest     | 80           | 24        | true
+  almost_roomy | 81           | 34        | true
+  roomy        | 80           | 35        | true
+  huge         | 131          | 50        | true
+  too_narrow   | 79           | 40        | false
+  too_short    | 100          | 23        | false
+}
+
+type Step = press(KeyChoice) | resize(Window)
+
+fn check_session(number: u64, steps: [Step]) {
+  var state = App.new(number), expected = Player.new(number), window = Window.smallest
+  var session = ui.Session.new((window.columns, window.rows))
+  _ = view.render(edit session, edit state)
+  for step in steps {
+    match step {
+      :press(choice) => {
+        session.send_event(:key(all_keys[choice], :plain))
+        if window.fits { expected.press(all_keys[choice]) }
+      }
+      :resize(next) => {
+        window = next
+        session.resize((window.columns, window.rows))
+      }
+    }
+
+    frame = view.render(edit session, edit state)
+    expect frame.text().contains("Make the terminal") == not window.fits
+    if window.fits {
+      check_screen(Sheet(frame).without_margin(), expected, window)
+    }
+  }
+
+  expect not session.has_quit()
+  session.send_keys("q")
+  _ = view.render(edit session, edit state)
+  expect session.has_quit()
+}
+
+fn check_screen(sheet: Sheet, expected: Player, window: Window) {
+  title = sheet.rest(sheet.find("Branches").0, 0)
+  expect title.ends_with(
+    " Puzzle {expected.number}   {expected.digs.with_noun("dig", "digs")} left"
+  )
+  if expected.stage is :reading {
+    _ = sheet.find("A tie wins.")
+    return
+  }
+
+  scoreboard.check_scores(sheet, expected.own, expected.real, expected.after_drop(), expected.seen)
+  if expected.stage is :comparing {
+    return comparison.check_ending(sheet, expected.own, expected.real, expected.seen)
+  }
+
+  listing = sheet.listing()
+  revealed = if expected.stage is :exploring { some(expected.real_fossils) } else { none }
+  expect listing.drawing.tree == expected.shown()
+  board.check_listing(listing, expected.seen, revealed, expected.traced)
+  check_selection(listing, expected)
+
+  labels = listing.drawing.labels
+  expect labels[11].row - labels[0].row == if window.rows >= 35 { 22 } else { 11 }
+}
+
+fn check_selection(listing: Listing, expected: Player) {
+  (held, chosen) = (expected.held(), tips(expected.selection.branch))
+  for entry in listing.entries {
+    expect entry.is_highlighted == (chosen.has(entry.id) and not held.has(entry.id))
+    expect (entry.pointer == '▸') == (entry.id == expected.selection.pointer)
+    expect (entry.pointer == '»') == held.has(entry.id)
+  }
+
+  for limb in listing.drawing.limbs {
+    is_heavy = limb.is_heavy else continue
+    ids = tips(limb.branch)
+    expect is_heavy == (ids.all(id => chosen.has(id)) and not ids.all(id => held.has(id)))
+  }
+}
+
+fn typed(keys: Str) -> List<Step> {
+  keys.char_list().map(char => {
+    key = if char == '\r' { Key.enter } else { :char(char) }
+    Step.press(all_keys.find(key) else panic("{char} isn't a key"))
+  })
+}
+
+type Steps = List<Step> where it.size <= 60
+
+test "in any puzzle and window, each key does what the model says" (number: u64, steps: Steps) {
+  check_session(number, steps)
+}
+
+test "so it does in long sessions, which go on to later puzzles" {
+  number = each(0, 40, 999_999, u64.max_value())
+  var rng = random.new(number)
+  check_session(number, List.filled_by(600, _ => {
+    if rng.chance(0.04) {
+      Step.resize(Window.all[rng.below(Window.all.size)])
+    } else {
+      :press(rng.below(all_keys.size))
+    }
+  }))
+}
+
+test "with a fork selected, a dig is for the fossil that ▸ points at" {
+  check_session(1, typed("j".repeat(each(0..12)) + "h".repeat(each(1, 2)) + "d"))
+}
+
+test "in a window that's too small, no key but q works, then or later" {
+  before = typed(each("jj", "jjs", "jj\rjj", "f", "fy", "?"))
+  every_key = List.filled_by(all_keys.size, choice => Step.press(choice))
+  small = Step.resize(each(:too_narrow, :too_short))
+  check_session(1, before + [small] + every_key + [Step.resize(:smallest)] + typed("x"))
+  check_session(1, before + [small])
+}

@@ -1,0 +1,140 @@
+// A plain model of what each key does, from the table in README.md.
+import extra/tui { Key }
+import ./comparison
+import ./fossil { Fossils, Trait }
+import ./game { Game }
+import ./model { branches_of, tips }
+import ./tree { FossilId, Tree }
+
+// ▸ points at one fossil of the selected branch.
+pub data Selection { branch: Tree, pointer: FossilId }
+
+pub type Stage = reading | arranging | holding(Selection) | confirming | comparing | exploring
+
+// `seen` is what the player knows of `real_fossils`.
+pub data Player {
+  number: u64,
+  real: Tree,
+  real_fossils: Fossils,
+  own: Tree,
+  seen: Fossils,
+  selection: Selection,
+  earlier: List<Tree> = [],
+  digs: Int = 3,
+  stage: Stage = :arranging,
+  traced: Trait? = none,
+}
+
+fn just(id: FossilId) -> Selection { Selection { branch: :tip(id), pointer: id } }
+
+pub fn Player.new(number: u64) -> Player {
+  start = Game.new(number)
+  secret = game.secret_of(start)
+  Player {
+    number,
+    real: secret.tree,
+    real_fossils: secret.fossils,
+    own: start.tree,
+    seen: start.fossils,
+    selection: just(tips(start.tree)[0]),
+  }
+}
+
+pub fn Player.shown(self) -> Tree {
+  if @stage is :exploring { @real } else { @own }
+}
+
+pub fn Player.held(self) -> List<FossilId> {
+  if @stage is :holding(held) { tips(held.branch) } else { [] }
+}
+
+pub fn Player.press(edit self, key: Key) {
+  if @stage is :arranging | :holding(_) | :exploring { @look_around(key) }
+  match (@stage, key) {
+    (:arranging, :enter | :char(' ')) => @pick_up()
+    (:arranging, :char('s')) => @swap()
+    (:arranging, :char('d')) => @dig()
+    (:arranging, :char('u')) => @undo()
+    (:arranging, :char('f')) => @stage = :confirming
+    (:arranging, :char('?')) => @stage = :reading
+    (:holding(held), :enter | :char(' ') | :escape) => {
+      if key != :escape and @after_drop() is some(moved) and moved != @own { @change_to(moved) }
+      (@stage, @selection) = (:arranging, held)
+    }
+    (:reading, :enter | :char(' ' | '?') | :escape) | (:confirming, :char('n') | :escape) => {
+      @stage = :arranging
+    }
+    (:confirming, :char('y')) | (:exploring, :tab) => @stage = :comparing
+    (:comparing, :tab) => {
+      @real = comparison.arranged(@real, tips(@own))  // This is proved only to swap sisters.
+      (@stage, @selection) = (:exploring, just(tips(@real)[0]))
+    }
+    (:comparing | :exploring, :char('n')) => self = Player.new(@number +% 1)
+    else => {}
+  }
+}
+
+fn Player.look_around(edit self, key: Key) {
+  order = tips(@shown()).filter(id => not @held().has(id))
+  row = order.find(@selection.pointer) else panic("▸ is on the held branch")
+  match key {
+    :up | :char('k') => @selection = just(order[(row + order.size - 1) % order.size])
+    :down | :char('j') => @selection = just(order[(row + 1) % order.size])
+    :left | :char('h') => @selection.branch = @parent(@selection.branch) else @shown()
+    :right | :char('l') => if @selection.branch is :fork(upper, lower) {
+      @selection.branch = if tips(upper).has(@selection.pointer) { upper } else { lower }
+    }
+    :char(digit) if digit is '1'..='6' => {
+      part = Trait.all[Int(digit) - '1']
+      @traced = if @traced == part { none } else { some(part) }
+    }
+    else => {}
+  }
+}
+
+fn Player.parent(self, branch: Tree) -> Tree? {
+  branches_of(@shown()).filter(fork => fork is :fork(a, b) and (a == branch or b == branch)).first()
+}
+
+// The selection moves to the sister, and ▸ to the nearest of its fossils.
+fn Player.pick_up(edit self) {
+  some(:fork(upper, lower)) = @parent(@selection.branch) else return
+  @stage = :holding(@selection)
+  @selection = if @selection.branch == upper {
+    Selection { branch: lower, pointer: tips(lower)[0] }
+  } else {
+    Selection { branch: upper, pointer: tips(upper).reversed()[0] }
+  }
+}
+
+// A drop that leaves every family as it was doesn't even turn a fork over.
+pub fn Player.after_drop(self) -> Tree? {
+  :holding(held) = @stage else return none
+  moved = model.after_move(@own, held.branch, @selection.branch) else panic("it has no new sister")
+  if model.family_list(moved) == model.family_list(@own) { @own } else { moved }
+}
+
+fn Player.change_to(edit self, whole: Tree) { @earlier.push(replace(edit @own, whole)) }
+
+fn Player.swap(edit self) {
+  is_fork = @selection.branch is :fork(_, _)
+  fork = if is_fork { @selection.branch } else { @parent(@selection.branch) else @own }
+  @change_to(turned(@own, fork))
+  if is_fork { @selection.branch = turned(fork, fork) }
+}
+
+fn turned(whole: Tree, fork: Tree) -> Tree {
+  :fork(upper, lower) = whole else return whole
+  if whole == fork { :fork(lower, upper) } else { :fork(turned(upper, fork), turned(lower, fork)) }
+}
+
+fn Player.dig(edit self) {
+  id = @selection.pointer
+  if @digs == 0 or @seen[id] == @real_fossils[id] { return }
+  (@seen[id], @digs, @selection) = (@real_fossils[id], @digs - 1, just(id))
+}
+
+fn Player.undo(edit self) {
+  @own = @earlier.pop() else return
+  @selection = just(@selection.pointer)
+}
