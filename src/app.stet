@@ -47,6 +47,25 @@ pub type Action =
   | next_puzzle
 
 pub fn App.act(edit self, action: Action) {
+  spec before = (old self).game
+  spec pointed_at = (old self).cursor.fossil
+
+  // Nothing but the next puzzle replaces the history, or changes a game that's over.
+  claim action is :next_puzzle or game.carries_on(before, @game)
+  claim action is :next_puzzle or not before.is_finished or @game == before
+  claim action is :next_puzzle or @game.is_finished == (before.is_finished or action is :finish)
+  claim action is :next_puzzle | :drop | :swap | :undo or @game.tree == before.tree
+
+  // A dig is for the fossil that ▸ points at, and nothing else spends one.
+  claim action is :next_puzzle | :dig
+    or (@game.fossils == before.fossils and @game.digs_left == before.digs_left)
+  claim if action is :dig {
+    (before.digs_left == 0 or game.is_fully_known(@game, pointed_at))
+      and every id: FossilId { id == pointed_at or @game.fossils[id] == before.fossils[id] }
+  }
+
+  claim if action is :swap { tree.is_same_family(before.tree, @game.tree) }
+
   @notice = ""
   match action {
     :up => @cursor.step(@shown_tree(), -1, @held_fossils())

@@ -48,6 +48,19 @@ pub spec fn is_part_of(part: Fossils, whole: Fossils) -> Bool {
   }
 }
 
+// Whether `later` has the same history as `before`, with nothing taken back and no dig gained.
+pub spec fn carries_on(before: Game, later: Game) -> Bool {
+  later.number == before.number
+    and later.truth == before.truth
+    and is_part_of(before.fossils, later.fossils)
+    and later.digs_left <= before.digs_left
+}
+
+// Whether a fossil has been seen just as it really was.
+pub spec fn is_fully_known(game: Game, id: FossilId) -> Bool {
+  game.fossils[id] == game.truth.fossils[id]
+}
+
 // The same number always gives the same puzzle.
 pub fn Game.new(number: u64) -> Game {
   claim result.digs_left == 3 and not result.is_finished
