@@ -8,8 +8,10 @@ pub type Story = tip(Form) | fork(Form, Story, Story)
 // Whether a story has the tree's shape, and agrees with every form that's known.
 pub spec fn fits(story: Story, tree: Tree, fossils: Fossils, part: Trait) -> Bool {
   match tree {
-    :tip(id) =>
-      story is :tip(form) and (fossils[id].form(part) is none or fossils[id].form(part) == form)
+    :tip(id) => {
+      known = fossils[id].traits[Int(part)]
+      story is :tip(form) and (known is none or known == form)
+    }
     :fork(upper, lower) => story is :fork(_, upper_story, lower_story)
       and fits(upper_story, upper, fossils, part)
       and fits(lower_story, lower, fossils, part)
@@ -22,8 +24,14 @@ pub spec fn changes_in(story: Story) -> Int {
     :tip(_) => 0
     :fork(form, upper, lower) => changes_in(upper)
       + changes_in(lower)
-      + (if upper.root() == form { 0 } else { 1 })
-      + (if lower.root() == form { 0 } else { 1 })
+      + (if form_of(upper) == form { 0 } else { 1 })
+      + (if form_of(lower) == form { 0 } else { 1 })
+  }
+}
+
+spec fn form_of(story: Story) -> Form {
+  match story {
+    :tip(form) | :fork(form, _, _) => form
   }
 }
 

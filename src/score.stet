@@ -8,7 +8,11 @@ pub const points_per_change = 3
 
 pub data Score { changes: Int, gaps: Int }
 
-pub fn Score.points(self) -> Int { points_per_change * @changes + @gaps }
+pub fn Score.points(self) -> Int {
+  claim result == 3 * @changes + @gaps
+
+  points_per_change * @changes + @gaps
+}
 
 pub fn of(tree: Tree, fossils: Fossils) -> Score {
   // Traits evolve independently, so the fewest changes in all is the sum of each one's fewest.
