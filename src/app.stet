@@ -22,6 +22,15 @@ pub type App {
   pub readonly notice: Text = "",
 }
 
+// Whether all that differs is the hidden history of a game that's still being played.
+pub spec fn differ_only_in_secret(a: App, b: App) -> Bool {
+  game.differ_only_in_secret(a.game, b.game)
+    and a.cursor == b.cursor
+    and a.mode == b.mode
+    and a.traced == b.traced
+    and a.notice == b.notice
+}
+
 pub fn App.new(number: u64) -> App {
   game = Game.new(number)
   App { cursor: Cursor { fossil: game.tree.fossils()[0] }, game }
@@ -86,6 +95,19 @@ pub fn App.act(edit self, action: Action) {
     :compare => @mode = :comparing
     :next_puzzle => self = App.new(@game.number +% 1)
   }
+}
+
+// Before the finish, nothing that an action does depends on the hidden history, except for the
+// traits that a dig finds.
+pub fn action_keeps_secret(edit a: App, edit b: App, action: Action) -> ProofOnly<Bool> {
+  proved require differ_only_in_secret(a, b) and action is not :finish | :next_puzzle
+  claim result
+
+  id = a.cursor.fossil
+  a.act(action)
+  b.act(action)
+  finds_differ = action is :dig and a.game.fossils[id] != b.game.fossils[id]
+  proof_only(finds_differ or differ_only_in_secret(a, b))
 }
 
 pub fn App.shown_tree(self) -> Tree {

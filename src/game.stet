@@ -61,9 +61,23 @@ pub spec fn is_fully_known(game: Game, id: FossilId) -> Bool {
   game.fossils[id] == game.truth.fossils[id]
 }
 
+// Whether two games are still being played, and differ in nothing but their hidden histories.
+pub spec fn differ_only_in_secret(a: Game, b: Game) -> Bool {
+  not a.is_finished
+    and not b.is_finished
+    and a.number == b.number
+    and a.tree == b.tree
+    and a.fossils == b.fossils
+    and a.digs_left == b.digs_left
+    and a.earlier == b.earlier
+}
+
 // The same number always gives the same puzzle.
 pub fn Game.new(number: u64) -> Game {
   claim result.digs_left == 3 and not result.is_finished
+
+  // Every puzzle starts from the same tree, so that says nothing about the history.
+  claim result.tree == balanced(tree.all_ids())
 
   var rng = random.new(number)
   loop {

@@ -1,5 +1,7 @@
 import ./model
 
+pub fn made_of(whole: Tree, fossils: Fossils) -> History { History { tree: whole, fossils } }
+
 fn invented(seed: Int) -> History {
   var rng = random.new(seed)
   invent(edit rng)

@@ -6,10 +6,15 @@ import extra/tui { Key }
 import ./app { App }
 import ./board
 import ./comparison
+import ./fossil { Fossils }
+import ./game
 import ./model { tips }
 import ./player { Player }
 import ./reader { Listing, Sheet }
+import ./samples { random_tree }
+import ./score
 import ./scoreboard
+import ./tree { Tree }
 import ./view
 
 // Every key that ever works but q, and two that never do.
@@ -133,4 +138,40 @@ test "in a window that's too small, no key but q works, then or later" {
   small = Step.resize(each(:too_narrow, :too_short))
   check_session(1, before + [small] + every_key + [Step.resize(:smallest)] + typed("x"))
   check_session(1, before + [small])
+}
+
+// Returns two unrelated trees that have the same score.
+fn trees_that_tie(seen: Fossils, edit rng: random.Rng) -> (Tree, Tree) {
+  var tried = List<Tree>()
+  loop {
+    next = random_tree(tree.fossil_count, u64(rng.below(1 << 40)))
+    total = score.of(next, seen)
+    if tried.first_where(other => score.of(other, seen) == total) is some(tie) {
+      return (tie, next)
+    }
+
+    tried.push(next)
+  }
+}
+
+// The proofs stop at `App.act` and `draw_centered`, and this goes through all of the view.
+test "until the finish, two histories with one score give the same screens" (seed: u64) {
+  digs = each("", "jjd", "jjdjjjdjd")
+  start = view.after(digs).game
+  var rng = random.new(seed)
+  (first, second) = trees_that_tie(start.fossils, edit rng)
+  var a = app.playing(game.with_secret(start, first, :absent))
+  var b = app.playing(game.with_secret(start, second, each(:plain, :showy)))
+
+  size = if rng.chance(0.5) { (80, 24) } else { (90, 40) }
+  var a_session = ui.Session.new(size), b_session = ui.Session.new(size)
+  for _ in 0..40 {
+    expect view.render(edit a_session, edit a).runs() == view.render(edit b_session, edit b).runs()
+
+    // These keys are meant to tell.
+    key = all_keys[rng.below(all_keys.size)]
+    if key == :char('y') or (key == :char('d') and start.digs_left > 0) { continue }
+    a_session.send_event(:key(key, :plain))
+    b_session.send_event(:key(key, :plain))
+  }
 }

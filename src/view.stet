@@ -40,6 +40,17 @@ fn draw_centered(edit frame: Frame, app: App) {
   frame.put_frame(max(frame.columns - page.columns, 0) / 2, max(frame.rows - rows, 0) / 2, sheet)
 }
 
+// Before the finish, no cell of the screen depends on the hidden history, except through its score.
+pub fn screen_keeps_secret(a: App, b: App, blank: Frame) -> ProofOnly<Bool> {
+  proved require app.differ_only_in_secret(a, b) and a.game.target() == b.game.target()
+  claim result
+
+  var a_screen = copy blank, b_screen = copy blank
+  draw_centered(edit a_screen, a)
+  draw_centered(edit b_screen, b)
+  proof_only(identical(a_screen, b_screen))
+}
+
 fn draw(edit frame: Frame, app: App) {
   game = app.game
   digs = game.digs_left.with_noun("dig", "digs")
