@@ -70,6 +70,11 @@ test "nor does a line-up that reorders the fossils of one layer" {
   check_needs_thought(Game.new(each(0, 2, 7, 11, 16, 21)))
 }
 
+test "a puzzle is passed over if its starting tree wins" {
+  game = Game.new(1)
+  expect game.needs_thought() and not with_tree(game, game.truth.tree).needs_thought()
+}
+
 test "three digs show what really lived, and a fourth is refused" {
   var game = Game.new(1)
   ids = damaged_ids(game)
@@ -99,6 +104,18 @@ test "undo takes back moves and swaps, but not digs" {
   expect game.undo() and game.tree != start
   expect game.undo() and game.tree == start
   expect not game.undo() and game.digs_left == 2 and damaged_ids(game).size == 5
+}
+
+test "undo goes back through every tree of a long game" {
+  var game = Game.new(1), trees = List<Tree>()
+  for turn in 0..200 {
+    trees.push(game.tree)
+    tip = game.tree.route_to(turn % fossil_count) else panic("it isn't on the tree")
+    if turn % 5 == 0 { game.swap_sisters(tip[..tip.size - 1]) } else { game.move_branch(tip, []) }
+  }
+
+  for _, earlier in reverse trees { expect game.undo() and game.tree == earlier }
+  expect not game.undo()
 }
 
 test "the history wins after any number of digs, and is revealed at the end" {

@@ -2,6 +2,7 @@
 import sockets { FakeSignals }
 import system { FakeEnv, FakeLog, FakeStdin, FakeStdout }
 import unix { FakeTerminal }
+import extra/tui
 
 with Env = FakeEnv.new(),
   Log = FakeLog.new(),
@@ -45,4 +46,27 @@ test "Esc and a quick second key are read as two keys" {
   run_as_written()
   Stdin.after(1s, "\x1bq")
   expect main() == 0
+}
+
+// Returns what the terminal showed just before it was put back.
+fn last_screen() -> Text {
+  var screen = tui.Pane.new(80, 24, 0)
+  _ = screen.push(Stdout.out.cut_bytes("\x1b[?1049l").0)
+  screen.frame(0).text()
+}
+
+test "it opens on the rules of the puzzle that was asked for" {
+  run_as_written()
+  number = each("0", "123456", "18446744073709551615")
+  Env.arguments = [number]
+  Stdin.after(1s, "q")
+  expect main() == 0
+  expect last_screen().contains("Puzzle {number} ") and last_screen().contains("A tie wins.")
+}
+
+test "without a number, it picks a puzzle at random" {
+  run_as_written()
+  Random.below.answer_next(654_321)
+  Stdin.after(1s, "q")
+  expect main() == 0 and last_screen().contains("Puzzle 654321 ")
 }

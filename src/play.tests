@@ -21,6 +21,9 @@ import ./view
 const all_keys: List<Key> = [Key.up, :down, :left, :right, :enter, :escape, :tab]
   + "hjkl sdufyn?1234567x".char_list().map(char => Key.char(char))
 
+// A new key has to be added to `all_keys`, so that these tests press it.
+fn is_known(key: Key) -> Bool { key == :char('q') or all_keys.has(key) }
+
 type KeyChoice = Int where 0 <= it < all_keys.size
 
 table Window   | columns: Int | rows: Int | fits: Bool {
@@ -51,6 +54,7 @@ fn check_session(number: u64, steps: [Step]) {
     }
 
     frame = view.render(edit session, edit state)
+    expect session.active_events().all(event => event is :key(key, _) and is_known(key))
     expect frame.text().contains("Make the terminal") == not window.fits
     if window.fits {
       check_screen(Sheet(frame).without_margin(), expected, window)

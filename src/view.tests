@@ -1,5 +1,6 @@
 // A Session runs the view with no terminal.
 import random
+import ./fossil { Trait }
 import ./reader { Sheet }
 import ./score
 import ./tree
@@ -107,6 +108,7 @@ test "d fills in a fossil, or says why it can't" {
   expect screen_of(after("d")).contains("Abax is already complete.")
   dug = screen_of(after("jjd"))
   expect not dug.lines()[5].contains("?") and dug.contains("2 digs left")
+  expect dug.contains("You found a whole Corites!")
   expect screen_of(after("jjdjjjdjdjd")).contains("There are no digs left.")
 }
 
@@ -159,6 +161,13 @@ test "the branches are marked with every change, or with just one trait's" {
   expect marked_changes(first_puzzle) == 19
   expect marked_changes(after("3")) == 5 and marked_changes(after("36")) == 1
   expect marked_changes(after("33")) == 19
+}
+
+test "the traced trait is named, with the key that stops it" {
+  sheet = sheet_of(after("3"), (80, 24))
+  headings = Trait.all.map(part => sheet.find(part.name))
+  expect headings.filter(((row, column)) => sheet.at(row, column).style.reverse) == [headings[2]]
+  expect sheet.rest(22, 1) == "Tracing eyes: each 1 on the tree is a change. Press 3 again to stop."
 }
 
 test "f asks first, and the history stays hidden until y" {
