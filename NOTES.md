@@ -4,6 +4,7 @@
 - **Which traits count when the two trees are compared?** Those that the player has seen, for both trees, so the score on screen is the one that's judged. A dig can therefore raise the history's score as well as the player's.
 - **May the player see the history's score before the end?** Yes, as the target. Its shape stays hidden.
 - **How do changes weigh against gaps?** A change costs 3 points, and a layer of gap costs 1.
+- **May a new version give a number another puzzle?** Only to keep a rule. About one number in six changed when line-ups by age that reorder a layer's fossils were ruled out, since one of those won its puzzle.
 
 ## Rules that must always hold
 1. The change count is the true minimum for the tree on screen.
@@ -13,6 +14,7 @@
 5. However I move the branches, every fossil is on my tree exactly once.
 6. I never get more digs than I started with, and never lose one for nothing.
 7. The gap count is the shortest that the tree on screen allows.
+8. Until I finish, the screen gives away nothing of an unknown trait or of the history's shape, beyond the history's score.
 
 ## Other rules
 - Any form of a trait can become any other in one change, and losing a part costs the same as gaining one. No form is assumed for the first ancestor.

@@ -59,12 +59,21 @@ These hold for every tree and every set of fossils, in any call that returns:
 
 - The change count is the true minimum. No choice of forms for the ancestors and the unknown traits needs fewer changes, and one choice needs just that many.
 - The gap count is the true minimum, over every way to date the forks.
+- A score is 3 points for each change and 1 for each layer of gap.
 - Swapping sister branches, any number of times, never changes a score.
-- Every trait that you've been given or have dug up agrees with the hidden history, and is never taken back. The history doesn't change during a game.
-- You start with 3 digs and never gain one. A dig is spent just when it shows something new, and is refused only if you have none left or the fossil is complete.
+- Every trait that you've been given or have dug up agrees with the hidden history, and is never taken back. Only starting the next puzzle replaces the history, or changes a game that's over.
+- You start with 3 digs and never gain one. A dig is spent just when it shows something new, and is refused only if you have none left or the fossil is complete. It fills in the fossil that the cursor is on, and no other.
 - A tree wins exactly when it scores no more than the history does on the traits that you've seen. So the history's own tree always wins, whichever way up it's drawn.
 - Every fossil is on your tree exactly once, after any moves, swaps and undos.
+- Until you finish, the history shows only through its change and gap counts, and through what you dig up. Two games that differ only in their histories, and where those counts match, are drawn alike in every cell. They still differ in nothing else after any action, unless it finishes, starts the next puzzle or digs up different traits. Every puzzle starts from the same tree.
+
+The proofs stop short of the keys, so they don't say which action a key takes. Of the drawing, they say only that it keeps the secret, and not that it's right. Nor do they hide the history from someone who replays a puzzle's number.
 
 ## What's only tested
 
-The keys and all that's drawn, including that the screen shows the proved numbers. Also the weighing of changes against gaps, that a moved branch lands where you dropped it, and the making of puzzles, which is a random search with no proof that it ends. Indexes and arithmetic are checked at run time.
+- **The screen.** Tests read the tree back from its lines, in both layouts. They compare the traits, the rock, the digits, the counts and the scores with a plain model of the rules. They read the ending in the same way: both trees, the ticks, and the verdict on either side of a tie. The portraits, the messages and the help have lighter tests.
+- **The keys.** Sessions on many puzzles and window sizes are compared with a model after every key. That covers where a moved branch lands, undo, that ▸ is where the cursor is, that n works only after the finish, and that only q works in a window that's too small.
+- **Making a puzzle.** It's a random search with no proof that it ends, or that the fossils it deals don't hint at the history in unintended ways. Tests check that no two fossils are alike, that no single move improves the history, that neither the starting tree nor a line-up by age wins, and that the order of the names says nothing about who are sisters.
+- **The terminal.** A script wins a game in the built program.
+
+Indexes, arithmetic and routes through a tree are checked at run time. So is the rule that nobody tries a move, a dig or an undo after the finish.
