@@ -112,6 +112,12 @@ test "d fills in a fossil, or says why it can't" {
   expect screen_of(after("jjdjjjdjdjd")).contains("There are no digs left.")
 }
 
+test "with no digs left, d on a complete fossil doesn't tell the player to dig elsewhere" {
+  spent = sheet_of(after("jjdjjjdjdd"), (80, 24))
+  expect spent.rest(0, 0).ends_with("0 digs left")
+  expect spent.rest(22, 1) == "There are no digs left."
+}
+
 // Presses the chosen ones of the keys that work, and checks the screen after each.
 fn check_keys(choices: [u8]) {
   var app = first_puzzle, session = ui.Session.new((80, 24))
