@@ -166,6 +166,10 @@ pub fn Game.dig(edit self, id: FossilId) {
 
   claim every other: FossilId { other == id or @fossils[other] == (old self).fossils[other] }
 
+  // The reason is true, and the fossil is only blamed if a damaged one could have been dug up.
+  claim if fails :no_digs_left { @digs_left == 0 }
+  claim if fails :nothing_missing { @digs_left > 0 and not @fossils[id].traits.has(none) }
+
   if @dig_refusal(id) is some(refusal) { fail refusal }
   @fossils[id] = @truth.fossils[id]
   @digs_left -= 1
