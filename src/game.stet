@@ -151,8 +151,8 @@ pub fn Game.is_winning(self) -> Bool {
 pub type DigRefusal = nothing_missing | no_digs_left
 
 pub fn Game.dig_refusal(self, id: FossilId) -> DigRefusal? {
-  if not @fossils[id].traits.has(none) { return :nothing_missing }
-  if @digs_left == 0 { :no_digs_left } else { none }
+  if @digs_left == 0 { return :no_digs_left }
+  if @fossils[id].traits.has(none) { none } else { :nothing_missing }
 }
 
 // Finds a better specimen of a fossil, which shows all of its traits.
