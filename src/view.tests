@@ -201,6 +201,13 @@ test "Tab puts the history on the board, with the traits that digs would have sh
   expect screen_of(after("fy\thhh\t")) == screen_of(after("fy"))
 }
 
+// The real founder of puzzle 1 had fangs and no eyes, but the fewest changes suggest the opposite.
+test "the revealed history doesn't pass a guessed ancestor off as the real one" {
+  sheet = sheet_of(after("fy\thhhh"), (80, 24))
+  expect sheet.text(17, 16, 5) == " O O " and sheet.text(19, 20, 3) == "│  "
+  expect sheet.text(17, 24, 30).trim_end() == "Ancestor of 12 (guess)"
+}
+
 test "n starts the next puzzle afresh" { expect after("jjd1fyn") == App.new(2) }
 
 // Returns the keys that take the cursor to a branch.
