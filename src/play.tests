@@ -14,7 +14,7 @@ import ./reader { Listing, Sheet }
 import ./samples { random_tree }
 import ./score
 import ./scoreboard
-import ./tree { Tree }
+import ./tree { FossilId, Tree }
 import ./view
 
 // Every key that ever works but q, and two that never do.
@@ -87,6 +87,7 @@ fn check_screen(sheet: Sheet, expected: Player, window: Window) {
   expect listing.drawing.tree == expected.shown()
   board.check_listing(listing, expected.seen, revealed, expected.traced)
   check_selection(listing, expected)
+  check_guesses_are_named(sheet, expected)
 
   labels = listing.drawing.labels
   expect labels[11].row - labels[0].row == if window.rows >= 35 { 22 } else { 11 }
@@ -107,9 +108,24 @@ fn check_selection(listing: Listing, expected: Player) {
   }
 }
 
+// The revealed tree and its fossils are facts. Its ancestors and changes are only worked out, so a
+// screen that calls itself the history has to say so.
+fn check_guesses_are_named(sheet: Sheet, expected: Player) {
+  top = sheet.find("changes  gaps  score").0
+  is_history = expected.stage is :exploring
+  is_ancestor = expected.selection.branch is :fork(_, _)
+  expect sheet.text(top, 24, 30).contains("(guess)") == (is_history and is_ancestor)
+  expect sheet.rest(top + 5, 1).starts_with("Ancestors and changes are guesses.") == is_history
+}
+
 fn typed(keys: Str) -> List<Step> {
   keys.char_list().map(char => {
-    key = if char == '\r' { Key.enter } else { :char(char) }
+    key: Key = match char {
+      '\r' => :enter
+      '\t' => :tab
+      else => :char(char)
+    }
+
     Step.press(all_keys.find(key) else panic("{char} isn't a key"))
   })
 }
@@ -118,6 +134,10 @@ type Steps = List<Step> where it.size <= 60
 
 test "in any puzzle and window, each key does what the model says" (number: u64, steps: Steps) {
   check_session(number, steps)
+}
+
+test "so it does while any puzzle's history is explored" (number: u64, row: FossilId) {
+  check_session(number, typed("fy\t" + "j".repeat(row) + "h".repeat(11)))
 }
 
 test "so it does in long sessions, which go on to later puzzles" {
