@@ -1,6 +1,7 @@
 # Notes
 
 ## Open questions about the spec
+- **Should the revealed history include its real ancestors?** For now it's the real tree and the real fossils. Its ancestors, changes and gaps are worked out from the seen traits, as the player's are, and the screen calls the ancestors and changes guesses. About half of those ancestors differ from the ones that were generated. The real ones could be kept and shown, but their changes would then not add up to the history's score.
 - **Which traits count when the two trees are compared?** Those that the player has seen, for both trees, so the score on screen is the one that's judged. A dig can therefore raise the history's score as well as the player's.
 - **May the player see the history's score before the end?** Yes, as the target. Its shape stays hidden.
 - **How do changes weigh against gaps?** A change costs 3 points, and a layer of gap costs 1.

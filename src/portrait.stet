@@ -2,7 +2,7 @@
 import extra/tui { Frame }
 import ./ancestry { Ancestry }
 import ./board { Board }
-import ./fossil { Form, Fossils, Trait }
+import ./fossil { Form, Trait }
 import ./gaps
 import ./page
 import ./tree { Tree }
@@ -36,7 +36,7 @@ pub fn draw(edit frame: Frame, shown: Board) {
     draw_part(edit frame, top, art(part), form)
   }
 
-  for row, line in caption(branch, shown.fossils, ancestry.changed(route)) {
+  for row, line in caption(branch, shown, ancestry.changed(route)) {
     frame.put(caption_column, top + row, line, if row == 0 { page.strong } else { page.plain })
   }
 }
@@ -51,12 +51,14 @@ fn draw_part(edit frame: Frame, top: Int, picture: Art, form: Form?) {
   }
 }
 
-fn caption(branch: Tree, fossils: Fossils, changed: [Trait]) -> List<Text> {
-  oldest = fossils[gaps.oldest(branch, fossils)]
+fn caption(branch: Tree, shown: Board, changed: [Trait]) -> List<Text> {
+  oldest = shown.fossils[gaps.oldest(branch, shown.fossils)]
   var lines: List<Text> = if branch is :tip(_) {
     [oldest.name, "found in layer {oldest.layer}"]
   } else {
-    ["Ancestor of {branch.fossils().size}", "lived by layer {oldest.layer}"]
+    // On the hidden history, it would otherwise be taken for the creature that really lived.
+    caveat = if shown.real_fossils is none { "" } else { " (guess)" }
+    ["Ancestor of {branch.fossils().size}{caveat}", "lived by layer {oldest.layer}"]
   }
 
   if not changed.is_empty() { lines.push("changes here:") }

@@ -1,4 +1,5 @@
 import ./cursor { Cursor }
+import ./fossil { Fossils }
 import ./model
 import ./reader { Sheet }
 import ./samples { fossils_of, random_fossils, random_tree, tree_of }

@@ -97,7 +97,7 @@ fn hint(app: App) -> Text {
     :confirming if app.game.is_winning() => "This tree wins. Finish, and see the hidden history?"
     :confirming => "This tree would lose. Give up, and see the hidden history?"
     :comparing => "A family is all that descends from one fork. ✓ marks those in both trees."
-    :exploring => "Traits in CAPITALS were never dug up, so they count for neither tree."
+    :exploring => "Ancestors and changes are guesses. CAPITALS weren't dug up, so aren't scored."
     :arranging if app.traced is some(part) => {
       "Tracing {part.name}: each 1 on the tree is a change. Press {Int(part) + 1} again to stop."
     }
