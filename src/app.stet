@@ -32,8 +32,10 @@ pub spec fn differ_only_in_secret(a: App, b: App) -> Bool {
 }
 
 pub fn App.new(number: u64) -> App {
-  game = Game.new(number)
-  App { cursor: Cursor { fossil: game.tree.fossils()[0] }, game }
+  claim game.is_fresh(result.game, number)
+
+  start = Game.new(number)
+  App { game: start, cursor: Cursor { fossil: start.tree.fossils()[0] } }
 }
 
 pub type Action =
@@ -64,6 +66,7 @@ pub fn App.act(edit self, action: Action) {
   claim action is :next_puzzle or not before.is_finished or @game == before
   claim action is :next_puzzle or @game.is_finished == (before.is_finished or action is :finish)
   claim action is :next_puzzle | :drop | :swap | :undo or @game.tree == before.tree
+  claim if action is :next_puzzle { game.is_fresh(@game, before.number +% 1) }
 
   // A dig is for the fossil that ▸ points at, and nothing else spends one.
   claim action is :next_puzzle | :dig

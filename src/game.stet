@@ -72,12 +72,19 @@ pub spec fn differ_only_in_secret(a: Game, b: Game) -> Bool {
     and a.earlier == b.earlier
 }
 
+// Whether a game is at the start of this puzzle. All that it holds but the fossils and the history
+// is fixed here, so none of that can hint at the history.
+pub spec fn is_fresh(game: Game, number: u64) -> Bool {
+  game.number == number
+    and game.tree == balanced(tree.all_ids())
+    and game.digs_left == 3
+    and not game.is_finished
+    and game.earlier.is_empty()
+}
+
 // The same number always gives the same puzzle.
 pub fn Game.new(number: u64) -> Game {
-  claim result.digs_left == 3 and not result.is_finished
-
-  // Every puzzle starts from the same tree, so that says nothing about the history.
-  claim result.tree == balanced(tree.all_ids())
+  claim is_fresh(result, number)
 
   var rng = random.new(number)
   loop {
