@@ -39,6 +39,7 @@ pub fn check_ending(sheet: Sheet, own: Tree, real: Tree, seen: Fossils) {
   wins = model.points(own, seen) <= model.points(real, seen)
   tally = if found.size == 10 { "all" } else { "{found.size} of the" }
   expect sheet.text(top, 0, 40).trim() == if wins { "You win!" } else { "History wins." }
+  expect sheet.text(top + 2, 0, 40).contains(if wins { "as well as" } else { "better than your" })
   expect sheet.text(top + 4, 0, 40).trim() == "You found {tally} 10 real families."
 }
 

@@ -72,11 +72,15 @@ fn check_screen(sheet: Sheet, expected: Player, window: Window) {
   expect title.ends_with(
     " Puzzle {expected.number}   {expected.digs.with_noun("dig", "digs")} left"
   )
+
+  last_row = sheet.find("q quit").0
+  expect sheet.rest(last_row, 1) == "{player.legend(expected.stage)}  q quit"
   if expected.stage is :reading {
     _ = sheet.find("A tie wins.")
     return
   }
 
+  expect sheet.rest(last_row - 1, 1).starts_with(expected.message())
   scoreboard.check_scores(sheet, expected.own, expected.real, expected.after_drop(), expected.seen)
   if expected.stage is :comparing {
     return comparison.check_ending(sheet, expected.own, expected.real, expected.seen)
@@ -154,6 +158,10 @@ test "so it does in long sessions, which go on to later puzzles" {
 
 test "with a fork selected, a dig is for the fossil that ▸ points at" {
   check_session(1, typed("j".repeat(each(0..12)) + "h".repeat(each(1, 2)) + "d"))
+}
+
+test "in any puzzle, each dig is answered, even after the last" (number: u64) {
+  check_session(number, typed("dj".repeat(12) + "d"))
 }
 
 test "in a window that's too small, no key but q works, then or later" {

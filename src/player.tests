@@ -11,7 +11,7 @@ pub data Selection { branch: Tree, pointer: FossilId }
 
 pub type Stage = reading | arranging | holding(Selection) | confirming | comparing | exploring
 
-// `seen` is what the player knows of `real_fossils`.
+// `seen` is what the player knows of `real_fossils`, and `reply` answers the last key that worked.
 pub data Player {
   number: u64,
   real: Tree,
@@ -23,6 +23,7 @@ pub data Player {
   digs: Int = 3,
   stage: Stage = :arranging,
   traced: Trait? = none,
+  reply: Text? = none,
 }
 
 fn just(id: FossilId) -> Selection { Selection { branch: :tip(id), pointer: id } }
@@ -49,6 +50,8 @@ pub fn Player.held(self) -> List<FossilId> {
 }
 
 pub fn Player.press(edit self, key: Key) {
+  // There's only ever a reply while arranging, when these keys do nothing.
+  if key is not :escape | :tab | :char('y' | 'n' | '7' | 'x') { @reply = none }
   if @stage is :arranging | :holding(_) | :exploring { @look_around(key) }
   match (@stage, key) {
     (:arranging, :enter | :char(' ')) => @pick_up()
@@ -98,7 +101,11 @@ fn Player.parent(self, branch: Tree) -> Tree? {
 
 // The selection moves to the sister, and ▸ to the nearest of its fossils.
 fn Player.pick_up(edit self) {
-  some(:fork(upper, lower)) = @parent(@selection.branch) else return
+  some(:fork(upper, lower)) = @parent(@selection.branch) else {
+    @reply = "That's the whole tree. Press → to choose a smaller branch."
+    return
+  }
+
   @stage = :holding(@selection)
   @selection = if @selection.branch == upper {
     Selection { branch: lower, pointer: tips(lower)[0] }
@@ -121,6 +128,7 @@ fn Player.swap(edit self) {
   fork = if is_fork { @selection.branch } else { @parent(@selection.branch) else @own }
   @change_to(turned(@own, fork))
   if is_fork { @selection.branch = turned(fork, fork) }
+  @reply = "Swapped. It's the same family either way up, so the score is the same."
 }
 
 fn turned(whole: Tree, fork: Tree) -> Tree {
@@ -130,11 +138,45 @@ fn turned(whole: Tree, fork: Tree) -> Tree {
 
 fn Player.dig(edit self) {
   id = @selection.pointer
-  if @digs == 0 or @seen[id] == @real_fossils[id] { return }
-  (@seen[id], @digs, @selection) = (@real_fossils[id], @digs - 1, just(id))
+  if @digs == 0 {
+    @reply = "There are no digs left."
+  } else if @seen[id] == @real_fossils[id] {
+    @reply = "{@seen[id].name} is already complete. Dig for a fossil that has a ?."
+  } else {
+    (@seen[id], @digs, @selection) = (@real_fossils[id], @digs - 1, just(id))
+    @reply = "You found a whole {@seen[id].name}! Both trees have been scored again."
+  }
 }
 
 fn Player.undo(edit self) {
-  @own = @earlier.pop() else return
+  @own = @earlier.pop() else {
+    @reply = "There's no move to undo."
+    return
+  }
+
   @selection = just(@selection.pointer)
+}
+
+// Returns how the message has to begin.
+pub fn Player.message(self) -> Text {
+  if @reply is some(reply) { return reply }
+
+  wins = model.points(@own, @seen) <= model.points(@real, @seen)
+  match @stage {
+    :holding(_) => "Choose a new sister"
+    :confirming => if wins { "This tree wins." } else { "This tree would lose." }
+    :comparing => "A family is"
+    :exploring => "Ancestors and changes are guesses."
+    _ if @traced is some(part) => "Tracing {part.name}:"
+    else => if wins { "Press f to finish" } else { "↑↓ choose a fossil" }
+  }
+}
+
+pub table legend(stage: Stage) -> Str {
+  :reading    => "Enter play"
+  :arranging  => "↑↓←→ select  Enter pick up  s swap  d dig  u undo  f finish  ? help"
+  :holding(_) => "↑↓←→ select  Enter drop  Esc put back"
+  :confirming => "y finish  n keep playing"
+  :comparing  => "Tab explore the history  n next puzzle"
+  :exploring  => "↑↓←→ select  Tab compare the trees  n next puzzle"
 }
