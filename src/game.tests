@@ -1,5 +1,6 @@
 import ./fossil { Form }
 import ./model
+import ./samples { random_fossils }
 
 // Returns the hidden history of a game that's still being played.
 pub fn secret_of(game: Game) -> History { game.truth }
@@ -26,6 +27,29 @@ test "a new puzzle isn't won, and has more damaged fossils than digs" {
   expect damaged_ids(game).size == 6 and game.digs_left == 3
   expect game.fossils.sum(found => found.traits.count(form => form is none)) == 14
   expect game == Game.new(game.number)
+}
+
+// Returns, for each fossil and trait, whether it's unknown.
+fn holes(fossils: Fossils) -> List<List<Bool>> {
+  fossils.map(found => found.traits.map(form => form is none))
+}
+
+test "in any puzzle, six fossils have lost two or three traits each" (number: u64) {
+  lost = holes(Game.new(number).fossils).map(row => row.count(is_lost => is_lost))
+  expect lost.sorted() == [0, 0, 0, 0, 0, 0, 2, 2, 2, 2, 3, 3]
+}
+
+test "which traits are lost doesn't depend on what they were" (seed: u64, a: u64, b: u64) {
+  patterns = [a, b].map(fossils_seed => {
+    var whole = random_fossils(fossils_seed), rng = random.new(seed)
+    for edit found in whole {
+      for edit form in found.traits { form = some(form else :absent) }
+    }
+
+    holes(damaged(whole, edit rng))
+  })
+
+  expect patterns[0] == patterns[1]
 }
 
 // People pass numbers on, so a change that deals other puzzles should be a deliberate one.
