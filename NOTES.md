@@ -2,6 +2,9 @@
 
 ## Open questions about the spec
 - **Should the revealed history include its real ancestors?** For now it's the real tree and the real fossils. Its ancestors, changes and gaps are worked out from the seen traits, as the player's are, and the screen calls the ancestors and changes guesses. About half of those ancestors differ from the ones that were generated. The real ones could be kept and shown, but their changes would then not add up to the history's score.
+- **May the way that puzzles are made hint at an unknown trait?** For now it may. Every trait varies among the real fossils, so when all of a column that you can see is alike, one of its ?s must differ. That's so in about 7% of puzzles, such as the spines in 13. Passing over those puzzles would give their numbers new ones.
+- **May a line-up by age win after digs?** For now it may, in about 5% of puzzles, such as 0, given the right order and the right digs. Ruling that out would also give those numbers new puzzles.
+- **May a player look the answer up?** For now, yes. The number is on screen, so giving up in a second copy shows the history, and starting again gives three more digs. Hiding the number until the finish would stop that for random puzzles.
 - **Which traits count when the two trees are compared?** Those that the player has seen, for both trees, so the score on screen is the one that's judged. A dig can therefore raise the history's score as well as the player's.
 - **May the player see the history's score before the end?** Yes, as the target. Its shape stays hidden.
 - **How do changes weigh against gaps?** A change costs 3 points, and a layer of gap costs 1.
@@ -15,15 +18,16 @@
 5. However I move the branches, every fossil is on my tree exactly once.
 6. I never get more digs than I started with, and never lose one for nothing.
 7. The gap count is the shortest that the tree on screen allows.
-8. Until I finish, the screen gives away nothing of an unknown trait or of the history's shape, beyond the history's score.
+8. Until I finish, the screen gives away nothing of an unknown trait or of the history's shape, beyond the history's score and what can be worked out from the fossils.
 
 ## Other rules
 - Any form of a trait can become any other in one change, and losing a part costs the same as gaining one. No form is assumed for the first ancestor.
 - Fossils are always tips, never each other's ancestors. The time before the oldest fossil isn't a gap.
 - Where several accounts need equally few changes, the digits and the ancestors' portraits show one of them.
-- With every trait known, no two fossils are alike, and no single move improves on the hidden history. Another tree may still beat it.
-- Neither the starting tree nor the fossils lined up by age wins a new puzzle, in whatever order those of one layer come.
+- With every trait known, no two fossils are alike, every trait varies, and no single move improves on the hidden history. Another tree may still beat it.
+- Neither the starting tree nor the fossils lined up by age wins a new puzzle before any digs, in whatever order those of one layer come.
 - A winning tree doesn't end the game until the player finishes. Finishing asks first, and is final. Quitting doesn't ask.
+- With no digs left, d says so, even on a complete fossil.
 - Undo doesn't give a dig back.
 - Traits that were never dug up are shown with the revealed history, and count for neither tree.
 - With a fork selected, a dig is for the fossil that ▸ points at.

@@ -53,6 +53,8 @@ Each change in anatomy costs 3 points, and the digits on the branches show where
 | f | Finish, and reveal the history. Then Tab explores it, and n starts the next puzzle |
 | ?, q | Help, quit |
 
+The history that's revealed is the real tree, with every trait of its fossils. Its ancestors and changes are guesses, worked out from the traits that you saw, as they are on your own tree.
+
 ## What's proved
 
 These hold for every tree and every set of fossils, in any call that returns:
@@ -62,18 +64,18 @@ These hold for every tree and every set of fossils, in any call that returns:
 - A score is 3 points for each change and 1 for each layer of gap.
 - Swapping sister branches, any number of times, never changes a score.
 - Every trait that you've been given or have dug up agrees with the hidden history, and is never taken back. Only starting the next puzzle replaces the history, or changes a game that's over.
-- You start with 3 digs and never gain one. A dig is spent just when it shows something new, and is refused only if you have none left or the fossil is complete. It fills in the fossil that the cursor is on, and no other.
+- You start each puzzle with 3 digs and never gain one. A dig is spent just when it shows something new, and is refused only if you have none left or the fossil is complete. A refusal blames the fossil only if you still have a dig. A dig fills in the fossil that the cursor is on, and no other.
 - A tree wins exactly when it scores no more than the history does on the traits that you've seen. So the history's own tree always wins, whichever way up it's drawn.
 - Every fossil is on your tree exactly once, after any moves, swaps and undos.
-- Until you finish, the history shows only through its change and gap counts, and through what you dig up. Two games that differ only in their histories, and where those counts match, are drawn alike in every cell. They still differ in nothing else after any action, unless it finishes, starts the next puzzle or digs up different traits. Every puzzle starts from the same tree.
+- Until you finish, the history shows only through the fossils that you're dealt, its change and gap counts, and what you dig up. Two games that differ only in their histories, and where those counts match, are drawn alike in every cell. They still differ in nothing else after any action, unless it finishes, starts the next puzzle or digs up different traits. Every puzzle starts from the same tree, with nothing to undo.
 
 The proofs stop short of the keys, so they don't say which action a key takes. Of the drawing, they say only that it keeps the secret, and not that it's right. Nor do they hide the history from someone who replays a puzzle's number.
 
 ## What's only tested
 
-- **The screen.** Tests read the tree back from its lines, in both layouts. They compare the traits, the rock, the digits, the counts and the scores with a plain model of the rules. They read the ending in the same way: both trees, the ticks, and the verdict on either side of a tie. The portraits, the messages and the help have lighter tests.
-- **The keys.** Sessions on many puzzles and window sizes are compared with a model after every key. That covers where a moved branch lands, undo, that ▸ is where the cursor is, that n works only after the finish, and that only q works in a window that's too small.
-- **Making a puzzle.** It's a random search with no proof that it ends, or that the fossils it deals don't hint at the history in unintended ways. Tests check that no two fossils are alike, that no single move improves the history, that neither the starting tree nor a line-up by age wins, and that the order of the names says nothing about who are sisters.
+- **The screen.** Tests read the tree back from its lines, in both layouts. They compare the traits, the rock, the digits, the counts and the scores with a plain model of the rules. They read the ending in the same way: both trees, the ticks, and the verdict on either side of a tie. The portraits and the help have lighter tests.
+- **The keys.** Sessions on many puzzles and window sizes are compared with a model after every key. That covers where a moved branch lands, undo, that ▸ is where the cursor is, the messages and the list of keys, that n works only after the finish, and that only q works in a window that's too small.
+- **Making a puzzle.** It's a random search with no proof that it ends, or that the fossils it deals don't hint at the history in unintended ways. Tests check that six fossils are damaged, whatever their traits were, that no two are alike, that no single move improves the history, that neither the starting tree nor a line-up by age wins before any digs, and that the order of the names says nothing about who are sisters.
 - **The terminal.** A script wins a game in the built program.
 
 Indexes, arithmetic and routes through a tree are checked at run time. So is the rule that nobody tries a move, a dig or an undo after the finish.
