@@ -1,3 +1,5 @@
+import codec
+import sha256
 import ./fossil { Form }
 import ./model
 import ./samples { random_fossils }
@@ -62,6 +64,19 @@ test "a number gives the puzzle that it gave before" {
 
   game = Game.new(u64(number))
   expect game.fossils.map(found => Int(found.layer)) == layers and game.target().points() == points
+}
+
+fn spelled_out(fossils: Fossils) -> List<(Text, Int, List<Str>)> {
+  fossils.map(found => (found.name, found.layer, found.traits.map(form => form?.name else "?")))
+}
+
+test "so do the first hundred, down to each trait and branch" {
+  puzzles = List.filled_by(100, number => {
+    game = Game.new(u64(number))
+    "{spelled_out(game.fossils)} {spelled_out(game.truth.fossils)} {game.truth.tree} {game.target()}"
+  })
+
+  expect codec.hex(sha256.sha256(puzzles.join("\n"))).first_bytes(16) == "62bc22b151177b5e"
 }
 
 // Returns every way to list these fossils from the oldest to the youngest.
