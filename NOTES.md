@@ -2,13 +2,6 @@
 
 ## Open questions about the spec
 - **Should the revealed history include its real ancestors?** For now it's the real tree and the real fossils. Its ancestors, changes and gaps are worked out from the seen traits, as the player's are, and the screen calls the ancestors and changes guesses. About half of those ancestors differ from the ones that were generated. The real ones could be kept and shown, but their changes would then not add up to the history's score.
-- **May the way that puzzles are made hint at an unknown trait?** For now it may. Every trait varies among the real fossils, so when all of a column that you can see is alike, one of its ?s must differ. That's so in about 7% of puzzles, such as the spines in 13. Passing over those puzzles would give their numbers new ones.
-- **May a line-up by age win after digs?** For now it may, in about 5% of puzzles, such as 0, given the right order and the right digs. Ruling that out would also give those numbers new puzzles.
-- **May a player look the answer up?** For now, yes. The number is on screen, so giving up in a second copy shows the history, and starting again gives three more digs. Hiding the number until the finish would stop that for random puzzles.
-- **Which traits count when the two trees are compared?** Those that the player has seen, for both trees, so the score on screen is the one that's judged. A dig can therefore raise the history's score as well as the player's.
-- **May the player see the history's score before the end?** Yes, as the target. Its shape stays hidden.
-- **How do changes weigh against gaps?** A change costs 3 points, and a layer of gap costs 1.
-- **May a new version give a number another puzzle?** Only to keep a rule. About one number in six changed when line-ups by age that reorder a layer's fossils were ruled out, since one of those won its puzzle.
 
 ## Rules that must always hold
 1. The change count is the true minimum for the tree on screen.
@@ -26,6 +19,12 @@
 - Where several accounts need equally few changes, the digits and the ancestors' portraits show one of them.
 - With every trait known, no two fossils are alike, every trait varies, and no single move improves on the hidden history. Another tree may still beat it.
 - Neither the starting tree nor the fossils lined up by age wins a new puzzle before any digs, in whatever order those of one layer come.
+- A line-up by age may win after digs.
+- A column that looks all alike may hint at an unknown trait, since every trait varies. That's fair deduction.
+- The puzzle's number stays on screen, even though it lets a player look the answer up.
+- Both trees are judged on the traits seen, so a dig can raise the history's score as well as the player's. The history's score shows from the start.
+- A change costs 3 points, and a layer of gap costs 1.
+- A number gets another puzzle only to keep a rule.
 - A winning tree doesn't end the game until the player finishes. Finishing asks first, and is final. Quitting doesn't ask.
 - With no digs left, d says so, even on a complete fossil.
 - Undo doesn't give a dig back.
