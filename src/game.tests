@@ -8,13 +8,14 @@ import ./samples { random_fossils }
 pub fn secret_of(game: Game) -> History { game.truth }
 
 // Gives a game another history, in which every trait that's still unknown has the form `unseen`.
-pub fn with_secret(game: Game, real: Tree, unseen: Form) -> Game {
+// `seed` chooses its ancestors.
+pub fn with_secret(game: Game, real: Tree, unseen: Form, seed: u64) -> Game {
   var fossils = game.fossils
   for edit found in fossils {
     for edit form in found.traits { form = some(form else unseen) }
   }
 
-  Game { ..game, truth: history.made_of(real, fossils) }
+  Game { ..game, truth: history.made_of(real, fossils, seed) }
 }
 
 pub fn with_tree(game: Game, whole: Tree) -> Game { Game { ..game, tree: whole } }

@@ -1,6 +1,10 @@
 import ./model
+import ./samples { random_lineage }
 
-pub fn made_of(whole: Tree, fossils: Fossils) -> History { History { tree: whole, fossils } }
+// `seed` chooses the ancestors.
+pub fn made_of(whole: Tree, fossils: Fossils, seed: u64) -> History {
+  History { tree: whole, fossils, lineage: random_lineage(whole, fossils, seed) }
+}
 
 fn invented(seed: Int) -> History {
   var rng = random.new(seed)
@@ -19,11 +23,35 @@ test "a seed always gives the same history, and another seed gives another" {
   expect invented(1) == invented(1) and invented(1).tree != invented(2).tree
 }
 
+test "a history keeps the creatures that lived, from the first ancestor on" (seed: u64) {
+  var rng = random.new(seed)
+  history = evolve(edit rng)
+  expect history.lineage.root().layer == 1
+  check_descent(history.lineage, history.fossils)
+}
+
+// An ancestor differs from its parent in one trait, and a fossil in one at most.
+fn check_descent(family: Lineage, fossils: Fossils) {
+  match family {
+    :tip(creature, id) => {
+      expect fossils[id].layer == creature.layer
+      expect fossils[id].traits.map(form => form) == creature.forms.map(form => some(form))
+    }
+    :fork(parent, upper, lower) => for heirs in [upper, lower] {
+      child = heirs.root()
+      changed = Trait.all.count(part => child.forms[Int(part)] != parent.forms[Int(part)])
+      expect changed == 1 or (changed == 0 and heirs is :tip(_, _))
+      expect child.layer >= parent.layer
+      check_descent(heirs, fossils)
+    }
+  }
+}
+
 test "a history that one move would improve is passed over" {
   history = invented(3)
   youngest = history.fossils.find_max_by(found => found.layer) else panic("there are no fossils")
   route = history.tree.route_to(youngest) else panic("it isn't on the tree")
-  expect not History { ..history, tree: history.tree.moved(route, []) }.is_hard_to_beat()
+  expect not made_of(history.tree.moved(route, []), history.fossils, 0).is_hard_to_beat()
 }
 
 test "no two fossils are alike, and no single move improves on a history" (seed: u32) {

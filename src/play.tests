@@ -192,8 +192,8 @@ test "until the finish, two histories with one score give the same screens" (see
   start = view.after(digs).game
   var rng = random.new(seed)
   (first, second) = trees_that_tie(start.fossils, edit rng)
-  var a = app.playing(game.with_secret(start, first, :absent))
-  var b = app.playing(game.with_secret(start, second, each(:plain, :showy)))
+  var a = app.playing(game.with_secret(start, first, :absent, seed))
+  var b = app.playing(game.with_secret(start, second, each(:plain, :showy), seed +% 1))
 
   size = if rng.chance(0.5) { (80, 24) } else { (90, 40) }
   var a_session = ui.Session.new(size), b_session = ui.Session.new(size)

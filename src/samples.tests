@@ -1,6 +1,8 @@
 // Trees and fossils for tests.
+import arrays
 import random
 import ./fossil { Form, Fossil, Fossils, layer_count }
+import ./lineage { Creature, Lineage }
 import ./tree { Tree }
 
 // Reads a tree in prefix form, where * is a fork and a to l are fossils. "**abc" is ((a, b), c).
@@ -59,4 +61,26 @@ pub fn random_fossils(seed: u64) -> Fossils {
   }
 
   fossils
+}
+
+// Makes ancestors for complete fossils, with any traits and in any layers that are early enough.
+pub fn random_lineage(whole: Tree, fossils: Fossils, seed: u64) -> Lineage {
+  var rng = random.stream(seed, 2)
+  lineage_by(1, whole, fossils, edit rng)
+}
+
+// A fork lives no later than `latest`.
+fn lineage_by(latest: Int, whole: Tree, fossils: Fossils, edit rng: random.Rng) -> Lineage {
+  match whole {
+    :tip(id) => {
+      forms = arrays.map(fossils[id].traits, form => form else panic("a trait is unknown"))
+      :tip(Creature { forms, layer: fossils[id].layer }, id)
+    }
+    :fork(upper, lower) => {
+      a = lineage_by(layer_count, upper, fossils, edit rng)
+      b = lineage_by(layer_count, lower, fossils, edit rng)
+      layer = rng.between(1, min(latest, min(a.root().layer, b.root().layer)))
+      :fork(Creature { forms: arrays.map([0; 6], _ => Form.all[rng.below(3)]), layer }, a, b)
+    }
+  }
 }
