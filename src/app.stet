@@ -1,8 +1,8 @@
 // The state of the interface, and what the player can do to it.
-import ./comparison
 import ./cursor { Cursor }
 import ./fossil { Trait }
 import ./game { Game }
+import ./history { History }
 import ./tree { FossilId, Side, Tree }
 
 pub type Mode =
@@ -114,7 +114,7 @@ pub fn action_keeps_secret(edit a: App, edit b: App, action: Action) -> ProofOnl
 }
 
 pub fn App.shown_tree(self) -> Tree {
-  if @mode is :exploring { @real_tree() } else { @game.tree }
+  if @mode is :exploring { @real_history().tree } else { @game.tree }
 }
 
 pub fn App.selected_route(self) -> List<Side> { @cursor.route(@shown_tree()) }
@@ -196,11 +196,11 @@ fn App.finish(edit self) {
 
 fn App.explore(edit self) {
   @mode = :exploring
-  @cursor = Cursor { fossil: @real_tree().fossils()[0] }
+  @cursor = Cursor { fossil: @real_history().tree.fossils()[0] }
 }
 
-// Returns the hidden history's tree, turned to match the player's.
-pub fn App.real_tree(self) -> Tree {
+// Returns the hidden history, turned to match the player's tree.
+pub fn App.real_history(self) -> History {
   truth = @game.revealed() else panic("the game isn't over")
-  comparison.arranged(truth.tree, @game.tree.fossils())
+  truth.arranged(@game.tree.fossils())
 }

@@ -4,24 +4,9 @@ import ./branches { Look }
 import ./fossil { Fossils }
 import ./game { Game }
 import ./page
-import ./tree { FossilId, Tree, is_same_family }
+import ./tree { FossilId, Tree }
 
 const history_column = 41
-
-// Swaps sisters so that the fossils come in about this order, which makes two trees easier to
-// compare.
-pub fn arranged(whole: Tree, order: [FossilId]) -> Tree {
-  claim is_same_family(whole, result)
-
-  :fork(upper, lower) = whole else return whole
-  (a, b) = (arranged(upper, order), arranged(lower, order))
-  if mean_position(a, order) <= mean_position(b, order) { :fork(a, b) } else { :fork(b, a) }
-}
-
-fn mean_position(branch: Tree, order: [FossilId]) -> F64 {
-  ids = branch.fossils()
-  F64(ids.sum(id => order.find(id) else panic("both trees have every fossil"))) / F64(ids.size)
-}
 
 pub fn draw(edit frame: Frame, game: Game, real: Tree) {
   found = game.tree.families().filter(family => real.families().has(family))

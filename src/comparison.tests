@@ -5,12 +5,6 @@ import ./samples { random_tree }
 import ./scoreboard
 import ./view
 
-test "the same family is drawn the same way up" (seed: u64, at: u8) {
-  whole = random_tree(tree.fossil_count, seed)
-  forks = whole.routes().filter(route => whole.branch(route) is :fork(_, _))
-  expect arranged(whole.swapped(forks[at % forks.size]), whole.fossils()) == whole
-}
-
 // Reads the tree under a heading, and checks its fossils' names and layers.
 fn drawing_under(sheet: Sheet, heading: Str, seen: Fossils) -> Drawing {
   (top, left) = sheet.find(heading)

@@ -2,7 +2,7 @@ import codec
 import sha256
 import ./fossil { Form }
 import ./model
-import ./samples { random_fossils }
+import ./samples { filled_in, random_fossils }
 
 // Returns the hidden history of a game that's still being played.
 pub fn secret_of(game: Game) -> History { game.truth }
@@ -10,12 +10,7 @@ pub fn secret_of(game: Game) -> History { game.truth }
 // Gives a game another history, in which every trait that's still unknown has the form `unseen`.
 // `seed` chooses its ancestors.
 pub fn with_secret(game: Game, real: Tree, unseen: Form, seed: u64) -> Game {
-  var fossils = game.fossils
-  for edit found in fossils {
-    for edit form in found.traits { form = some(form else unseen) }
-  }
-
-  Game { ..game, truth: history.made_of(real, fossils, seed) }
+  Game { ..game, truth: history.made_of(real, filled_in(game.fossils, unseen), seed) }
 }
 
 pub fn with_tree(game: Game, whole: Tree) -> Game { Game { ..game, tree: whole } }

@@ -1,7 +1,7 @@
 // Invents the hidden history: a family that splits and changes as the rock is laid down.
 import random { Rng }
 import ./fossil { Form, Fossil, Fossils, Trait, layer_count, trait_count }
-import ./lineage { Creature, Lineage, leads_to, shape_of }
+import ./lineage { Creature, Lineage, is_same_descent, leads_to, shape_of }
 import ./score
 import ./tree { FossilId, Tree, copies, fossil_count }
 
@@ -19,6 +19,16 @@ pub spec fn has_every_trait(fossils: Fossils) -> Bool {
   every id in 0..fossil_count {
     every at in 0..trait_count { fossils[id].traits[at] is not none }
   }
+}
+
+// Returns the same history, turned so that its fossils come in about this order.
+pub fn History.arranged(self, order: [FossilId]) -> History {
+  claim tree.is_same_family(@tree, result.tree)
+  claim is_same_descent(@lineage, result.lineage) and result.fossils == @fossils
+
+  turned = @lineage.arranged(order)
+  proof lineage.order_is_ignored(@lineage, turned, @fossils)
+  History { tree: turned.tree(), fossils: @fossils, lineage: turned }
 }
 
 const name_starts = [

@@ -1,5 +1,5 @@
 import ./model
-import ./samples { random_lineage }
+import ./samples { filled_in, random_fossils, random_lineage, random_tree }
 
 // `seed` chooses the ancestors.
 pub fn made_of(whole: Tree, fossils: Fossils, seed: u64) -> History {
@@ -76,4 +76,13 @@ test "sisters have neighboring ids no more often than chance would give" {
   }
 
   expect sisters / 7 < neighbors < sisters / 5
+}
+
+test "the same family is drawn the same way up" (seed: u64, at: u8) {
+  whole = random_tree(fossil_count, seed)
+  forks = whole.routes().filter(route => whole.branch(route) is :fork(_, _))
+  fossils = filled_in(random_fossils(seed), :absent)
+  turned = made_of(whole.swapped(forks[at % forks.size]), fossils, seed)
+  expect turned.arranged(whole.fossils()).tree == whole
+  expect turned.arranged(whole.fossils()).arranged(turned.tree.fossils()) == turned
 }

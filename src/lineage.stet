@@ -1,6 +1,6 @@
 // What really happened: every creature that lived on the hidden history's tree.
 import ./fossil { Form, Fossil, Fossils, Layer, trait_count }
-import ./tree { FossilId, Side, Tree, copies }
+import ./tree { FossilId, Side, Tree, copies, is_same_family }
 
 // A living creature, whose forms are in the order of `Trait.all`.
 pub data Creature { forms: [Form; trait_count], layer: Layer }
@@ -44,6 +44,50 @@ pub fn Lineage.tree(self) -> Tree {
   match self {
     :tip(_, id) => :tip(id)
     :fork(_, upper, lower) => :fork(upper.tree(), lower.tree())
+  }
+}
+
+// Swaps sisters so that the fossils come in about this order, which makes two trees easier to
+// compare.
+pub fn Lineage.arranged(self, order: [FossilId]) -> Lineage {
+  claim is_same_descent(self, result)
+
+  :fork(ancestor, upper, lower) = self else return self
+  (a, b) = (upper.arranged(order), lower.arranged(order))
+  is_in_order = mean_position(a, order) <= mean_position(b, order)
+  if is_in_order { :fork(ancestor, a, b) } else { :fork(ancestor, b, a) }
+}
+
+fn mean_position(branch: Lineage, order: [FossilId]) -> F64 {
+  ids = branch.tree().fossils()
+  F64(ids.sum(id => order.find(id) else panic("both trees have every fossil"))) / F64(ids.size)
+}
+
+// Whether two lineages differ only by swaps of sisters, so that each family has the same ancestor.
+pub spec fn is_same_descent(a: Lineage, b: Lineage) -> Bool {
+  match a {
+    :tip(_, _) => a == b
+    :fork(ancestor, a_upper, a_lower) => b is :fork(b_ancestor, b_upper, b_lower)
+      and b_ancestor == ancestor
+      and ((is_same_descent(a_upper, b_upper) and is_same_descent(a_lower, b_lower))
+        or (is_same_descent(a_upper, b_lower) and is_same_descent(a_lower, b_upper)))
+  }
+}
+
+pub proof fn order_is_ignored(a: Lineage, b: Lineage, fossils: Fossils) {
+  require is_same_descent(a, b)
+  claim is_same_family(shape_of(a), shape_of(b))
+  claim every id: FossilId { copies(shape_of(a), id) == copies(shape_of(b), id) }
+  claim leads_to(a, fossils) == leads_to(b, fossils)
+
+  if a is :fork(_, a_upper, a_lower) and b is :fork(_, b_upper, b_lower) {
+    if is_same_descent(a_upper, b_upper) and is_same_descent(a_lower, b_lower) {
+      order_is_ignored(a_upper, b_upper, fossils)
+      order_is_ignored(a_lower, b_lower, fossils)
+    } else {
+      order_is_ignored(a_upper, b_lower, fossils)
+      order_is_ignored(a_lower, b_upper, fossils)
+    }
   }
 }
 

@@ -81,13 +81,19 @@ fn check_screen(sheet: Sheet, expected: Player, window: Window) {
   }
 
   expect sheet.rest(last_row - 1, 1).starts_with(expected.message())
-  scoreboard.check_scores(sheet, expected.own, expected.real, expected.after_drop(), expected.seen)
+  scoreboard.check_scores(
+    sheet,
+    expected.own,
+    expected.real.tree,
+    expected.after_drop(),
+    expected.seen,
+  )
   if expected.stage is :comparing {
-    return comparison.check_ending(sheet, expected.own, expected.real, expected.seen)
+    return comparison.check_ending(sheet, expected.own, expected.real.tree, expected.seen)
   }
 
   listing = sheet.listing()
-  revealed = if expected.stage is :exploring { some(expected.real_fossils) } else { none }
+  revealed = if expected.stage is :exploring { some(expected.real.fossils) } else { none }
   expect listing.drawing.tree == expected.shown()
   board.check_listing(listing, expected.seen, revealed, expected.traced)
   check_selection(listing, expected)

@@ -1,8 +1,8 @@
 // A plain model of what each key does, from the table in README.md.
 import extra/tui { Key }
-import ./comparison
 import ./fossil { Fossils, Trait }
 import ./game { Game }
+import ./history { History }
 import ./model { branches_of, tips }
 import ./tree { FossilId, Tree }
 
@@ -11,11 +11,11 @@ pub data Selection { branch: Tree, pointer: FossilId }
 
 pub type Stage = reading | arranging | holding(Selection) | confirming | comparing | exploring
 
-// `seen` is what the player knows of `real_fossils`, and `reply` answers the last key that worked.
+// `seen` is what the player knows of the real fossils, and `reply` answers the last key that
+// worked.
 pub data Player {
   number: u64,
-  real: Tree,
-  real_fossils: Fossils,
+  real: History,
   own: Tree,
   seen: Fossils,
   selection: Selection,
@@ -30,11 +30,9 @@ fn just(id: FossilId) -> Selection { Selection { branch: :tip(id), pointer: id }
 
 pub fn Player.new(number: u64) -> Player {
   start = Game.new(number)
-  secret = game.secret_of(start)
   Player {
     number,
-    real: secret.tree,
-    real_fossils: secret.fossils,
+    real: game.secret_of(start),
     own: start.tree,
     seen: start.fossils,
     selection: just(tips(start.tree)[0]),
@@ -42,7 +40,7 @@ pub fn Player.new(number: u64) -> Player {
 }
 
 pub fn Player.shown(self) -> Tree {
-  if @stage is :exploring { @real } else { @own }
+  if @stage is :exploring { @real.tree } else { @own }
 }
 
 pub fn Player.held(self) -> List<FossilId> {
@@ -69,8 +67,8 @@ pub fn Player.press(edit self, key: Key) {
     }
     (:confirming, :char('y')) | (:exploring, :tab) => @stage = :comparing
     (:comparing, :tab) => {
-      @real = comparison.arranged(@real, tips(@own))  // This is proved only to swap sisters.
-      (@stage, @selection) = (:exploring, just(tips(@real)[0]))
+      @real = @real.arranged(tips(@own))  // This is proved only to swap sisters.
+      (@stage, @selection) = (:exploring, just(tips(@real.tree)[0]))
     }
     (:comparing | :exploring, :char('n')) => self = Player.new(@number +% 1)
     else => {}
@@ -140,10 +138,10 @@ fn Player.dig(edit self) {
   id = @selection.pointer
   if @digs == 0 {
     @reply = "There are no digs left."
-  } else if @seen[id] == @real_fossils[id] {
+  } else if @seen[id] == @real.fossils[id] {
     @reply = "{@seen[id].name} is already complete. Dig for a fossil that has a ?."
   } else {
-    (@seen[id], @digs, @selection) = (@real_fossils[id], @digs - 1, just(id))
+    (@seen[id], @digs, @selection) = (@real.fossils[id], @digs - 1, just(id))
     @reply = "You found a whole {@seen[id].name}! Both trees have been scored again."
   }
 }
@@ -161,7 +159,7 @@ fn Player.undo(edit self) {
 pub fn Player.message(self) -> Text {
   if @reply is some(reply) { return reply }
 
-  wins = model.points(@own, @seen) <= model.points(@real, @seen)
+  wins = model.points(@own, @seen) <= model.points(@real.tree, @seen)
   match @stage {
     :holding(_) => "Choose a new sister"
     :confirming => if wins { "This tree wins." } else { "This tree would lose." }

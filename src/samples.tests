@@ -63,6 +63,15 @@ pub fn random_fossils(seed: u64) -> Fossils {
   fossils
 }
 
+// Gives every unknown trait the form `unseen`.
+pub fn filled_in(take fossils: Fossils, unseen: Form) -> Fossils {
+  for edit found in fossils {
+    for edit form in found.traits { form = some(form else unseen) }
+  }
+
+  fossils
+}
+
 // Makes ancestors for complete fossils, with any traits and in any layers that are early enough.
 pub fn random_lineage(whole: Tree, fossils: Fossils, seed: u64) -> Lineage {
   var rng = random.stream(seed, 2)

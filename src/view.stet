@@ -59,7 +59,7 @@ fn draw(edit frame: Frame, app: App) {
   if app.mode is :reading_help { return help.draw(edit frame) }
 
   if app.mode is :comparing {
-    comparison.draw(edit frame, game, app.real_tree())
+    comparison.draw(edit frame, game, app.real_history().tree)
   } else {
     draw_board(edit frame, app)
   }
