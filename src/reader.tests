@@ -1,6 +1,7 @@
 // Reads a screen back as a player would: by following its lines, and by looking under its headings.
 // It takes no positions from the code that draws.
 import extra/tui { Frame, Style }
+import ./fossil { Form }
 import ./tree { FossilId, Tree }
 
 pub data Cell { char: Char = ' ', style: Style = Style {} }
@@ -187,4 +188,42 @@ pub fn Listing.limb(self, branch: Tree) -> Limb {
 // Returns the number of changes that are marked on a line.
 pub fn Limb.count(self) -> Int {
   if @mark.is_empty() { 0 } else { number(@mark) }
+}
+
+// The selected creature. `forms` has one for each trait, and `changed` names the "changes here".
+pub data Portrait { forms: List<Form>, title: Text, age: Text, changed: List<Text> }
+
+// For each trait, what its plain and its showy form look like.
+const looks = [
+  ("▄▆█████▆▄", "(@@@@@@@)"),
+  ("^ ^ ^ ^", `\ \ | / /`),
+  ("O O", "o°o°o"),
+  ("╙╴ ╙╴", "/_/"),
+  ("~~~~", ">══"),
+  ("├=>", "├VV"),
+]
+
+// Reads a portrait in which nothing is unknown.
+pub fn Sheet.portrait(self) -> Portrait {
+  top = @find("changes  gaps  score").0
+  picture = List.filled_by(5, row => @text(top + row, 0, 24)).join("\n")
+  expect not picture.contains("?")
+  forms = looks.map(((plain, showy)) => {
+    if picture.contains(plain) {
+      Form.plain
+    } else if picture.contains(showy) {
+      :showy
+    } else {
+      :absent
+    }
+  })
+
+  changed = "{@text(top + 3, 24, 21)} {@text(top + 4, 24, 21)}".replace(",", "")
+  expect @text(top + 2, 24, 21).trim() == if changed.is_blank() { "" } else { "changes here:" }
+  Portrait {
+    forms,
+    title: @text(top, 24, 30).trim(),
+    age: @text(top + 1, 24, 21).trim(),
+    changed: changed.words().map(word => Text(word)),
+  }
 }
