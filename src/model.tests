@@ -1,6 +1,7 @@
 // Slow, plain versions of the rules, for tests to compare with. They share only types with the
 // program, so that one slip can't change both.
 import ./fossil { Form, Fossils }
+import ./lineage { Creature, Lineage }
 import ./tree { FossilId, Tree }
 
 // Returns the fossils from top to bottom.
@@ -47,7 +48,7 @@ pub fn change_counts(whole: Tree, fossils: Fossils) -> List<Int> {
   List.filled_by(6, trait_at => least(costs(whole, fossils, trait_at)))
 }
 
-fn oldest_of(branch: Tree, fossils: Fossils) -> FossilId {
+pub fn oldest_of(branch: Tree, fossils: Fossils) -> FossilId {
   tips(branch).min_by(id => (fossils[id].layer, id)) else panic("a branch has a tip")
 }
 
@@ -95,4 +96,21 @@ pub fn after_move(whole: Tree, cutting: Tree, target: Tree) -> Tree? {
 pub fn neighbors(whole: Tree) -> List<Tree> {
   all = branches_of(whole)
   all.flat_map(cutting => all.filter_map(target => after_move(whole, cutting, target)))
+}
+
+// Returns each creature that lived, with the fossils that descend from it in order of id.
+fn creatures_in(family: Lineage) -> List<(List<FossilId>, Creature)> {
+  match family {
+    :tip(creature, id) => [([id], creature)]
+    :fork(ancestor, upper, lower) => {
+      (a, b) = (creatures_in(upper), creatures_in(lower))
+      [((a[0].0 + b[0].0).sorted(), ancestor)] + a + b
+    }
+  }
+}
+
+// Returns the creature that left just the fossils on this branch, whichever way up it's drawn.
+pub fn creature_of(family: Lineage, branch: Tree) -> Creature {
+  ids = tips(branch).sorted()
+  (creatures_in(family).first_where(((heirs, _)) => heirs == ids) else panic("it never lived")).1
 }
