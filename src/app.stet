@@ -5,13 +5,16 @@ import ./game { Game }
 import ./history { History }
 import ./tree { FossilId, Side, Tree }
 
+// The hidden history can be explored as it happened, or as the guess that explains its score.
+pub type Version = real | guessed
+
 pub type Mode =
   | arranging
   | reading_help
-  | holding(Cursor)  // a branch stays where it is, while the cursor chooses its new sister
-  | confirming       // the player has asked to finish
-  | comparing        // the game is over, and both trees are shown
-  | exploring        // the game is over, and the hidden history is on the board
+  | holding(Cursor)     // a branch stays where it is, while the cursor chooses its new sister
+  | confirming          // the player has asked to finish
+  | comparing           // the game is over, and both trees are shown
+  | exploring(Version)  // the game is over, and the hidden history is on the board
 
 // `notice` answers the last key.
 pub type App {
@@ -54,6 +57,7 @@ pub type Action =
   | offer_finish
   | finish
   | explore
+  | switch_to(Version)
   | compare
   | next_puzzle
 
@@ -95,6 +99,7 @@ pub fn App.act(edit self, action: Action) {
     :offer_finish => @mode = :confirming
     :finish => @finish()
     :explore => @explore()
+    :switch_to(version) => if @mode is :exploring(_) { @mode = :exploring(version) }
     :compare => @mode = :comparing
     :next_puzzle => self = App.new(@game.number +% 1)
   }
@@ -114,7 +119,7 @@ pub fn action_keeps_secret(edit a: App, edit b: App, action: Action) -> ProofOnl
 }
 
 pub fn App.shown_tree(self) -> Tree {
-  if @mode is :exploring { @real_history().tree } else { @game.tree }
+  if @mode is :exploring(_) { @real_history().tree } else { @game.tree }
 }
 
 pub fn App.selected_route(self) -> List<Side> { @cursor.route(@shown_tree()) }
@@ -195,7 +200,7 @@ fn App.finish(edit self) {
 }
 
 fn App.explore(edit self) {
-  @mode = :exploring
+  @mode = :exploring(:real)
   @cursor = Cursor { fossil: @real_history().tree.fossils()[0] }
 }
 

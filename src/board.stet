@@ -6,12 +6,19 @@ import ./changes
 import ./cursor { Cursor }
 import ./fossil { Form, Fossils, Layer, Trait, layer_count }
 import ./gaps
+import ./history { History }
 import ./page
 import ./tree { FossilId, Side, Tree, fossil_count }
 
 const name_column = branches.width + 1
 const traits_column = name_column + 8
 const rock_column = page.columns - (2 * layer_count - 1)
+
+// Whose tree is on the board, and where its ancestors come from.
+pub type Account =
+  | own               // the player's, explained by the fewest changes and the shortest gaps
+  | guessed(Fossils)  // the history's, explained in the same way, beside the whole fossils
+  | real(History)     // the history's, with what really happened on it
 
 // If a trait is `traced`, the branches show just its forms and its changes.
 pub data Board {
@@ -20,21 +27,35 @@ pub data Board {
   cursor: Cursor,
   held: List<Side>? = none,
   traced: Trait? = none,
-  real_fossils: Fossils? = none,  // these fill in the unknown traits of the hidden history
+  account: Account = :own,
 }
 
 // Returns a fossil's form if that's known, or has been revealed.
 pub fn Board.form(self, id: FossilId, part: Trait) -> Form? {
-  if @real_fossils is some(real) { real[id].form(part) } else { @fossils[id].form(part) }
+  match @account {
+    :own => @fossils[id].form(part)
+    :guessed(whole) => whole[id].form(part)
+    :real(truth) => truth.fossils[id].form(part)
+  }
+}
+
+pub fn Board.ancestry(self) -> Ancestry {
+  if @account is :real(truth) { Ancestry.real(truth.lineage) } else { Ancestry(@tree, @fossils) }
+}
+
+// Returns the layer at the young end of a branch. A guess is as late as it can be.
+pub fn Board.layer_at(self, route: [Side]) -> Layer {
+  if @account is :real(truth) { return truth.lineage.creature(route).layer }
+  @fossils[gaps.oldest(@tree.branch(route), @fossils)].layer
 }
 
 pub fn Board.draw(self, edit frame: Frame) {
   place = page.tree_place(frame, 0)
   @draw_headings(edit frame, place.top - 1)
-  ancestry = Ancestry(@tree, @fossils)
+  ancestry = @ancestry()
   branches.draw(edit frame, @tree, place, route => @look(route, ancestry))
 
-  starts = gaps.lineage_starts(@tree, @fossils)
+  starts = gaps.lineage_starts(@tree, @fossils, route => @layer_at(route))
   for position, id in @tree.fossils() {
     row = place.row(position)
     @draw_name(edit frame, row, id)
@@ -42,7 +63,7 @@ pub fn Board.draw(self, edit frame: Frame) {
     draw_rock(edit frame, row, starts[id], @fossils[id].layer)
   }
 
-  @draw_totals(edit frame, place.row(fossil_count - 1) + 1)
+  draw_totals(edit frame, place.row(fossil_count - 1) + 1, @totals(ancestry, starts))
 }
 
 fn Board.is_held(self, route: [Side]) -> Bool {
@@ -81,13 +102,14 @@ fn trait_column(part: Trait) -> Int {
 
 fn layer_column(layer: Layer) -> Int { rock_column + 2 * (layer - 1) }
 
+table heading(account: Account) -> Str {
+  :own        => "Your tree"
+  :guessed(_) => "The hidden history"
+  :real(_)    => "What really happened"
+}
+
 fn Board.draw_headings(self, edit frame: Frame, row: Int) {
-  frame.put(
-    1,
-    row,
-    if @real_fossils is none { "Your tree" } else { "The hidden history" },
-    page.strong,
-  )
+  frame.put(1, row, heading(@account), page.strong)
   frame.put(name_column, row - 1, "trace:", page.muted)
   for part in Trait.all {
     frame.put(trait_column(part), row - 1, "{Int(part) + 1}", page.muted)
@@ -118,12 +140,31 @@ fn draw_rock(edit frame: Frame, row: Int, start: Layer, found_in: Layer) {
   frame.put(layer_column(found_in), row, "●", page.strong)
 }
 
-fn Board.draw_totals(self, edit frame: Frame, row: Int) {
+// `changes` has a count for each trait.
+data Totals { changes: List<Int>, gaps: Int }
+
+// These are the minimums that make up the score, except where the board shows what happened.
+fn Board.totals(self, ancestry: Ancestry, starts: [Layer]) -> Totals {
+  if @account is :real(_) {
+    changed = @tree.routes().flat_map(route => ancestry.changed(route))
+    return Totals {
+      changes: Trait.all.map(part => changed.count(other => other == part)),
+      gaps: tree.all_ids().sum(id => @fossils[id].layer - starts[id]),
+    }
+  }
+
+  Totals {
+    changes: Trait.all.map(part => changes.fewest(@tree, @fossils, part)),
+    gaps: gaps.shortest(@tree, @fossils),
+  }
+}
+
+fn draw_totals(edit frame: Frame, row: Int, totals: Totals) {
   frame.put(name_column, row, "changes", page.muted)
   for part in Trait.all {
-    frame.put(trait_column(part), row, "{changes.fewest(@tree, @fossils, part)}", page.strong)
+    frame.put(trait_column(part), row, "{totals.changes[Int(part)]}", page.strong)
   }
 
   frame.put(rock_column, row, "gaps", page.muted)
-  frame.put(rock_column + 5, row, "{gaps.shortest(@tree, @fossils)}", page.strong)
+  frame.put(rock_column + 5, row, "{totals.gaps}", page.strong)
 }

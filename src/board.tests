@@ -18,14 +18,9 @@ fn word_for(id: FossilId, at: Int, seen: Fossils, real: Fossils?) -> Text {
   words[at][Int(whole[id].traits[at] else panic("a real fossil has every trait"))].upper_ascii()
 }
 
-// Checks that each row tells the truth about its fossil, and that the counts are those of the tree
-// that's drawn. Only the `seen` traits count.
-pub fn check_listing(listing: Listing, seen: Fossils, real: Fossils?, traced: Trait?) {
-  whole = listing.drawing.tree
-  expect model.tips(whole).sorted() == tree.all_ids()
-  expect listing.heading == if real is none { "Your tree" } else { "The hidden history" }
-
-  waits = model.gap_lengths(whole, seen)
+// Checks that each row tells the truth about its fossil, and shades the layers in `waits`.
+fn check_rows(listing: Listing, seen: Fossils, real: Fossils?, waits: [Int]) {
+  expect model.tips(listing.drawing.tree).sorted() == tree.all_ids()
   for entry in listing.entries {
     (layer, wait) = (seen[entry.id].layer, waits[entry.id])
     expect entry.name == seen[entry.id].name
@@ -33,11 +28,45 @@ pub fn check_listing(listing: Listing, seen: Fossils, real: Fossils?, traced: Tr
     expect entry.rock
       == "{"· ".repeat(layer - wait - 1)}{"░░".repeat(wait)}●{" ·".repeat(8 - layer)}"
   }
+}
+
+// Checks that the counts are the fewest for the tree that's drawn. Only the `seen` traits count.
+pub fn check_listing(listing: Listing, seen: Fossils, real: Fossils?, traced: Trait?) {
+  whole = listing.drawing.tree
+  expect listing.heading == if real is none { "Your tree" } else { "The hidden history" }
+
+  waits = model.gap_lengths(whole, seen)
+  check_rows(listing, seen, real, waits)
 
   counts = model.change_counts(whole, seen)
   marked = listing.drawing.limbs.sum(limb => limb.count())
   expect listing.change_counts == counts and listing.gaps == waits.sum()
   expect marked == if traced is some(part) { counts[Int(part)] } else { counts.sum() }
+}
+
+// Checks that the rock, the digits, the colors and the totals are all what really happened.
+pub fn check_real_listing(listing: Listing, seen: Fossils, truth: History, traced: Trait?) {
+  expect listing.heading == "What really happened"
+
+  var counts = List.filled(6, 0), waits = List.filled(12, 0)
+  for limb in listing.drawing.limbs {
+    creature = model.creature_of(truth.lineage, limb.branch)
+    if traced is some(part) {
+      expect limb.style.color == page.form_style(creature.forms[Int(part)]).color
+    }
+
+    :fork(upper, lower) = limb.branch else continue
+    for heirs in [upper, lower] {
+      child = model.creature_of(truth.lineage, heirs)
+      changed = Trait.all.filter(part => child.forms[Int(part)] != creature.forms[Int(part)])
+      expect listing.limb(heirs).count() == changed.count(part => traced is none or traced == part)
+      for part in changed { counts[Int(part)] += 1 }
+      waits[model.oldest_of(heirs, seen)] += child.layer - creature.layer
+    }
+  }
+
+  check_rows(listing, seen, truth.fossils, waits)
+  expect listing.change_counts == counts and listing.gaps == waits.sum()
 }
 
 fn drawn(shown: Board, rows: Int) -> Listing {
@@ -69,7 +98,7 @@ test "revealed traits are shown in capitals, and aren't counted" (seed: u64, uns
   }
 
   check_listing(
-    drawn(Board { ..shown, real_fossils: real }, each(24, 35)),
+    drawn(Board { ..shown, account: :guessed(real) }, each(24, 35)),
     shown.fossils,
     real,
     none,

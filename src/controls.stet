@@ -30,6 +30,9 @@ const arranging_keys: List<Binding> = [
 
 const holding_keys: List<Binding> = [(:enter, :drop), (:char(' '), :drop), (:escape, :cancel)]
 
+const exploring_keys: List<Binding> =
+  cursor_keys + trace_keys + [(:tab, :compare), (:char('n'), :next_puzzle)]
+
 pub fn bindings(mode: Mode) -> List<Binding> {
   match mode {
     :arranging => cursor_keys + trace_keys + arranging_keys
@@ -37,7 +40,8 @@ pub fn bindings(mode: Mode) -> List<Binding> {
     :holding(_) => cursor_keys + trace_keys + holding_keys
     :confirming => [(:char('y'), :finish), (:char('n'), :cancel), (:escape, :cancel)]
     :comparing => [(:tab, :explore), (:char('n'), :next_puzzle)]
-    :exploring => cursor_keys + trace_keys + [(:tab, :compare), (:char('n'), :next_puzzle)]
+    :exploring(:real) => exploring_keys + [(:char('r'), :switch_to(:guessed))]
+    :exploring(:guessed) => exploring_keys + [(:char('r'), :switch_to(:real))]
   }
 }
 
@@ -56,6 +60,11 @@ pub fn legend(mode: Mode) -> List<(Str, Str)> {
     :holding(_) => [("↑↓←→", "select"), ("Enter", "drop"), ("Esc", "put back")]
     :confirming => [("y", "finish"), ("n", "keep playing")]
     :comparing => [("Tab", "explore the history"), ("n", "next puzzle")]
-    :exploring => [("↑↓←→", "select"), ("Tab", "compare the trees"), ("n", "next puzzle")]
+    :exploring(version) => [
+      ("↑↓←→", "select"),
+      ("r", if version is :real { "see the guess" } else { "see the truth" }),
+      ("Tab", "compare the trees"),
+      ("n", "next puzzle"),
+    ]
   }
 }

@@ -3,7 +3,7 @@
 // Sister branches begin at the same moment, so the one whose oldest fossil is younger went unseen
 // for the layers in between.
 import ./fossil { Fossils, Layer }
-import ./tree { FossilId, Tree }
+import ./tree { FossilId, Side, Tree }
 
 // One way to date a tree: a layer for each fossil and each fork. A fork may be older than the rock.
 pub type Dating = tip(Int) | fork(Int, Dating, Dating)
@@ -82,13 +82,13 @@ pub fn oldest(tree: Tree, fossils: Fossils) -> FossilId {
   }
 }
 
-// Returns, by id, the layer where each fossil's lineage must have begun. A branch's gap belongs to
-// its oldest fossil.
-pub fn lineage_starts(tree: Tree, fossils: Fossils) -> List<Layer> {
+// Returns, by id, the layer where each fossil's lineage began, given the layer of each fork. A
+// branch's gap belongs to its oldest fossil.
+pub fn lineage_starts(tree: Tree, fossils: Fossils, layer_at: fn([Side]) -> Layer) -> List<Layer> {
   var starts = fossils.map(found => found.layer)
   for route in tree.routes() {
     :fork(upper, lower) = tree.branch(route) else continue
-    start = fossils[oldest(tree.branch(route), fossils)].layer
+    start = layer_at(route)
     for id in [oldest(upper, fossils), oldest(lower, fossils)] {
       starts[id] = min(starts[id], start)
     }

@@ -38,6 +38,13 @@ pub fn Lineage.root(self) -> Creature {
   }
 }
 
+// Returns the creature at the young end of a branch.
+pub fn Lineage.creature(self, route: [Side]) -> Creature {
+  [side, ..] = route else return @root()
+  :fork(_, upper, lower) = self else panic("the route goes past a tip")
+  if side is :upper { upper.creature(route[1..]) } else { lower.creature(route[1..]) }
+}
+
 pub fn Lineage.tree(self) -> Tree {
   claim result == shape_of(self)
 

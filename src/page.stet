@@ -46,6 +46,11 @@ pub fn draw_rule(edit frame: Frame) {
   frame.put(0, panel_top(frame) - 1, "─".repeat(columns), muted)
 }
 
+// Writes on the rule, just below the board's totals.
+pub fn draw_footnote(edit frame: Frame, text: Str) {
+  frame.put(2, panel_top(frame) - 1, " {text} ", plain)
+}
+
 pub fn draw_message(edit frame: Frame, text: Str, style: Style) {
   frame.put(1, frame.rows - 2, text, style)
 }

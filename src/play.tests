@@ -19,7 +19,7 @@ import ./view
 
 // Every key that ever works but q, and two that never do.
 const all_keys: List<Key> = [Key.up, :down, :left, :right, :enter, :escape, :tab]
-  + "hjkl sdufyn?1234567x".char_list().map(char => Key.char(char))
+  + "hjkl sdufynr?1234567x".char_list().map(char => Key.char(char))
 
 // A new key has to be added to `all_keys`, so that these tests press it.
 fn is_known(key: Key) -> Bool { key == :char('q') or all_keys.has(key) }
@@ -93,9 +93,14 @@ fn check_screen(sheet: Sheet, expected: Player, window: Window) {
   }
 
   listing = sheet.listing()
-  revealed = if expected.stage is :exploring { some(expected.real.fossils) } else { none }
   expect listing.drawing.tree == expected.shown()
-  board.check_listing(listing, expected.seen, revealed, expected.traced)
+  (seen, traced) = (expected.seen, expected.traced)
+  match expected.stage {
+    :exploring(false) => board.check_real_listing(listing, seen, expected.real, traced)
+    :exploring(true) => board.check_listing(listing, seen, expected.real.fossils, traced)
+    else => board.check_listing(listing, seen, none, traced)
+  }
+
   check_selection(listing, expected)
   check_guesses_are_named(sheet, expected)
 
@@ -118,14 +123,18 @@ fn check_selection(listing: Listing, expected: Player) {
   }
 }
 
-// The revealed tree and its fossils are facts. Its ancestors and changes are only worked out, so a
-// screen that calls itself the history has to say so.
+// A screen that shows the history has to say whether its ancestors and changes are only worked out,
+// and one whose totals aren't a score's has to say that.
 fn check_guesses_are_named(sheet: Sheet, expected: Player) {
   top = sheet.find("changes  gaps  score").0
-  is_history = expected.stage is :exploring
+  (is_guess, is_real) = (expected.stage is :exploring(true), expected.stage is :exploring(false))
   is_ancestor = expected.selection.branch is :fork(_, _)
-  expect sheet.text(top, 24, 30).contains("(guess)") == (is_history and is_ancestor)
-  expect sheet.rest(top + 5, 1).starts_with("Ancestors and changes are guesses.") == is_history
+  expect sheet.text(top, 24, 30).contains("(guess)") == (is_guess and is_ancestor)
+  expect sheet.text(top + 1, 24, 21).starts_with("lived in") == (is_real and is_ancestor)
+  expect sheet.rest(top + 5, 1).starts_with("Ancestors and changes are guesses.") == is_guess
+
+  footnote = "These totals are what happened. A score counts only the fewest possible."
+  expect sheet.rest(top - 1, 0).contains(footnote) == is_real
 }
 
 fn typed(keys: Str) -> List<Step> {
@@ -147,7 +156,7 @@ test "in any puzzle and window, each key does what the model says" (number: u64,
 }
 
 test "so it does while any puzzle's history is explored" (number: u64, row: FossilId) {
-  check_session(number, typed("fy\t" + "j".repeat(row) + "h".repeat(11)))
+  check_session(number, typed(each("fy\t", "fy\tr") + "j".repeat(row) + "h".repeat(11)))
 }
 
 test "so it does in long sessions, which go on to later puzzles" {

@@ -9,7 +9,13 @@ import ./tree { FossilId, Tree }
 // ▸ points at one fossil of the selected branch.
 pub data Selection { branch: Tree, pointer: FossilId }
 
-pub type Stage = reading | arranging | holding(Selection) | confirming | comparing | exploring
+pub type Stage =
+  | reading
+  | arranging
+  | holding(Selection)
+  | confirming
+  | comparing
+  | exploring(is_guess: Bool)
 
 // `seen` is what the player knows of the real fossils, and `reply` answers the last key that
 // worked.
@@ -40,7 +46,7 @@ pub fn Player.new(number: u64) -> Player {
 }
 
 pub fn Player.shown(self) -> Tree {
-  if @stage is :exploring { @real.tree } else { @own }
+  if @stage is :exploring(_) { @real.tree } else { @own }
 }
 
 pub fn Player.held(self) -> List<FossilId> {
@@ -49,8 +55,8 @@ pub fn Player.held(self) -> List<FossilId> {
 
 pub fn Player.press(edit self, key: Key) {
   // There's only ever a reply while arranging, when these keys do nothing.
-  if key is not :escape | :tab | :char('y' | 'n' | '7' | 'x') { @reply = none }
-  if @stage is :arranging | :holding(_) | :exploring { @look_around(key) }
+  if key is not :escape | :tab | :char('y' | 'n' | 'r' | '7' | 'x') { @reply = none }
+  if @stage is :arranging | :holding(_) | :exploring(_) { @look_around(key) }
   match (@stage, key) {
     (:arranging, :enter | :char(' ')) => @pick_up()
     (:arranging, :char('s')) => @swap()
@@ -65,12 +71,13 @@ pub fn Player.press(edit self, key: Key) {
     (:reading, :enter | :char(' ' | '?') | :escape) | (:confirming, :char('n') | :escape) => {
       @stage = :arranging
     }
-    (:confirming, :char('y')) | (:exploring, :tab) => @stage = :comparing
+    (:confirming, :char('y')) | (:exploring(_), :tab) => @stage = :comparing
     (:comparing, :tab) => {
       @real = @real.arranged(tips(@own))  // This is proved only to swap sisters.
-      (@stage, @selection) = (:exploring, just(tips(@real.tree)[0]))
+      (@stage, @selection) = (:exploring(false), just(tips(@real.tree)[0]))
     }
-    (:comparing | :exploring, :char('n')) => self = Player.new(@number +% 1)
+    (:exploring(is_guess), :char('r')) => @stage = :exploring(not is_guess)
+    (:comparing | :exploring(_), :char('n')) => self = Player.new(@number +% 1)
     else => {}
   }
 }
@@ -164,17 +171,19 @@ pub fn Player.message(self) -> Text {
     :holding(_) => "Choose a new sister"
     :confirming => if wins { "This tree wins." } else { "This tree would lose." }
     :comparing => "A family is"
-    :exploring => "Ancestors and changes are guesses."
+    :exploring(true) => "Ancestors and changes are guesses. CAPITALS weren't dug up"
+    :exploring(false) => "Ancestors and changes are real. CAPITALS weren't dug up"
     _ if @traced is some(part) => "Tracing {part.name}:"
     else => if wins { "Press f to finish" } else { "↑↓ choose a fossil" }
   }
 }
 
 pub table legend(stage: Stage) -> Str {
-  :reading    => "Enter play"
-  :arranging  => "↑↓←→ select  Enter pick up  s swap  d dig  u undo  f finish  ? help"
-  :holding(_) => "↑↓←→ select  Enter drop  Esc put back"
-  :confirming => "y finish  n keep playing"
-  :comparing  => "Tab explore the history  n next puzzle"
-  :exploring  => "↑↓←→ select  Tab compare the trees  n next puzzle"
+  :reading          => "Enter play"
+  :arranging        => "↑↓←→ select  Enter pick up  s swap  d dig  u undo  f finish  ? help"
+  :holding(_)       => "↑↓←→ select  Enter drop  Esc put back"
+  :confirming       => "y finish  n keep playing"
+  :comparing        => "Tab explore the history  n next puzzle"
+  :exploring(true)  => "↑↓←→ select  r see the truth  Tab compare the trees  n next puzzle"
+  :exploring(false) => "↑↓←→ select  r see the guess  Tab compare the trees  n next puzzle"
 }

@@ -1,11 +1,9 @@
 // Draws the selected creature from its traits, with a caption, in the left of the panel.
 import extra/tui { Frame }
-import ./ancestry { Ancestry }
 import ./board { Board }
 import ./fossil { Form, Trait }
-import ./gaps
 import ./page
-import ./tree { Tree }
+import ./tree { Side }
 
 const caption_column = 24
 
@@ -23,12 +21,12 @@ table art(part: Trait) -> Art {
   :jaws   => Art { column: 20, row: 2, plain: "├=>", showy: "├VV" }
 }
 
-// A fossil is drawn as it was found, and an ancestor as the tree suggests that it was.
+// A fossil is drawn as it was found, and an ancestor as the board's account says that it was.
 pub fn draw(edit frame: Frame, shown: Board) {
   route = shown.cursor.route(shown.tree)
   top = page.panel_top(frame)
   branch = shown.tree.branch(route)
-  ancestry = Ancestry(shown.tree, shown.fossils)
+  ancestry = shown.ancestry()
   for row, line in body { frame.put(0, top + row, line, page.plain) }
   for part in Trait.all {
     form = if branch is :tip(id) { shown.form(id, part) } else { some(ancestry.form(route, part)) }
@@ -36,7 +34,7 @@ pub fn draw(edit frame: Frame, shown: Board) {
     draw_part(edit frame, top, art(part), form)
   }
 
-  for row, line in caption(branch, shown, ancestry.changed(route)) {
+  for row, line in caption(route, shown, ancestry.changed(route)) {
     frame.put(caption_column, top + row, line, if row == 0 { page.strong } else { page.plain })
   }
 }
@@ -51,14 +49,15 @@ fn draw_part(edit frame: Frame, top: Int, picture: Art, form: Form?) {
   }
 }
 
-fn caption(branch: Tree, shown: Board, changed: [Trait]) -> List<Text> {
-  oldest = shown.fossils[gaps.oldest(branch, shown.fossils)]
-  var lines: List<Text> = if branch is :tip(_) {
-    [oldest.name, "found in layer {oldest.layer}"]
-  } else {
+fn caption(route: [Side], shown: Board, changed: [Trait]) -> List<Text> {
+  (branch, layer) = (shown.tree.branch(route), shown.layer_at(route))
+  ancestor = "Ancestor of {branch.fossils().size}"
+  var lines: List<Text> = match shown.account {
+    _ if branch is :tip(id) => [shown.fossils[id].name, "found in layer {layer}"]
+    :own => [ancestor, "lived by layer {layer}"]
     // On the hidden history, it would otherwise be taken for the creature that really lived.
-    caveat = if shown.real_fossils is none { "" } else { " (guess)" }
-    ["Ancestor of {branch.fossils().size}{caveat}", "lived by layer {oldest.layer}"]
+    :guessed(_) => ["{ancestor} (guess)", "lived by layer {layer}"]
+    :real(_) => [ancestor, "lived in layer {layer}"]
   }
 
   if not changed.is_empty() { lines.push("changes here:") }

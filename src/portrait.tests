@@ -1,3 +1,4 @@
+import ./ancestry { Ancestry }
 import ./cursor { Cursor }
 import ./fossil { Fossils }
 import ./model
@@ -52,7 +53,7 @@ test "each form of each trait looks different, and so does an unknown one" {
 
 test "a revealed trait is drawn as it really was" (part: Trait, form: Form) {
   real = board_with(part, form)
-  expect picture_of(Board { ..board_with(part, none), real_fossils: real.fossils })
+  expect picture_of(Board { ..board_with(part, none), account: :guessed(real.fossils) })
     == picture_of(real)
 }
 

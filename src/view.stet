@@ -2,7 +2,7 @@
 import extra/term_ui as ui
 import extra/tui { Frame }
 import ./app { App }
-import ./board { Board }
+import ./board { Account, Board }
 import ./comparison
 import ./controls
 import ./help
@@ -65,6 +65,13 @@ fn draw(edit frame: Frame, app: App) {
   }
 
   page.draw_rule(edit frame)
+  if app.mode is :exploring(:real) {
+    page.draw_footnote(
+      edit frame,
+      "These totals are what happened. A score counts only the fewest possible.",
+    )
+  }
+
   scoreboard.draw(edit frame, game, app.tree_after_drop())
   if app.notice.is_empty() {
     page.draw_message(
@@ -84,11 +91,19 @@ fn draw_board(edit frame: Frame, app: App) {
     cursor: app.cursor,
     held: app.held_route(),
     traced: app.traced,
-    real_fossils: app.game.revealed()?.fossils,
+    account: account(app),
   }
 
   shown.draw(edit frame)
   portrait.draw(edit frame, shown)
+}
+
+fn account(app: App) -> Account {
+  match app.mode {
+    :exploring(:real) => :real(app.real_history())
+    :exploring(:guessed) => :guessed(app.real_history().fossils)
+    else => :own
+  }
 }
 
 fn hint(app: App) -> Text {
@@ -97,7 +112,10 @@ fn hint(app: App) -> Text {
     :confirming if app.game.is_winning() => "This tree wins. Finish, and see the hidden history?"
     :confirming => "This tree would lose. Give up, and see the hidden history?"
     :comparing => "A family is all that descends from one fork. ✓ marks those in both trees."
-    :exploring => "Ancestors and changes are guesses. CAPITALS weren't dug up, so aren't scored."
+    :exploring(:real) =>
+      "Ancestors and changes are real. CAPITALS weren't dug up, so aren't scored."
+    :exploring(:guessed) =>
+      "Ancestors and changes are guesses. CAPITALS weren't dug up, so aren't scored."
     :arranging if app.traced is some(part) => {
       "Tracing {part.name}: each 1 on the tree is a change. Press {Int(part) + 1} again to stop."
     }

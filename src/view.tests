@@ -125,7 +125,8 @@ fn check_keys(choices: [u8]) {
   for choice in choices {
     events = session.active_events().filter(event => event is not :key(:char('q'), _))
     session.send_event(events[choice % events.size])
-    screen = render(edit session, edit app).text()
+    frame = render(edit session, edit app)
+    screen = frame.text()
     if app.mode is :reading_help {
       expect screen.contains("A tie wins.")
       continue
@@ -136,8 +137,15 @@ fn check_keys(choices: [u8]) {
     }
 
     // What's drawn on the board is counted separately from the score, and has to agree with it.
+    // What really happened isn't a score, and has to agree with its own totals.
     if app.mode is not :comparing {
-      shown = score.of(app.shown_tree(), app.game.fossils)
+      shown = if app.mode is :exploring(:real) {
+        listing = Sheet(frame).listing()
+        score.Score { changes: listing.change_counts.sum(), gaps: listing.gaps }
+      } else {
+        score.of(app.shown_tree(), app.game.fossils)
+      }
+
       expect screen.count("░░") == shown.gaps
       expect app.traced is not none or marked_in(screen) == shown.changes
     }
@@ -188,11 +196,11 @@ test "a tree that scores worse than the history loses, and can't be changed afte
   expect after("fyjjdsu\rj\r").game == after("fy").game
 }
 
-test "Tab puts the history on the board, with the traits that digs would have shown" {
-  screen = screen_of(after("fy\t"))
+test "Tab and r put the history on the board, with the traits that digs would have shown" {
+  screen = screen_of(after("fy\tr"))
   expect screen.contains("The hidden history")
     and not screen.lines()[3..15].any(line => line.contains("?"))
-  expect marked_changes(after("fy\t")) == first_puzzle.game.target().changes
+  expect marked_changes(after("fy\tr")) == first_puzzle.game.target().changes
 
   dug = screen_of(after("jjd")).lines()[5].cut_text("Corites").1 else panic("it's in the third row")
   revealed =
@@ -203,7 +211,7 @@ test "Tab puts the history on the board, with the traits that digs would have sh
 
 // The real founder of puzzle 1 had fangs and no eyes, but the fewest changes suggest the opposite.
 test "the revealed history doesn't pass a guessed ancestor off as the real one" {
-  sheet = sheet_of(after("fy\thhhh"), (80, 24))
+  sheet = sheet_of(after("fy\trhhhh"), (80, 24))
   expect sheet.text(17, 16, 5) == " O O " and sheet.text(19, 20, 3) == "│  "
   expect sheet.text(17, 24, 30).trim_end() == "Ancestor of 12 (guess)"
 }
@@ -256,5 +264,7 @@ test "? shows the rules, and leaves the game as it was" {
 }
 
 test "the last row has room for every key" {
-  expect screen_of(after(each("", "?", "\r", "f", "fy", "fy\t"))).lines()[23].contains("q quit")
+  expect screen_of(after(each("", "?", "\r", "f", "fy", "fy\t", "fy\tr")))
+    .lines()[23]
+    .contains("q quit")
 }
