@@ -6,7 +6,7 @@ import extra/tui { Key }
 import ./app { App }
 import ./board
 import ./comparison
-import ./fossil { Fossils }
+import ./fossil { Fossils, Trait }
 import ./game
 import ./model { tips }
 import ./player { Player }
@@ -157,6 +157,10 @@ test "in any puzzle and window, each key does what the model says" (number: u64,
 
 test "so it does while any puzzle's history is explored" (number: u64, row: FossilId) {
   check_session(number, typed(each("fy\t", "fy\tr") + "j".repeat(row) + "h".repeat(11)))
+}
+
+test "so it does as r flips any puzzle's history, with a trait traced" (number: u64, part: Trait) {
+  check_session(number, typed("jjdjjdfy\t{Int(part) + 1}jjhrhrjrr\t\tr"))
 }
 
 test "so it does in long sessions, which go on to later puzzles" {

@@ -8,25 +8,99 @@ import ./samples { random_tree }
 import ./tree { FossilId, Tree }
 import ./view
 
+// Closes the help, presses the keys, and shows the result in each layout.
 fn sheet_after(keys: Str, number: u64 = 1) -> Sheet {
-  view.sheet_of(view.after(keys, App.new(number)), (80, each(24, 35)))
+  view.sheet_of(view.after("?\r" + keys, App.new(number)), (80, each(24, 35)))
 }
+
+// Digs up Corites, Fenopus and Galella in puzzle 1.
+const three_digs = "jjdjjjdjd"
+
+// Puzzle 1 reveals the same with digs as without.
+fn revealed_after(keys: Str) -> Sheet { sheet_after("{each("", three_digs)}fy\t{keys}") }
 
 fn words_for(creature: Portrait) -> Text {
   Trait.all.map(part => part.word(creature.forms[Int(part)])).join(" ")
 }
 
 test "the first ancestor of puzzle 1 is the one that lived" {
-  founder = sheet_after("fy\thhhh").portrait()
+  founder = revealed_after("hhhh").portrait()
   expect words_for(founder) == "none none none fins none fang"
   expect founder.title == "Ancestor of 12" and founder.age == "lived in layer 1"
 }
 
 test "puzzle 1 shows all 18 of its changes, and all 25 layers of gap" {
-  listing = sheet_after("fy\t").listing()
+  listing = revealed_after("").listing()
   expect listing.change_counts == [4, 3, 4, 1, 2, 4] and listing.gaps == 25
   expect listing.drawing.limbs.sum(limb => limb.count()) == 18
   expect listing.heading == "What really happened"
+}
+
+fn score_of(title: Str, sheet: Sheet) -> Text {
+  (row, column) = sheet.find(title)
+  sheet.rest(row, column + title.size).trim()
+}
+
+test "the scoreboard still has the fewest possible, in both views" {
+  sheet = sheet_after(each("fy\t", "fy\tr"))
+  expect score_of("Your tree", sheet) == "19×3 +  25 =   82"
+  expect score_of("Hidden history", sheet) == "14×3 +  16 =   58"
+}
+
+test "the rock shades the layers in which each lineage really lived unseen" {
+  entries = revealed_after("").listing().entries.sorted_by(entry => entry.id)
+  expect entries.map(entry => entry.rock.count("░░")) == [2, 2, 2, 1, 1, 3, 3, 1, 2, 1, 4, 3]
+  expect entries.all(entry => entry.rock.contains("░░●"))
+}
+
+test "r flips between the guess and the truth for one ancestor" {
+  sheet = sheet_after("fy\thhhhr")
+  (founder, listing) = (sheet.portrait(), sheet.listing())
+  expect founder.title == "Ancestor of 12 (guess)" and founder.age == "lived by layer 2"
+  expect words_for(founder) == "none none pair fins none none"
+  expect listing.change_counts == [4, 2, 3, 1, 2, 2] and listing.gaps == 16
+  expect view.after("fy\thhhhrr") == view.after("fy\thhhh")
+}
+
+// Returns the initials of the fossils on each branch that has a 1.
+fn marked_families(sheet: Sheet) -> List<Text> {
+  limbs = sheet.listing().drawing.limbs.filter(limb => limb.mark == "1")
+  limbs.map(limb => tips(limb.branch).sorted().map(id => "{Char(u8('A' + id))}").join("")).sorted()
+}
+
+test "jaws really changed four times, and are still traced in the guess, which needs two" {
+  expect marked_families(revealed_after("6")) == ["CE", "CEGIJKL", "G", "H"]
+  expect marked_families(sheet_after("fy\t6r")).size == 2
+}
+
+test "the ancestor of Abax and Fenopus had just coiled its shell" {
+  ancestor = revealed_after("jh").portrait()
+  expect words_for(ancestor) == "coil long many fins none fang"
+  expect ancestor.age == "lived in layer 4" and ancestor.changed == ["shell"]
+}
+
+test "only the fossils that weren't dug up have capitals" {
+  entries = sheet_after("{three_digs}fy\t").listing().entries
+  unseen = entries.filter(entry => entry.words.any(word => word != word.lower_ascii()))
+  expect unseen.map(entry => entry.name).sorted() == ["Huxax", "Iskites", "Jorites"]
+}
+
+test "gaps count from the first ancestor, even before the oldest fossil" {
+  sheet = sheet_after("fy\t" + "h".repeat(11), 7)
+  (founder, listing) = (sheet.portrait(), sheet.listing())
+  expect App.new(7).game.fossils.map(found => Int(found.layer)).min() == 3
+  expect founder.age == "lived in layer 1" and words_for(founder) == "none long none feet none fang"
+  expect listing.change_counts == [2, 4, 2, 3, 3, 3] and listing.gaps == 32
+  expect score_of("Hidden history", sheet) == "15×3 +  14 =   59"
+}
+
+test "r does nothing before the finish, or on the two trees" {
+  keys = each("", "u", "?", "\r", "f", "fy", "fy\tr\t")
+  expect view.after(keys + "r") == view.after(keys)
+}
+
+test "Tab always opens what really happened" {
+  expect sheet_after("fy\tr\t\t").listing().heading == "What really happened"
 }
 
 // Selects a branch with the keys, starting from the top row, and reads its portrait.

@@ -1,5 +1,5 @@
 // Types into the built program, PROGRAM, on a terminal of its own, and checks what it draws.
-// It wins one game, starts the next and quits.
+// It wins one game, sees its history both ways, starts the next and quits.
 import exec
 import net
 import settings
@@ -45,6 +45,10 @@ fn main() {
   }
 
   wait_for(terminal, edit screen, "You win!")
+  terminal.add("\t".bytes)
+  wait_for(terminal, edit screen, "These totals are what happened.")
+  terminal.add("r".bytes)
+  wait_for(terminal, edit screen, "Ancestors and changes are guesses.")
   terminal.add("n".bytes)
   wait_for(terminal, edit screen, "Puzzle 2")
   terminal.add("q".bytes)
