@@ -1,22 +1,26 @@
 # Notes
 
 ## Open questions about the spec
-- **Should the revealed history include its real ancestors?** For now it's the real tree and the real fossils. Its ancestors, changes and gaps are worked out from the seen traits, as the player's are, and the screen calls the ancestors and changes guesses. About half of those ancestors differ from the ones that were generated. The real ones could be kept and shown, but their changes would then not add up to the history's score.
+None.
 
 ## Rules that must always hold
-1. The change count is the true minimum for the tree on screen.
+1. The change count is the true minimum for the tree on screen, in every score, and in the totals of every view but "What really happened".
 2. Swapping two sister branches never changes a score.
 3. What I dig up always agrees with the hidden history, and nothing that I've seen is taken back.
 4. A tree that scores as well as the hidden history wins, and no other does.
 5. However I move the branches, every fossil is on my tree exactly once.
 6. I never get more digs than I started with, and never lose one for nothing.
-7. The gap count is the shortest that the tree on screen allows.
-8. Until I finish, the screen gives away nothing of an unknown trait or of the history's shape, beyond the history's score and what can be worked out from the fossils.
+7. The gap count is the shortest that the tree on screen allows, in the same places as rule 1.
+8. Until I finish, the screen gives away nothing of an unknown trait, of the history's shape or of the real ancestors, beyond the history's score and what can be worked out from the fossils.
+9. What's shown as real is what made my fossils. Starting from the first ancestor and following its changes and gaps gives every fossil's traits and layer, however I played.
+10. A number always gives the same puzzle, and the same play gives the same scores and verdict. It gets another puzzle only to keep a rule.
 
 ## Other rules
 - Any form of a trait can become any other in one change, and losing a part costs the same as gaining one. No form is assumed for the first ancestor.
-- Fossils are always tips, never each other's ancestors. The time before the oldest fossil isn't a gap.
-- Where several accounts need equally few changes, the digits and the ancestors' portraits show one of them.
+- Fossils are always tips, never each other's ancestors. In a score, the time before the oldest fossil isn't a gap.
+- A branch's gap is shaded on the row of its oldest fossil, and in a tie on that of the name that's first in the alphabet.
+- Where several accounts need equally few changes, the digits and the guessed ancestors show one of them.
+- The real first ancestor lived in layer 1, and the traits that it began with aren't changes.
 - With every trait known, no two fossils are alike, every trait varies, and no single move improves on the hidden history. Another tree may still beat it.
 - Neither the starting tree nor the fossils lined up by age wins a new puzzle before any digs, in whatever order those of one layer come.
 - A line-up by age may win after digs.
@@ -24,10 +28,10 @@
 - The puzzle's number stays on screen, even though it lets a player look the answer up.
 - Both trees are judged on the traits seen, so a dig can raise the history's score as well as the player's. The history's score shows from the start.
 - A change costs 3 points, and a layer of gap costs 1.
-- A number gets another puzzle only to keep a rule.
 - A winning tree doesn't end the game until the player finishes. Finishing asks first, and is final. Quitting doesn't ask.
 - With no digs left, d says so, even on a complete fossil.
 - Undo doesn't give a dig back.
 - Traits that were never dug up are shown with the revealed history, and count for neither tree.
+- Tab from the two trees side by side always opens what really happened. Outside the history's two views, r does nothing.
 - With a fork selected, a dig is for the fossil that ▸ points at.
 - In a terminal that's too small, the game waits, and only quitting works.

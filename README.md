@@ -51,31 +51,67 @@ Each change in anatomy costs 3 points, and the digits on the branches show where
 | 1 to 6 | Trace one trait through the tree |
 | u | Undo a move or a swap |
 | f | Finish, and reveal the history. Then Tab explores it, and n starts the next puzzle |
+| r | While you explore the history, switch between what really happened and the guess |
 | ?, q | Help, quit |
 
-The history that's revealed is the real tree, with every trait of its fossils. Its ancestors and changes are guesses, worked out from the traits that you saw, as they are on your own tree.
+## Exploring the history
+
+After the finish, Tab opens **What really happened**. Each ancestor is the creature that lived, in the layer where it lived. The digits, the colors of a traced trait and the totals are the real changes, including those in traits that you never dug up and those that a later change hid. The rock shades every layer in which a lineage lived unseen, counted from the first ancestor. These totals are usually above the history's score, which counts only the fewest possible, and they're never turned into points.
+
+```
+ Branches and Missing Fossils                            Puzzle 1   3 digs left
+                        trace:  1     2      3    4    5    6    rock: old → new
+ What really happened           shell spines eyes legs tail jaws 1 2 3 4 5 6 7 8
+           ╭─────────── Bryura  none  long   pair fins none fang ░░░░● · · · · ·
+       ╭─1─┤   ╭━1━┳━1━▸Abax    dome  long   many fins none fang · ░░░░● · · · ·
+   ╭─1─┤   ╰─1─┤   ┗━1━ Fenopus coil  SHORT  MANY fins none fang · · · ░░░░░░● ·
+   │   │       ╰───1─── Dovodon none  long   many fins fork fang ░░● · · · · · ·
+   │   ╰───────1─────── Huxax   NONE  NONE   pair fins none none ░░● · · · · · ·
+  ─┤           ╭─1─┬─1─ Corites none  NONE   many FEET NONE fang · · · ░░░░● · ·
+   │       ╭─1─┤   ╰─── Eldites none  none   pair feet none fang · · · · · ░░● ·
+   │   ╭─1─┤   ╰─────── Jorites none  none   pair feet NONE NONE · · · · · ░░● ·
+   ╰─1─┤   ╰─────1───── Kelites coil  none   pair fins none none ░░░░░░░░● · · ·
+       ╰───1───┬─────── Iskites none  NONE   NONE fins fork none · · · ░░░░● · ·
+               ╰─1─┬─1─ Galella none  SHORT  none FINS fork BEAK · · · · ░░░░░░●
+                   ╰─1─ Lumax   dome  short  none fins fork none · ░░░░░░● · · ·
+                        changes 4     3      4    1    2    4    gaps 25
+── These totals are what happened. A score counts only the fewest possible. ────
+      \ \ | / / o°o°o   Ancestor of 2                      changes  gaps  score
+     ╭(@@@@@@@)╮╭───╮   lived in layer 4     Your tree        19×3 +  25 =   82
+     │ ) ) ) ) ╰╯   ├VV changes here:        Hidden history   14×3 +  16 =   58
+     ╰──────────────╯   shell
+       /_/    /_/                            24 points too many
+ Ancestors and changes are real. CAPITALS weren't dug up, so aren't scored.
+ ↑↓←→ select  r see the guess  Tab compare the trees  n next puzzle  q quit
+```
+
+r switches to **The hidden history**, which explains that score. It's the same tree, but its ancestors, changes and gaps are guesses, worked out from the traits that you saw, as they are on your own tree. The selection and the traced trait carry over, so you can flip between the guess and the truth for one ancestor.
+
+Both views have the same scoreboard, and show the traits that you didn't dig up in capitals.
 
 ## What's proved
 
 These hold for every tree and every set of fossils, in any call that returns:
 
-- The change count is the true minimum. No choice of forms for the ancestors and the unknown traits needs fewer changes, and one choice needs just that many.
-- The gap count is the true minimum, over every way to date the forks.
+- A score's change count is the true minimum. No choice of forms for the ancestors and the unknown traits needs fewer changes, and one choice needs just that many.
+- A score's gap count is the true minimum, over every way to date the forks.
 - A score is 3 points for each change and 1 for each layer of gap.
 - Swapping sister branches, any number of times, never changes a score.
 - Every trait that you've been given or have dug up agrees with the hidden history, and is never taken back. Only starting the next puzzle replaces the history, or changes a game that's over.
 - You start each puzzle with 3 digs and never gain one. A dig is spent just when it shows something new, and is refused only if you have none left or the fossil is complete. A refusal blames the fossil only if you still have a dig. A dig fills in the fossil that the cursor is on, and no other.
 - A tree wins exactly when it scores no more than the history does on the traits that you've seen. So the history's own tree always wins, whichever way up it's drawn.
 - Every fossil is on your tree exactly once, after any moves, swaps and undos.
-- Until you finish, the history shows only through the fossils that you're dealt, its change and gap counts, and what you dig up. Two games that differ only in their histories, and where those counts match, are drawn alike in every cell. They still differ in nothing else after any action, unless it finishes, starts the next puzzle or digs up different traits. Every puzzle starts from the same tree, with nothing to undo.
+- The creatures that the history keeps lead to your fossils. The first lived in layer 1, none is older than its parent, and each line ends in just the traits and the layer of its fossil. Turning the history to match your tree leaves each family with the same ancestor. Putting them on screen, and adding up their changes and gaps, is only tested.
+- Until you finish, the history, with its ancestors, shows only through the fossils that you're dealt, its change and gap counts, and what you dig up. Two games that differ only in their histories, and where those counts match, are drawn alike in every cell. They still differ in nothing else after any action, unless it finishes, starts the next puzzle or digs up different traits. Every puzzle starts from the same tree, with nothing to undo.
 
 The proofs stop short of the keys, so they don't say which action a key takes. Of the drawing, they say only that it keeps the secret, and not that it's right. Nor do they hide the history from someone who replays a puzzle's number.
 
 ## What's only tested
 
 - **The screen.** Tests read the tree back from its lines, in both layouts. They compare the traits, the rock, the digits, the counts and the scores with a plain model of the rules. They read the ending in the same way: both trees, the ticks, and the verdict on either side of a tie. The portraits and the help have lighter tests.
-- **The keys.** Sessions on many puzzles and window sizes are compared with a model after every key. That covers where a moved branch lands, undo, that ▸ is where the cursor is, the messages and the list of keys, that n works only after the finish, and that only q works in a window that's too small.
-- **Making a puzzle.** It's a random search with no proof that it ends, or that the fossils it deals don't hint at the history in unintended ways. Tests check that six fossils are damaged, whatever their traits were, that no two are alike, that no single move improves the history, that neither the starting tree nor a line-up by age wins before any digs, and that the order of the names says nothing about who are sisters.
+- **What really happened.** On many puzzles, with any tree and digs, a test follows the changes and gaps on screen from the first ancestor to every fossil. It compares each portrait and caption with the creature that lived.
+- **The keys.** Sessions on many puzzles and window sizes are compared with a model after every key. That covers where a moved branch lands, undo, that ▸ is where the cursor is, the messages and the list of keys, that n works only after the finish and r only in the history, and that only q works in a window that's too small.
+- **Making a puzzle.** It's a random search with no proof that it ends, or that the fossils it deals don't hint at the history in unintended ways. Tests check that six fossils are damaged, whatever their traits were, that no two are alike, that no single move improves the history, that neither the starting tree nor a line-up by age wins before any digs, and that the order of the names says nothing about who are sisters. They also check that the first hundred numbers still give the same puzzles.
 - **The terminal.** A script wins a game in the built program.
 
 Indexes, arithmetic and routes through a tree are checked at run time. So is the rule that nobody tries a move, a dig or an undo after the finish.
