@@ -1,5 +1,4 @@
 // Trees and fossils for tests.
-import arrays
 import random
 import ./fossil { Form, Fossil, Fossils, layer_count }
 import ./lineage { Creature, Lineage }
@@ -80,16 +79,18 @@ pub fn random_lineage(whole: Tree, fossils: Fossils, seed: u64) -> Lineage {
 
 // A fork lives no later than `latest`.
 fn lineage_by(latest: Int, whole: Tree, fossils: Fossils, edit rng: random.Rng) -> Lineage {
+  var forms = [Form.absent; 6]
   match whole {
     :tip(id) => {
-      forms = arrays.map(fossils[id].traits, form => form else panic("a trait is unknown"))
+      for at, form in fossils[id].traits { forms[at] = form else panic("a trait is unknown") }
       :tip(Creature { forms, layer: fossils[id].layer }, id)
     }
     :fork(upper, lower) => {
       a = lineage_by(layer_count, upper, fossils, edit rng)
       b = lineage_by(layer_count, lower, fossils, edit rng)
       layer = rng.between(1, min(latest, min(a.root().layer, b.root().layer)))
-      :fork(Creature { forms: arrays.map([0; 6], _ => Form.all[rng.below(3)]), layer }, a, b)
+      for edit form in forms { form = Form.all[rng.below(3)] }
+      :fork(Creature { forms, layer }, a, b)
     }
   }
 }
