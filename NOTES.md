@@ -9,11 +9,12 @@ None.
 3. What I dig up always agrees with the hidden history, and nothing that I've seen is taken back.
 4. A tree that scores as well as the hidden history wins, and no other does.
 5. However I move the branches, every fossil is on my tree exactly once.
-6. I never get more digs than I started with, and never lose one for nothing.
+6. I never get more digs than I started with. Digs and searches together never number more than three, and each that's spent shows me something new.
 7. The gap count is the shortest that the tree on screen allows, in the same places as rule 1.
-8. Until I finish, the screen gives away nothing of an unknown trait, of the history's shape or of the real ancestors, beyond the history's score and what can be worked out from the fossils.
+8. Until I finish, the screen gives away nothing of an unknown trait, of the history's shape or of the real ancestors, beyond the history's score, my finds and what can be worked out from those and the fossils. A search gives away nothing but its find, or which find it would repeat.
 9. What's shown as real is what made my fossils. Starting from the first ancestor and following its changes and gaps gives every fossil's traits and layer, however I played.
 10. A number always gives the same puzzle, and the same play gives the same scores and verdict. It gets another puzzle only to keep a rule.
+11. A find is the real last common ancestor of the fossils that I selected, with its true traits, layer and family, and is never taken back.
 
 ## Other rules
 - Any form of a trait can become any other in one change, and losing a part costs the same as gaining one. No form is assumed for the first ancestor.
@@ -30,8 +31,15 @@ None.
 - A change costs 3 points, and a layer of gap costs 1.
 - A winning tree doesn't end the game until the player finishes. Finishing asks first, and is final. Quitting doesn't ask.
 - With no digs left, d says so, even on a complete fossil.
-- Undo doesn't give a dig back.
+- Undo doesn't give a dig back, or take back a find.
 - Traits that were never dug up are shown with the revealed history, and count for neither tree.
 - Tab from the two trees side by side always opens what really happened. Outside the history's two views, r does nothing.
 - With a fork selected, a dig is for the fossil that ▸ points at.
+- A refused search changes only the message. It gives the first reason that applies: no digs left, only one fossil selected, or an ancestor that I already have.
+- A search keeps the selection. The whole tree counts as a real family, and no tree lacks it.
+- The key of a find that I don't have does nothing, and doesn't even clear the message.
+- A find that's showing stays through the help and the question before finishing, and finishing puts it away. After that it carries over r and Tab as the traced trait does, though the two trees side by side don't show it.
+- A find's caption lists no changes, since those would give its parent away.
+- On my tree, only a lettered fork's caption says "(guess)".
+- The question before finishing names the letters that my tree lacks, whether it wins or loses.
 - In a terminal that's too small, the game waits, and only quitting works.
