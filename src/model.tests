@@ -114,3 +114,13 @@ pub fn creature_of(family: Lineage, branch: Tree) -> Creature {
   ids = tips(branch).sorted()
   (creatures_in(family).first_where(((heirs, _)) => heirs == ids) else panic("it never lived")).1
 }
+
+// A creature that lived, and the fossils that descend from it in order of id.
+pub data Ancestor { creature: Creature, heirs: List<FossilId> }
+
+// Of the creatures that left all of these fossils, the last is the one that left the fewest others.
+pub fn common_ancestor(family: Lineage, ids: [FossilId]) -> Ancestor {
+  common = creatures_in(family).filter(((heirs, _)) => ids.all(id => heirs.has(id)))
+  (heirs, creature) = common.min_by(((others, _)) => others.size) else panic("they're unrelated")
+  Ancestor { creature, heirs }
+}
