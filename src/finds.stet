@@ -16,6 +16,18 @@ pub fn family_of(ids: [FossilId]) -> Family {
 
 pub data Find { ancestor: Creature, family: Family }
 
+// Finds are kept in the order in which they were made, and a letter is a position in that list.
+pub table Letter | capital: Str {
+  a              | "A"
+  b              | "B"
+  c              | "C"
+}
+
+// Returns none if this family's ancestor hasn't been found.
+pub fn letter_of(finds: [Find], family: Family) -> Letter? {
+  Letter.all[try finds.find_where(find => find.family == family)]
+}
+
 // Returns the last creature from which all of these fossils descend.
 pub fn last_common_ancestor(whole: Lineage, ids: [FossilId]) -> Find {
   claim if left_all(whole, ids) { is_last_common_ancestor(result, whole, ids) }

@@ -1,5 +1,6 @@
 // One puzzle in play. The hidden history is private to this module until the game is finished.
 import random { Rng }
+import ./finds { Find, Letter }
 import ./fossil { Fossil, Fossils, trait_count }
 import ./history { History }
 import ./score { Score }
@@ -15,6 +16,7 @@ pub type Game {
   pub readonly number: u64,
   pub readonly tree: Tree,
   pub readonly fossils: Fossils,
+  pub readonly finds: List<Find> = [],
   pub readonly digs_left: Size = digs_allowed,
   pub readonly is_finished: Bool = false,
   earlier: List<Tree> = [],
@@ -23,18 +25,24 @@ pub type Game {
   claim is_complete(@tree)
   claim every past in @earlier { is_complete(past) }
   claim is_part_of(@fossils, @truth.fossils)
+  claim @finds.size + @digs_left <= 3
+  claim every later in 0..@finds.size {
+    every first in 0..later { @finds[first].family != @finds[later].family }
+  }
   claim every method {
     @truth == (old self).truth
       and is_part_of((old self).fossils, @fossils)
+      and keeps_finds(old self, self)
       and @digs_left <= (old self).digs_left
   }
   claim every method {
     if (old self).is_finished { self == old self }
   }
 
-  // A dig is spent just when the player learns something.
+  // A dig is spent just when the player learns something, and each find costs one.
   claim every method {
-    (@digs_left == (old self).digs_left) == (@fossils == (old self).fossils)
+    (old self).digs_left - @digs_left
+      == @finds.size - (old self).finds.size + if @fossils == (old self).fossils { 0 } else { 1 }
   }
 
 // Whether `whole` says all that `part` does about each fossil.
@@ -48,17 +56,28 @@ pub spec fn is_part_of(part: Fossils, whole: Fossils) -> Bool {
   }
 }
 
+// Whether `later` has every find that `before` had, under the same letter.
+pub spec fn keeps_finds(before: Game, later: Game) -> Bool {
+  before.finds.size <= later.finds.size and later.finds[..before.finds.size] == before.finds
+}
+
 // Whether `later` has the same history as `before`, with nothing taken back and no dig gained.
 pub spec fn carries_on(before: Game, later: Game) -> Bool {
   later.number == before.number
     and later.truth == before.truth
     and is_part_of(before.fossils, later.fossils)
+    and keeps_finds(before, later)
     and later.digs_left <= before.digs_left
 }
 
 // Whether a fossil has been seen just as it really was.
 pub spec fn is_fully_known(game: Game, id: FossilId) -> Bool {
   game.fossils[id] == game.truth.fossils[id]
+}
+
+// Whether a find is the real last common ancestor of these fossils.
+pub spec fn is_real_ancestor(game: Game, find: Find, ids: [FossilId]) -> Bool {
+  finds.is_last_common_ancestor(find, game.truth.lineage, ids)
 }
 
 // Whether two games are still being played, and differ in nothing but their hidden histories.
@@ -68,6 +87,7 @@ pub spec fn differ_only_in_secret(a: Game, b: Game) -> Bool {
     and a.number == b.number
     and a.tree == b.tree
     and a.fossils == b.fossils
+    and a.finds == b.finds
     and a.digs_left == b.digs_left
     and a.earlier == b.earlier
 }
@@ -78,6 +98,7 @@ pub spec fn is_fresh(game: Game, number: u64) -> Bool {
   game.number == number
     and game.tree == balanced(tree.all_ids())
     and game.digs_left == 3
+    and game.finds.is_empty()
     and not game.is_finished
     and game.earlier.is_empty()
 }
@@ -180,6 +201,39 @@ pub fn Game.dig(edit self, id: FossilId) {
   if @dig_refusal(id) is some(refusal) { fail refusal }
   @fossils[id] = @truth.fossils[id]
   @digs_left -= 1
+}
+
+pub type SearchRefusal = no_digs_left | one_fossil | already_found(Letter)
+
+// Spends a dig on the last common ancestor of these fossils, and returns its letter.
+pub fn Game.search(edit self, ids: [FossilId]) -> Letter {
+  require not @is_finished
+  claim @tree == (old self).tree and @fossils == (old self).fossils
+  claim if fails { self == old self }
+  claim if succeeds {
+    Int(result) == (old self).finds.size
+      and @finds.size == Int(result) + 1
+      and is_real_ancestor(self, @finds[Int(result)], ids)
+  }
+
+  // It's refused for the first reason that applies.
+  claim (fails :no_digs_left) == ((old self).digs_left == 0)
+  claim (fails :one_fossil) == ((old self).digs_left > 0 and ids.size < 2)
+  claim if fails :already_found(letter) {
+    Int(letter) < @finds.size and is_real_ancestor(self, @finds[Int(letter)], ids)
+  }
+
+  if @digs_left == 0 { fail SearchRefusal.no_digs_left }
+  if ids.size < 2 { fail SearchRefusal.one_fossil }
+
+  find = finds.last_common_ancestor(@truth.lineage, ids)
+  if finds.letter_of(@finds, find.family) is some(letter) {
+    fail SearchRefusal.already_found(letter)
+  }
+
+  @finds.push(find)
+  @digs_left -= 1
+  Letter.all[@finds.size - 1]
 }
 
 pub fn Game.swap_sisters(edit self, route: [Side]) {

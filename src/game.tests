@@ -130,6 +130,41 @@ test "a dig that could show nothing isn't spent" {
   expect game.digs_left == 2
 }
 
+test "searches are lettered in order, and come out of the same three as digs" {
+  var game = Game.new(1)
+  expect game.search([10, 11]) == :a and game.digs_left == 2
+  game.dig(damaged_ids(game)[0])
+  expect game.search([0, 5]) == :b and game.digs_left == 0
+  expect game.finds.map(find => finds.as_modeled(find).heirs) == [[2, 4, 6, 8, 9, 10, 11], [0, 5]]
+  expect game.search(tree.all_ids()) fails :no_digs_left
+  expect game.dig(damaged_ids(game)[0]) fails :no_digs_left
+}
+
+test "a search is refused for the first reason that applies, and costs nothing" {
+  var game = Game.new(1)
+  _ = game.search([0, 5])
+  _ = game.search([10, 11])
+  before = game
+  expect game.search([10]) fails :one_fossil
+  expect game.search([5, 0]) fails :already_found(:a)
+  expect game.search([9, 10, 11]) fails :already_found(:b)
+  expect game == before
+
+  expect game.search(tree.all_ids()) == :c
+  expect game.search([10]) fails :no_digs_left
+  expect game.search([5, 0]) fails :no_digs_left
+}
+
+test "a find changes no tree, fossil or score, and undo doesn't take it back" {
+  start = Game.new(1)
+  var game = copy start
+  game.swap_sisters([])
+  _ = game.search([0, 5])
+  expect game.undo() and not game.undo()
+  expect game.finds.size == 1 and game == Game { ..start, finds: game.finds, digs_left: 2 }
+  expect game.score() == start.score() and game.target() == start.target()
+}
+
 test "undo takes back moves and swaps, but not digs" {
   var game = Game.new(1)
   start = game.tree
