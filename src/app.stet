@@ -1,5 +1,6 @@
 // The state of the interface, and what the player can do to it.
 import ./cursor { Cursor }
+import ./finds
 import ./fossil { Trait }
 import ./game { Game }
 import ./history { History }
@@ -51,6 +52,7 @@ pub type Action =
   | cancel
   | swap
   | dig
+  | search
   | undo
   | trace(Trait)
   | open_help
@@ -72,12 +74,36 @@ pub fn App.act(edit self, action: Action) {
   claim action is :next_puzzle | :drop | :swap | :undo or @game.tree == before.tree
   claim if action is :next_puzzle { game.is_fresh(@game, before.number +% 1) }
 
-  // A dig is for the fossil that ▸ points at, and nothing else spends one.
-  claim action is :next_puzzle | :dig
-    or (@game.fossils == before.fossils and @game.digs_left == before.digs_left)
+  // Only a dig fills in a fossil, only a search makes a find, and nothing else spends a dig.
+  claim action is :next_puzzle | :dig or @game.fossils == before.fossils
+  claim action is :next_puzzle | :search or @game.finds == before.finds
+  claim action is :next_puzzle | :dig | :search or @game.digs_left == before.digs_left
+
+  // A dig is for the fossil that ▸ points at.
   claim if action is :dig {
     (before.digs_left == 0 or game.is_fully_known(@game, pointed_at))
       and every id: FossilId { id == pointed_at or @game.fossils[id] == before.fossils[id] }
+  }
+
+  // A search is for the selected fossils, and leaves the player with their ancestor if it's
+  // allowed.
+  claim if action is :search {
+    if before.digs_left == 0 or (old self).selected_fossils().size < 2 {
+      @game == before
+    } else {
+      any find in @game.finds {
+        game.is_real_ancestor(@game, find, (old self).selected_fossils())
+      }
+    }
+  }
+
+  claim if action is :search and @game != before {
+    @game.finds.size == before.finds.size + 1
+      and game.is_real_ancestor(
+        @game,
+        @game.finds[before.finds.size],
+        (old self).selected_fossils(),
+      )
   }
 
   claim if action is :swap { tree.is_same_family(before.tree, @game.tree) }
@@ -93,6 +119,7 @@ pub fn App.act(edit self, action: Action) {
     :cancel => @resume_arranging()
     :swap => @swap()
     :dig => @dig()
+    :search => @search()
     :undo => @undo()
     :trace(part) => @traced = if @traced == part { none } else { some(part) }
     :open_help => @mode = :reading_help
@@ -106,16 +133,18 @@ pub fn App.act(edit self, action: Action) {
 }
 
 // Before the finish, nothing that an action does depends on the hidden history, except for the
-// traits that a dig finds.
+// traits that a dig finds, and the ancestor that a search finds or would find again.
 pub fn action_keeps_secret(edit a: App, edit b: App, action: Action) -> ProofOnly<Bool> {
   proved require differ_only_in_secret(a, b) and action is not :finish | :next_puzzle
   claim result
 
   id = a.cursor.fossil
+  spec ancestors_differ =
+    action is :search and game.search_tells_apart(a.game, b.game, a.selected_fossils())
   a.act(action)
   b.act(action)
-  finds_differ = action is :dig and a.game.fossils[id] != b.game.fossils[id]
-  proof_only(finds_differ or differ_only_in_secret(a, b))
+  traits_differ = action is :dig and a.game.fossils[id] != b.game.fossils[id]
+  proof_only(traits_differ or ancestors_differ or differ_only_in_secret(a, b))
 }
 
 pub fn App.shown_tree(self) -> Tree {
@@ -123,6 +152,10 @@ pub fn App.shown_tree(self) -> Tree {
 }
 
 pub fn App.selected_route(self) -> List<Side> { @cursor.route(@shown_tree()) }
+
+fn App.selected_fossils(self) -> List<FossilId> {
+  @shown_tree().branch(@selected_route()).fossils()
+}
 
 pub fn App.held_route(self) -> List<Side>? {
   if @mode is :holding(held) { held.route(@game.tree) } else { none }
@@ -188,6 +221,25 @@ fn App.dig(edit self) {
 
   @cursor.climbed = 0
   @notice = "You found a whole {name}! Both trees have been scored again."
+}
+
+fn App.search(edit self) {
+  selected = @selected_fossils()
+  letter = @game.search(selected) catch refusal {
+    @notice = match refusal {
+      :no_digs_left => "There are no digs left."
+      :one_fossil => "Press ← to take in a family first."
+      :already_found(earlier) => "That would only find {earlier.capital} again."
+    }
+
+    return
+  }
+
+  @notice = if @game.finds[Int(letter)].family == finds.family_of(selected) {
+    "A real family! You found its ancestor, {letter.capital}."
+  } else {
+    "Not a real family. You found their last common ancestor, {letter.capital}."
+  }
 }
 
 fn App.undo(edit self) {

@@ -23,6 +23,7 @@ const arranging_keys: List<Binding> = [
   (:char(' '), :pick_up),
   (:char('s'), :swap),
   (:char('d'), :dig),
+  (:char('m'), :search),
   (:char('u'), :undo),
   (:char('f'), :offer_finish),
   (:char('?'), :open_help),
@@ -52,6 +53,7 @@ pub fn legend(mode: Mode) -> List<(Str, Str)> {
       ("Enter", "pick up"),
       ("s", "swap"),
       ("d", "dig"),
+      ("m", "search"),
       ("u", "undo"),
       ("f", "finish"),
       ("?", "help"),

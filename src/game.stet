@@ -92,6 +92,14 @@ pub spec fn differ_only_in_secret(a: Game, b: Game) -> Bool {
     and a.earlier == b.earlier
 }
 
+// Whether a search for these fossils is allowed, and would come upon a different find in each game.
+pub spec fn search_tells_apart(a: Game, b: Game, ids: [FossilId]) -> Bool {
+  a.digs_left > 0
+    and ids.size >= 2
+    and finds.last_common_ancestor(a.truth.lineage, ids)
+      != finds.last_common_ancestor(b.truth.lineage, ids)
+}
+
 // Whether a game is at the start of this puzzle. All that it holds but the fossils and the history
 // is fixed here, so none of that can hint at the history.
 pub spec fn is_fresh(game: Game, number: u64) -> Bool {

@@ -13,6 +13,11 @@ pub fn with_secret(game: Game, real: Tree, unseen: Form, seed: u64) -> Game {
   Game { ..game, truth: history.made_of(real, filled_in(game.fossils, unseen), seed) }
 }
 
+// Returns `game` with the first ancestor of `donor`.
+pub fn with_founder_of(donor: Game, game: Game) -> Game {
+  Game { ..game, truth: history.with_founder(game.truth, donor.truth.lineage.root()) }
+}
+
 pub fn with_tree(game: Game, whole: Tree) -> Game { Game { ..game, tree: whole } }
 
 fn damaged_ids(game: Game) -> List<FossilId> {

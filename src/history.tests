@@ -6,6 +6,11 @@ pub fn made_of(whole: Tree, fossils: Fossils, seed: u64) -> History {
   History { tree: whole, fossils, lineage: random_lineage(whole, fossils, seed) }
 }
 
+pub fn with_founder(history: History, founder: Creature) -> History {
+  :fork(_, upper, lower) = history.lineage else panic("it has only one fossil")
+  History { ..history, lineage: :fork(founder, upper, lower) }
+}
+
 fn invented(seed: Int) -> History {
   var rng = random.new(seed)
   invent(edit rng)

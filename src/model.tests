@@ -124,3 +124,6 @@ pub fn common_ancestor(family: Lineage, ids: [FossilId]) -> Ancestor {
   (heirs, creature) = common.min_by(((others, _)) => others.size) else panic("they're unrelated")
   Ancestor { creature, heirs }
 }
+
+// Returns the letter of the find at this position.
+pub fn letter(at: Int) -> Text { "{Char(u8('A' + at))}" }

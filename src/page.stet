@@ -55,13 +55,15 @@ pub fn draw_message(edit frame: Frame, text: Str, style: Style) {
   frame.put(1, frame.rows - 2, text, style)
 }
 
-// Each entry is a key and what it does.
+// Each entry is a key and what it does. They close up if the row would otherwise be too long.
 pub fn draw_keys(edit frame: Frame, keys: [(Str, Str)]) {
+  roomy_width = keys.sum(((key, action)) => "{key} {action}  ".char_count())
+  spacing = if roomy_width <= columns { 2 } else { 1 }
   var column = 1
   for (key, action) in keys {
     frame.put(column, frame.rows - 1, key, strong)
     column += key.char_count() + 1
     frame.put(column, frame.rows - 1, action, muted)
-    column += action.char_count() + 2
+    column += action.char_count() + spacing
   }
 }

@@ -19,7 +19,7 @@ import ./view
 
 // Every key that ever works but q, and two that never do.
 const all_keys: List<Key> = [Key.up, :down, :left, :right, :enter, :escape, :tab]
-  + "hjkl sdufynr?1234567x".char_list().map(char => Key.char(char))
+  + "hjkl sdmufynr?1234567x".char_list().map(char => Key.char(char))
 
 // A new key has to be added to `all_keys`, so that these tests press it.
 fn is_known(key: Key) -> Bool { key == :char('q') or all_keys.has(key) }
@@ -74,7 +74,7 @@ fn check_screen(sheet: Sheet, expected: Player, window: Window) {
   )
 
   last_row = sheet.find("q quit").0
-  expect sheet.rest(last_row, 1) == "{player.legend(expected.stage)}  q quit"
+  expect sheet.rest(last_row, 1) == player.legend(expected.stage)
   if expected.stage is :reading {
     _ = sheet.find("A tie wins.")
     return
@@ -183,6 +183,10 @@ test "in any puzzle, each dig is answered, even after the last" (number: u64) {
   check_session(number, typed("dj".repeat(12) + "d"))
 }
 
+test "in any puzzle, each search is answered, even after the last" (number: u64, row: FossilId) {
+  check_session(number, typed("j".repeat(row) + each("", "d") + "mhmhmhmhmjjjhmjjjhmjmd"))
+}
+
 test "in a window that's too small, no key but q works, then or later" {
   before = typed(each("jj", "jjs", "jj\rjj", "f", "fy", "?"))
   every_key = List.filled_by(all_keys.size, choice => Step.press(choice))
@@ -207,7 +211,7 @@ fn trees_that_tie(seen: Fossils, edit rng: random.Rng) -> (Tree, Tree) {
 
 // The proofs stop at `App.act` and `draw_centered`, and this goes through all of the view.
 test "until the finish, two histories with one score give the same screens" (seed: u64) {
-  digs = each("", "jjd", "jjdjjjdjd")
+  digs = each("", "jjd", "jjdjjjdjd", "khm", "khmhhmjjjd")
   start = view.after(digs).game
   var rng = random.new(seed)
   (first, second) = trees_that_tie(start.fossils, edit rng)
@@ -221,8 +225,23 @@ test "until the finish, two histories with one score give the same screens" (see
 
     // These keys are meant to tell.
     key = all_keys[rng.below(all_keys.size)]
-    if key == :char('y') or (key == :char('d') and start.digs_left > 0) { continue }
+    is_spent = key == :char('d') or (key == :char('m') and a.cursor.climbed > 0)
+    if key == :char('y') or (is_spent and start.digs_left > 0) { continue }
     a_session.send_event(:key(key, :plain))
     b_session.send_event(:key(key, :plain))
   }
+}
+
+test "a search shows the same in two histories that have only its find in common" (seed: u64) {
+  start = view.after("").game
+  var rng = random.new(seed)
+  (first, second) = trees_that_tie(start.fossils, edit rng)
+  a = game.with_secret(start, first, :absent, seed)
+  b = game.with_founder_of(a, game.with_secret(start, second, :showy, seed +% 1))
+
+  // The whole tree is selected, so this finds the first ancestor, and would then find it again.
+  keys = each("hhhhm", "hhhhmm", "hhhhmf")
+  (a_after, b_after) = (view.after(keys, app.playing(a)), view.after(keys, app.playing(b)))
+  expect a_after.game.finds.size == 1
+  expect view.sheet_of(a_after, (80, 24)) == view.sheet_of(b_after, (80, 24))
 }

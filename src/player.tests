@@ -3,7 +3,7 @@ import extra/tui { Key }
 import ./fossil { Fossils, Trait }
 import ./game { Game }
 import ./history { History }
-import ./model { branches_of, tips }
+import ./model { Ancestor, branches_of, tips }
 import ./tree { FossilId, Tree }
 
 // ▸ points at one fossil of the selected branch.
@@ -27,6 +27,7 @@ pub data Player {
   selection: Selection,
   earlier: List<Tree> = [],
   digs: Int = 3,
+  found: List<Ancestor> = [],
   stage: Stage = :arranging,
   traced: Trait? = none,
   reply: Text? = none,
@@ -61,6 +62,7 @@ pub fn Player.press(edit self, key: Key) {
     (:arranging, :enter | :char(' ')) => @pick_up()
     (:arranging, :char('s')) => @swap()
     (:arranging, :char('d')) => @dig()
+    (:arranging, :char('m')) => @search()
     (:arranging, :char('u')) => @undo()
     (:arranging, :char('f')) => @stage = :confirming
     (:arranging, :char('?')) => @stage = :reading
@@ -153,6 +155,28 @@ fn Player.dig(edit self) {
   }
 }
 
+fn Player.search(edit self) {
+  ids = tips(@selection.branch).sorted()
+  ancestor = model.common_ancestor(@real.lineage, ids)
+  if @digs == 0 {
+    @reply = "There are no digs left."
+  } else if ids.size == 1 {
+    @reply = "Press ← to take in a family first."
+  } else if @found.find(ancestor) is some(at) {
+    @reply = "That would only find {model.letter(at)} again."
+  } else {
+    letter = model.letter(@found.size)
+    @reply = if ancestor.heirs == ids {
+      "A real family! You found its ancestor, {letter}."
+    } else {
+      "Not a real family. You found their last common ancestor, {letter}."
+    }
+
+    @found.push(ancestor)
+    @digs -= 1
+  }
+}
+
 fn Player.undo(edit self) {
   @own = @earlier.pop() else {
     @reply = "There's no move to undo."
@@ -179,11 +203,11 @@ pub fn Player.message(self) -> Text {
 }
 
 pub table legend(stage: Stage) -> Str {
-  :reading          => "Enter play"
-  :arranging        => "↑↓←→ select  Enter pick up  s swap  d dig  u undo  f finish  ? help"
-  :holding(_)       => "↑↓←→ select  Enter drop  Esc put back"
-  :confirming       => "y finish  n keep playing"
-  :comparing        => "Tab explore the history  n next puzzle"
-  :exploring(true)  => "↑↓←→ select  r see the truth  Tab compare the trees  n next puzzle"
-  :exploring(false) => "↑↓←→ select  r see the guess  Tab compare the trees  n next puzzle"
+  :reading          => "Enter play  q quit"
+  :arranging        => "↑↓←→ select Enter pick up s swap d dig m search u undo f finish ? help q quit"
+  :holding(_)       => "↑↓←→ select  Enter drop  Esc put back  q quit"
+  :confirming       => "y finish  n keep playing  q quit"
+  :comparing        => "Tab explore the history  n next puzzle  q quit"
+  :exploring(true)  => "↑↓←→ select  r see the truth  Tab compare the trees  n next puzzle  q quit"
+  :exploring(false) => "↑↓←→ select  r see the guess  Tab compare the trees  n next puzzle  q quit"
 }
