@@ -1,6 +1,6 @@
 // The state of the interface, and what the player can do to it.
 import ./cursor { Cursor }
-import ./finds
+import ./finds { Find, Letter }
 import ./fossil { Trait }
 import ./game { Game }
 import ./history { History }
@@ -17,12 +17,13 @@ pub type Mode =
   | comparing           // the game is over, and both trees are shown
   | exploring(Version)  // the game is over, and the hidden history is on the board
 
-// `notice` answers the last key.
+// `showing` is the find that's in the panel, and `notice` answers the last key.
 pub type App {
   pub readonly game: Game,
   pub readonly cursor: Cursor,
   pub readonly mode: Mode = :arranging,
   pub readonly traced: Trait? = none,
+  pub readonly showing: Letter? = none,
   pub readonly notice: Text = "",
 }
 
@@ -32,6 +33,7 @@ pub spec fn differ_only_in_secret(a: App, b: App) -> Bool {
     and a.cursor == b.cursor
     and a.mode == b.mode
     and a.traced == b.traced
+    and a.showing == b.showing
     and a.notice == b.notice
 }
 
@@ -55,6 +57,7 @@ pub type Action =
   | search
   | undo
   | trace(Trait)
+  | show(Letter)
   | open_help
   | offer_finish
   | finish
@@ -122,6 +125,7 @@ pub fn App.act(edit self, action: Action) {
     :search => @search()
     :undo => @undo()
     :trace(part) => @traced = if @traced == part { none } else { some(part) }
+    :show(letter) => @showing = if @showing == letter { none } else { some(letter) }
     :open_help => @mode = :reading_help
     :offer_finish => @mode = :confirming
     :finish => @finish()
@@ -156,6 +160,8 @@ pub fn App.selected_route(self) -> List<Side> { @cursor.route(@shown_tree()) }
 fn App.selected_fossils(self) -> List<FossilId> {
   @shown_tree().branch(@selected_route()).fossils()
 }
+
+pub fn App.find(self, letter: Letter) -> Find { @game.finds[Int(letter)] }
 
 pub fn App.held_route(self) -> List<Side>? {
   if @mode is :holding(held) { held.route(@game.tree) } else { none }
@@ -235,7 +241,8 @@ fn App.search(edit self) {
     return
   }
 
-  @notice = if @game.finds[Int(letter)].family == finds.family_of(selected) {
+  @showing = letter
+  @notice = if @find(letter).family == finds.family_of(selected) {
     "A real family! You found its ancestor, {letter.capital}."
   } else {
     "Not a real family. You found their last common ancestor, {letter.capital}."
@@ -248,6 +255,7 @@ fn App.undo(edit self) {
 
 fn App.finish(edit self) {
   @game.finish()
+  @showing = none
   @mode = :comparing
 }
 

@@ -4,6 +4,7 @@ import ./ancestry { Ancestry }
 import ./branches { Look }
 import ./changes
 import ./cursor { Cursor }
+import ./finds { Family }
 import ./fossil { Form, Fossils, Layer, Trait, layer_count }
 import ./gaps
 import ./history { History }
@@ -20,13 +21,15 @@ pub type Account =
   | guessed(Fossils)  // the history's, explained in the same way, beside the whole fossils
   | real(History)     // the history's, with what really happened on it
 
-// If a trait is `traced`, the branches show just its forms and its changes.
+// If a trait is `traced`, the branches show just its forms and its changes. `marked` is the family
+// of the find that's showing.
 pub data Board {
   tree: Tree,
   fossils: Fossils,
   cursor: Cursor,
   held: List<Side>? = none,
   traced: Trait? = none,
+  marked: Family? = none,
   account: Account = :own,
 }
 
@@ -59,6 +62,10 @@ pub fn Board.draw(self, edit frame: Frame) {
   for position, id in @tree.fossils() {
     row = place.row(position)
     @draw_name(edit frame, row, id)
+    if @marked is some(family) and family[id] {
+      frame.put(traits_column - 1, row, page.family_mark, page.good)
+    }
+
     @draw_traits(edit frame, row, id)
     draw_rock(edit frame, row, starts[id], @fossils[id].layer)
   }

@@ -1,6 +1,7 @@
 // What each key does in each mode, and how the last row describes that.
 import extra/tui { Key }
 import ./app { Action, Mode }
+import ./finds { Letter }
 import ./fossil { Trait }
 
 type Binding = (Key, Action)
@@ -31,18 +32,20 @@ const arranging_keys: List<Binding> = [
 
 const holding_keys: List<Binding> = [(:enter, :drop), (:char(' '), :drop), (:escape, :cancel)]
 
-const exploring_keys: List<Binding> =
-  cursor_keys + trace_keys + [(:tab, :compare), (:char('n'), :next_puzzle)]
+const exploring_keys: List<Binding> = [(:tab, :compare), (:char('n'), :next_puzzle)]
 
-pub fn bindings(mode: Mode) -> List<Binding> {
+// A letter has no key until its find has been made.
+pub fn bindings(mode: Mode, find_count: Size) -> List<Binding> {
+  find_keys = Letter.all[..find_count].map(letter => (Key.char(letter.key), Action.show(letter)))
+  board_keys = cursor_keys + trace_keys + find_keys
   match mode {
-    :arranging => cursor_keys + trace_keys + arranging_keys
+    :arranging => board_keys + arranging_keys
     :reading_help => [Key.enter, :char(' '), :escape, :char('?')].map(key => (key, Action.cancel))
-    :holding(_) => cursor_keys + trace_keys + holding_keys
+    :holding(_) => board_keys + holding_keys
     :confirming => [(:char('y'), :finish), (:char('n'), :cancel), (:escape, :cancel)]
     :comparing => [(:tab, :explore), (:char('n'), :next_puzzle)]
-    :exploring(:real) => exploring_keys + [(:char('r'), :switch_to(:guessed))]
-    :exploring(:guessed) => exploring_keys + [(:char('r'), :switch_to(:real))]
+    :exploring(:real) => board_keys + exploring_keys + [(:char('r'), :switch_to(:guessed))]
+    :exploring(:guessed) => board_keys + exploring_keys + [(:char('r'), :switch_to(:real))]
   }
 }
 

@@ -17,10 +17,10 @@ pub fn family_of(ids: [FossilId]) -> Family {
 pub data Find { ancestor: Creature, family: Family }
 
 // Finds are kept in the order in which they were made, and a letter is a position in that list.
-pub table Letter | capital: Str {
-  a              | "A"
-  b              | "B"
-  c              | "C"
+pub table Letter | capital: Str | key: Char {
+  a              | "A"          | 'a'
+  b              | "B"          | 'b'
+  c              | "C"          | 'c'
 }
 
 // Returns none if this family's ancestor hasn't been found.

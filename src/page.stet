@@ -18,6 +18,9 @@ pub const bad = Style { color: :red, bold: true }
 pub const held = Style { color: :magenta, bold: true }
 pub const gap = Style { color: :red }
 
+// This stands beside each descendant of the find that's showing.
+pub const family_mark = "◆"
+
 pub table form_style(form: Form) -> Style {
   :absent => muted
   :plain  => Style { color: :yellow }

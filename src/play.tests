@@ -10,7 +10,7 @@ import ./fossil { Fossils, Trait }
 import ./game
 import ./model { tips }
 import ./player { Player }
-import ./reader { Listing, Sheet }
+import ./reader { Listing, Portrait, Sheet }
 import ./samples { random_tree }
 import ./score
 import ./scoreboard
@@ -19,7 +19,7 @@ import ./view
 
 // Every key that ever works but q, and two that never do.
 const all_keys: List<Key> = [Key.up, :down, :left, :right, :enter, :escape, :tab]
-  + "hjkl sdmufynr?1234567x".char_list().map(char => Key.char(char))
+  + "hjkl sdmabcufynr?1234567x".char_list().map(char => Key.char(char))
 
 // A new key has to be added to `all_keys`, so that these tests press it.
 fn is_known(key: Key) -> Bool { key == :char('q') or all_keys.has(key) }
@@ -102,6 +102,7 @@ fn check_screen(sheet: Sheet, expected: Player, window: Window) {
   }
 
   check_selection(listing, expected)
+  check_find(sheet, listing, expected)
   check_guesses_are_named(sheet, expected)
 
   labels = listing.drawing.labels
@@ -123,12 +124,35 @@ fn check_selection(listing: Listing, expected: Player) {
   }
 }
 
+// The find that's showing has the panel, and marks just its family.
+fn check_find(sheet: Sheet, listing: Listing, expected: Player) {
+  marked = listing.entries.filter(entry => entry.is_marked).map(entry => entry.id).sorted()
+  at = expected.showing else {
+    expect marked.is_empty()
+      and not sheet.text(sheet.find("changes  gaps").0 + 2, 0, 45).contains("◆")
+    return
+  }
+
+  (find, letter) = (expected.found[at], model.letter(at))
+  expect marked == find.heirs
+  expect sheet.portrait() == Portrait {
+    forms: find.creature.forms.map(form => form),
+    title: "Ancestor {letter} of {find.heirs.size}",
+    age: "found in layer {find.creature.layer}",
+    advice: if expected.stage is :confirming {
+      ""
+    } else {
+      "Press {letter.lower_ascii()} to put away"
+    },
+  }
+}
+
 // A screen that shows the history has to say whether its ancestors and changes are only worked out,
 // and one whose totals aren't a score's has to say that.
 fn check_guesses_are_named(sheet: Sheet, expected: Player) {
   top = sheet.find("changes  gaps  score").0
   (is_guess, is_real) = (expected.stage is :exploring(true), expected.stage is :exploring(false))
-  is_ancestor = expected.selection.branch is :fork(_, _)
+  is_ancestor = expected.selection.branch is :fork(_, _) and expected.showing is none
   expect sheet.text(top, 24, 30).contains("(guess)") == (is_guess and is_ancestor)
   expect sheet.text(top + 1, 24, 21).starts_with("lived in") == (is_real and is_ancestor)
   expect sheet.rest(top + 5, 1).starts_with("Ancestors and changes are guesses.") == is_guess
@@ -185,6 +209,12 @@ test "in any puzzle, each dig is answered, even after the last" (number: u64) {
 
 test "in any puzzle, each search is answered, even after the last" (number: u64, row: FossilId) {
   check_session(number, typed("j".repeat(row) + each("", "d") + "mhmhmhmhmjjjhmjjjhmjmd"))
+}
+
+test "in any puzzle, finds can be shown and put away wherever a trait can be traced" (number: u64) {
+  searches = "abchmbcjjjjjhmckkkhhm"
+  place = each("", "1", "j\r", "f", "?", "fy", "fy\t", "fy\tr")
+  check_session(number, typed(searches + place + "aabcjh2sud\r\t\trb"))
 }
 
 test "in a window that's too small, no key but q works, then or later" {

@@ -17,8 +17,8 @@ pub type Stage =
   | comparing
   | exploring(is_guess: Bool)
 
-// `seen` is what the player knows of the real fossils, and `reply` answers the last key that
-// worked.
+// `seen` is what the player knows of the real fossils, `showing` is a position in `found`, and
+// `reply` answers the last key that worked.
 pub data Player {
   number: u64,
   real: History,
@@ -30,6 +30,7 @@ pub data Player {
   found: List<Ancestor> = [],
   stage: Stage = :arranging,
   traced: Trait? = none,
+  showing: Int? = none,
   reply: Text? = none,
 }
 
@@ -55,6 +56,8 @@ pub fn Player.held(self) -> List<FossilId> {
 }
 
 pub fn Player.press(edit self, key: Key) {
+  if key is :char(letter) and letter is 'a'..='c' and Int(letter) - 'a' >= @found.size { return }
+
   // There's only ever a reply while arranging, when these keys do nothing.
   if key is not :escape | :tab | :char('y' | 'n' | 'r' | '7' | 'x') { @reply = none }
   if @stage is :arranging | :holding(_) | :exploring(_) { @look_around(key) }
@@ -73,7 +76,8 @@ pub fn Player.press(edit self, key: Key) {
     (:reading, :enter | :char(' ' | '?') | :escape) | (:confirming, :char('n') | :escape) => {
       @stage = :arranging
     }
-    (:confirming, :char('y')) | (:exploring(_), :tab) => @stage = :comparing
+    (:confirming, :char('y')) => (@stage, @showing) = (:comparing, none)
+    (:exploring(_), :tab) => @stage = :comparing
     (:comparing, :tab) => {
       @real = @real.arranged(tips(@own))  // This is proved only to swap sisters.
       (@stage, @selection) = (:exploring(false), just(tips(@real.tree)[0]))
@@ -97,6 +101,10 @@ fn Player.look_around(edit self, key: Key) {
     :char(digit) if digit is '1'..='6' => {
       part = Trait.all[Int(digit) - '1']
       @traced = if @traced == part { none } else { some(part) }
+    }
+    :char(letter) if letter is 'a'..='c' => {
+      at = Int(letter) - 'a'
+      @showing = if @showing == at { none } else { some(at) }
     }
     else => {}
   }
@@ -172,6 +180,7 @@ fn Player.search(edit self) {
       "Not a real family. You found their last common ancestor, {letter}."
     }
 
+    @showing = @found.size
     @found.push(ancestor)
     @digs -= 1
   }

@@ -1,6 +1,7 @@
-// Draws the selected creature from its traits, with a caption, in the left of the panel.
+// Draws the selected creature or a find from its traits, with a caption, in the left of the panel.
 import extra/tui { Frame }
 import ./board { Board }
+import ./finds { Find, Letter }
 import ./fossil { Form, Trait }
 import ./page
 import ./tree { Side }
@@ -24,17 +25,30 @@ table art(part: Trait) -> Art {
 // A fossil is drawn as it was found, and an ancestor as the board's account says that it was.
 pub fn draw(edit frame: Frame, shown: Board) {
   route = shown.cursor.route(shown.tree)
-  top = page.panel_top(frame)
   branch = shown.tree.branch(route)
   ancestry = shown.ancestry()
+  draw_creature(edit frame, caption(route, shown, ancestry.changed(route)), part => {
+    if branch is :tip(id) { shown.form(id, part) } else { some(ancestry.form(route, part)) }
+  })
+}
+
+// `has_key` says whether the key that puts it away works just now.
+pub fn draw_find(edit frame: Frame, find: Find, letter: Letter, has_key: Bool) {
+  var lines: List<Text> = [
+    "Ancestor {letter.capital} of {find.family.count(belongs => belongs)}",
+    "found in layer {find.ancestor.layer}",
+    "{page.family_mark} marks its family",
+  ]
+
+  if has_key { lines.push("Press {letter.key} to put away") }
+  draw_creature(edit frame, lines, part => some(find.ancestor.forms[Int(part)]))
+}
+
+fn draw_creature(edit frame: Frame, lines: [Text], form: fn(Trait) -> Form?) {
+  top = page.panel_top(frame)
   for row, line in body { frame.put(0, top + row, line, page.plain) }
-  for part in Trait.all {
-    form = if branch is :tip(id) { shown.form(id, part) } else { some(ancestry.form(route, part)) }
-
-    draw_part(edit frame, top, art(part), form)
-  }
-
-  for row, line in caption(route, shown, ancestry.changed(route)) {
+  for part in Trait.all { draw_part(edit frame, top, art(part), form(part)) }
+  for row, line in lines {
     frame.put(caption_column, top + row, line, if row == 0 { page.strong } else { page.plain })
   }
 }

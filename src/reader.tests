@@ -139,6 +139,7 @@ pub data Entry {
   pointer: Char,
   name: Text,
   is_highlighted: Bool,
+  is_marked: Bool,
   words: List<Text>,
   rock: Text,
 }
@@ -166,8 +167,9 @@ pub fn Sheet.listing(self) -> Listing {
   entries = drawing.labels.map(label => Entry {
     id: label.id,
     pointer: @at(label.row, name_column - 1).char,
-    name: @word(label.row, name_column),
+    name: @word(label.row, name_column).cut_text("◆").0,
     is_highlighted: @at(label.row, name_column).style.reverse,
+    is_marked: @rest(label.row, 0).contains("◆"),
     words: columns.map(column => @word(label.row, column)),
     rock: @rest(label.row, rock_column),
   })
@@ -190,8 +192,15 @@ pub fn Limb.count(self) -> Int {
   if @mark.is_empty() { 0 } else { number(@mark) }
 }
 
-// The selected creature. `forms` has one for each trait, and `changed` names the "changes here".
-pub data Portrait { forms: List<Form>, title: Text, age: Text, changed: List<Text> }
+// The creature in the panel. `forms` has one for each trait. `changed` names the "changes here",
+// and a find has `advice` in their place.
+pub data Portrait {
+  forms: List<Form>,
+  title: Text,
+  age: Text,
+  changed: List<Text> = [],
+  advice: Text = "",
+}
 
 // For each trait, what its plain and its showy form look like.
 const looks = [
@@ -218,12 +227,11 @@ pub fn Sheet.portrait(self) -> Portrait {
     }
   })
 
-  changed = "{@text(top + 3, 24, 21)} {@text(top + 4, 24, 21)}".replace(",", "")
-  expect @text(top + 2, 24, 21).trim() == if changed.is_blank() { "" } else { "changes here:" }
-  Portrait {
-    forms,
-    title: @text(top, 24, 30).trim(),
-    age: @text(top + 1, 24, 21).trim(),
-    changed: changed.words().map(word => Text(word)),
-  }
+  shown = Portrait { forms, title: @text(top, 24, 30).trim(), age: @text(top + 1, 24, 21).trim() }
+  heading = Text(@text(top + 2, 24, 21).trim())
+  below = "{@text(top + 3, 24, 21)} {@text(top + 4, 24, 21)}"
+  if heading == "◆ marks its family" { return Portrait { ..shown, advice: below.trim() } }
+
+  expect heading == if below.is_blank() { "" } else { "changes here:" }
+  Portrait { ..shown, changed: below.replace(",", "").words().map(word => Text(word)) }
 }

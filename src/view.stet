@@ -26,7 +26,7 @@ pub fn show(edit app: App) {
 }
 
 fn handle_keys(edit app: App) {
-  for (key, action) in controls.bindings(app.mode) {
+  for (key, action) in controls.bindings(app.mode, app.game.finds.size) {
     if ui.is_pressed(key) { app.act(action) }
   }
 }
@@ -91,11 +91,13 @@ fn draw_board(edit frame: Frame, app: App) {
     cursor: app.cursor,
     held: app.held_route(),
     traced: app.traced,
+    marked: app.showing.map(letter => app.find(letter).family),
     account: account(app),
   }
 
   shown.draw(edit frame)
-  portrait.draw(edit frame, shown)
+  letter = app.showing else return portrait.draw(edit frame, shown)
+  portrait.draw_find(edit frame, app.find(letter), letter, has_key: app.mode is not :confirming)
 }
 
 fn account(app: App) -> Account {
