@@ -4,7 +4,7 @@ import ./ancestry { Ancestry }
 import ./branches { Look }
 import ./changes
 import ./cursor { Cursor }
-import ./finds { Family }
+import ./finds { Family, Find, Letter }
 import ./fossil { Form, Fossils, Layer, Trait, layer_count }
 import ./gaps
 import ./history { History }
@@ -29,6 +29,7 @@ pub data Board {
   cursor: Cursor,
   held: List<Side>? = none,
   traced: Trait? = none,
+  finds: List<Find> = [],
   marked: Family? = none,
   account: Account = :own,
 }
@@ -50,6 +51,10 @@ pub fn Board.ancestry(self) -> Ancestry {
 pub fn Board.layer_at(self, route: [Side]) -> Layer {
   if @account is :real(truth) { return truth.lineage.creature(route).layer }
   @fossils[gaps.oldest(@tree.branch(route), @fossils)].layer
+}
+
+pub fn Board.letter_at(self, route: [Side]) -> Letter? {
+  finds.letter_on(@finds, @tree.branch(route))
 }
 
 pub fn Board.draw(self, edit frame: Frame) {
@@ -89,7 +94,12 @@ fn Board.look(self, route: [Side], ancestry: Ancestry) -> Look {
     none => page.plain
   }
 
-  Look { style, is_heavy: @is_selected(route), mark: if count == 0 { "" } else { "{count}" } }
+  Look {
+    style,
+    is_heavy: @is_selected(route),
+    mark: if count == 0 { "" } else { "{count}" },
+    letter: @letter_at(route),
+  }
 }
 
 fn Board.draw_name(self, edit frame: Frame, row: Int, id: FossilId) {

@@ -1,5 +1,6 @@
 // Draws a tree with its root on the left, and its tips in a column on the right.
 import extra/tui { Frame, Style }
+import ./finds { Letter }
 import ./tree { Side, Tree, fossil_count }
 
 // This fits the tallest tree, with a cell between each fork and the next.
@@ -7,8 +8,14 @@ pub const width = 2 * (fossil_count - 1) + 1
 
 const widest_step = 5
 
-// How to draw one branch. `mark` is a character to put on it, or is empty.
-pub data Look { style: Style = Style {}, is_heavy: Bool = false, mark: Text = "" }
+// How to draw one branch. `mark` is a character to put on it, or is empty. A `letter` goes where
+// it forks, since the line may only have room for the mark.
+pub data Look {
+  style: Style = Style {},
+  is_heavy: Bool = false,
+  mark: Text = "",
+  letter: Letter? = none,
+}
 
 // The top left cell, and the number of rows from each tip to the next.
 pub data Place { left: Int, top: Int, spacing: Int }
@@ -77,16 +84,18 @@ fn draw_fork(edit frame: Frame, joint: Joint, top: Int, bottom: Int, look: Look)
 
     frame.put(joint.column, row, look.glyph(stroke), look.style)
   }
+
+  if look.letter is some(letter) {
+    frame.put(joint.column, joint.row, letter.capital, look.text_style())
+  }
 }
 
 fn draw_branch(edit frame: Frame, start: Int, end: Joint, look: Look) {
   frame.put(start, end.row, look.glyph(:across).repeat(end.column - start), look.style)
-  frame.put((start + end.column - 1) / 2, end.row, look.mark, Style {
-    ..look.style,
-    bold: true,
-    dim: false,
-  })
+  frame.put((start + end.column - 1) / 2, end.row, look.mark, look.text_style())
 }
+
+fn Look.text_style(self) -> Style { Style { ..@style, bold: true, dim: false } }
 
 fn Look.glyph(self, stroke: Stroke) -> Str {
   if @is_heavy { stroke.heavy } else { stroke.light }

@@ -32,16 +32,32 @@ test "a branch can be heavy and marked, and the tips spread out" {
   ]
 }
 
+test "a letter stands where a branch forks, and leaves room for its mark" {
+  lines = drawn("**ab*cd", 1, route => {
+    Look {
+      mark: if route.size == 1 { "2" } else { "" },
+      letter: if route == [:upper] { :b } else { none },
+    }
+  })
+
+  expect lines[0] == "             ╭─2──B────" and lines[2] == "             ╰─2──┬────"
+}
+
 test "the tallest tree just fits" {
   lines = drawn("*a*b*c*d*e*f*g*h*i*j*kl", 1, _ => Look {})
   expect lines[0] == "─┬─────────────────────" and lines[11] == "                     ╰─"
 }
 
-// Marks each branch with the length of its route, and makes the lower sisters heavy.
+// Marks each branch with the length of its route, makes the lower sisters heavy, and letters some
+// of the forks.
 fn check_reads_back(whole: Tree, spacing: Int) {
   var frame = Frame.new((width + 2, 23))
   draw(edit frame, whole, Place { left: 0, top: 0, spacing }, route => {
-    Look { is_heavy: route.last() == :lower, mark: "{route.size % 10}" }
+    Look {
+      is_heavy: route.last() == :lower,
+      mark: "{route.size % 10}",
+      letter: Letter.all.get(route.size % 5),
+    }
   })
 
   for position, id in model.tips(whole) {
@@ -54,6 +70,8 @@ fn check_reads_back(whole: Tree, spacing: Int) {
     limb =
       drawing.limbs.first_where(limb => limb.branch == whole.branch(route)) else panic("it's lost")
     expect limb.mark == "{route.size % 10}"
+    has_letter = limb.branch is :fork(_, _) and route.size % 5 < 3
+    expect limb.letter == if has_letter { model.letter(route.size % 5) } else { "" }
     expect limb.is_heavy is none or limb.is_heavy == (route.last() == :lower)
   }
 }

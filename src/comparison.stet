@@ -1,7 +1,7 @@
 // Draws the ending: the player's tree beside the hidden history, and the verdict.
 import extra/tui { Frame }
 import ./branches { Look }
-import ./fossil { Fossils }
+import ./finds
 import ./game { Game }
 import ./page
 import ./tree { FossilId, Tree }
@@ -10,8 +10,8 @@ const history_column = 41
 
 pub fn draw(edit frame: Frame, game: Game, real: Tree) {
   found = game.tree.families().filter(family => real.families().has(family))
-  draw_tree(edit frame, 0, "Your tree", game.tree, game.fossils, found)
-  draw_tree(edit frame, history_column, "The hidden history", real, game.fossils, found)
+  draw_tree(edit frame, 0, "Your tree", game.tree, game, found)
+  draw_tree(edit frame, history_column, "The hidden history", real, game, found)
 
   top = page.panel_top(frame)
   if game.is_winning() {
@@ -34,7 +34,7 @@ fn draw_tree(
   left: Int,
   title: Str,
   whole: Tree,
-  fossils: Fossils,
+  game: Game,
   found: [List<FossilId>],
 ) {
   place = page.tree_place(frame, left)
@@ -42,12 +42,14 @@ fn draw_tree(
   frame.put(left + 1, place.top - 1, title, page.strong)
   frame.put(name_column + 6, place.top - 1, "layer", page.muted)
   branches.draw(edit frame, whole, place, route => {
-    is_found = found.has(whole.branch(route).fossils().sorted())
-    if is_found { Look { style: page.good, mark: "✓" } } else { Look {} }
+    branch = whole.branch(route)
+    look = Look { letter: finds.letter_on(game.finds, branch) }
+    is_found = found.has(branch.fossils().sorted())
+    if is_found { Look { ..look, style: page.good, mark: "✓" } } else { look }
   })
 
   for position, id in whole.fossils() {
-    frame.put(name_column, place.row(position), fossils[id].name, page.plain)
-    frame.put(name_column + 8, place.row(position), "{fossils[id].layer}", page.muted)
+    frame.put(name_column, place.row(position), game.fossils[id].name, page.plain)
+    frame.put(name_column + 8, place.row(position), "{game.fossils[id].layer}", page.muted)
   }
 }

@@ -1,9 +1,10 @@
 import ./app
-import ./model
+import ./model { Ancestor }
 import ./reader { Drawing, Sheet }
 import ./samples { random_tree }
 import ./scoreboard
 import ./view
+import ./fossil { Fossils }
 
 // Reads the tree under a heading, and checks its fossils' names and layers.
 fn drawing_under(sheet: Sheet, heading: Str, seen: Fossils) -> Drawing {
@@ -17,8 +18,9 @@ fn drawing_under(sheet: Sheet, heading: Str, seen: Fossils) -> Drawing {
   drawing
 }
 
-// Checks that the ending shows these two trees, ticks what they share and names the winner.
-pub fn check_ending(sheet: Sheet, own: Tree, real: Tree, seen: Fossils) {
+// Checks that the ending shows these two trees, ticks what they share, letters the families of
+// `searched` and names the winner.
+pub fn check_ending(sheet: Sheet, own: Tree, real: Tree, seen: Fossils, searched: [Ancestor] = []) {
   mine = drawing_under(sheet, "Your tree", seen)
   hidden = drawing_under(sheet, "The hidden history", seen)
   expect mine.tree == own
@@ -27,6 +29,7 @@ pub fn check_ending(sheet: Sheet, own: Tree, real: Tree, seen: Fossils) {
   found = model.family_list(own).filter(family => model.family_list(real).has(family))
   for limb in mine.limbs + hidden.limbs {
     expect limb.mark == if found.has(model.tips(limb.branch).sorted()) { "✓" } else { "" }
+    expect limb.letter == model.letter_for(limb.branch, searched)
   }
 
   top = sheet.find("changes  gaps  score").0

@@ -1,6 +1,6 @@
 // What a search turns up: one of the ancestors that really lived.
 import ./lineage { Creature, Lineage, shape_of }
-import ./tree { FossilId, copies, fossil_count }
+import ./tree { FossilId, Tree, copies, fossil_count }
 
 // Whether each fossil belongs, by id. Unlike a list, it has no order that could give away the shape
 // of the history.
@@ -26,6 +26,11 @@ pub table Letter | capital: Str | key: Char {
 // Returns none if this family's ancestor hasn't been found.
 pub fn letter_of(finds: [Find], family: Family) -> Letter? {
   Letter.all[try finds.find_where(find => find.family == family)]
+}
+
+// Returns the letter that a branch carries, if its fossils are exactly a found family.
+pub fn letter_on(finds: [Find], branch: Tree) -> Letter? {
+  letter_of(finds, family_of(branch.fossils()))
 }
 
 // Returns the last creature from which all of these fossils descend.

@@ -127,3 +127,8 @@ pub fn common_ancestor(family: Lineage, ids: [FossilId]) -> Ancestor {
 
 // Returns the letter of the find at this position.
 pub fn letter(at: Int) -> Text { "{Char(u8('A' + at))}" }
+
+// Returns the letter that a branch has to carry, or else nothing.
+pub fn letter_for(branch: Tree, found: [Ancestor]) -> Text {
+  letter(found.find_where(find => find.heirs == tips(branch).sorted()) else return "")
+}

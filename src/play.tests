@@ -89,11 +89,17 @@ fn check_screen(sheet: Sheet, expected: Player, window: Window) {
     expected.seen,
   )
   if expected.stage is :comparing {
-    return comparison.check_ending(sheet, expected.own, expected.real.tree, expected.seen)
+    return comparison.check_ending(
+      sheet, expected.own, expected.real.tree, expected.seen, expected.found,
+    )
   }
 
   listing = sheet.listing()
   expect listing.drawing.tree == expected.shown()
+  for limb in listing.drawing.limbs {
+    expect limb.letter == model.letter_for(limb.branch, expected.found)
+  }
+
   (seen, traced) = (expected.seen, expected.traced)
   match expected.stage {
     :exploring(false) => board.check_real_listing(listing, seen, expected.real, traced)
@@ -148,12 +154,15 @@ fn check_find(sheet: Sheet, listing: Listing, expected: Player) {
 }
 
 // A screen that shows the history has to say whether its ancestors and changes are only worked out,
-// and one whose totals aren't a score's has to say that.
+// and one whose totals aren't a score's has to say that. A lettered fork's guess is named as one
+// too.
 fn check_guesses_are_named(sheet: Sheet, expected: Player) {
   top = sheet.find("changes  gaps  score").0
   (is_guess, is_real) = (expected.stage is :exploring(true), expected.stage is :exploring(false))
   is_ancestor = expected.selection.branch is :fork(_, _) and expected.showing is none
-  expect sheet.text(top, 24, 30).contains("(guess)") == (is_guess and is_ancestor)
+  is_lettered = not model.letter_for(expected.selection.branch, expected.found).is_empty()
+  expect sheet.text(top, 24, 30).contains("(guess)")
+    == (is_ancestor and (is_guess or (is_lettered and not is_real)))
   expect sheet.text(top + 1, 24, 21).starts_with("lived in") == (is_real and is_ancestor)
   expect sheet.rest(top + 5, 1).starts_with("Ancestors and changes are guesses.") == is_guess
 

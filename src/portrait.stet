@@ -68,9 +68,10 @@ fn caption(route: [Side], shown: Board, changed: [Trait]) -> List<Text> {
   ancestor = "Ancestor of {branch.fossils().size}"
   var lines: List<Text> = match shown.account {
     _ if branch is :tip(id) => [shown.fossils[id].name, "found in layer {layer}"]
-    :own => [ancestor, "lived by layer {layer}"]
-    // On the hidden history, it would otherwise be taken for the creature that really lived.
-    :guessed(_) => ["{ancestor} (guess)", "lived by layer {layer}"]
+    :own if shown.letter_at(route) is none => [ancestor, "lived by layer {layer}"]
+    // At a lettered fork or on the hidden history, it would otherwise be taken for the creature
+    // that really lived.
+    :own | :guessed(_) => ["{ancestor} (guess)", "lived by layer {layer}"]
     :real(_) => [ancestor, "lived in layer {layer}"]
   }
 

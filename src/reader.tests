@@ -47,8 +47,8 @@ pub fn Sheet.without_margin(self) -> Sheet {
 }
 
 // The line that leads to a branch, and what's written on it. `is_heavy` is none if the mark covers
-// all of the line.
-pub data Limb { branch: Tree, mark: Text, is_heavy: Bool?, style: Style }
+// all of the line. `letter` is on the fork at its end, or is empty.
+pub data Limb { branch: Tree, mark: Text, letter: Text, is_heavy: Bool?, style: Style }
 
 // Where a fossil's name begins.
 pub data Label { id: FossilId, row: Int, column: Int }
@@ -96,13 +96,19 @@ fn Pen.follow(edit self, row: Int, start: Int) -> Tree {
   }
 
   expect column > start
-  branch = match @sheet.at(row, column).char {
+  joint = @sheet.at(row, column).char
+  letter = if joint is 'A'..='C' { "{joint}" } else { "" }
+  branch = match joint {
     '┬' | '┳' => @fork(row, row, column)
     '┤' | '┫' => @fork(@corner(row, column, -1), row, column)
+    'A'..='C' => {
+      has_line_above = row > 0 and @sheet.at(row - 1, column).char is '│' | '┃' | '╭' | '┏'
+      @fork(if has_line_above { @corner(row, column, -1) } else { row }, row, column)
+    }
     else => @tip(row, column + 1)
   }
 
-  @limbs.push(Limb { branch, mark, is_heavy, style })
+  @limbs.push(Limb { branch, mark, letter, is_heavy, style })
   branch
 }
 

@@ -91,6 +91,7 @@ fn draw_board(edit frame: Frame, app: App) {
     cursor: app.cursor,
     held: app.held_route(),
     traced: app.traced,
+    finds: app.game.finds,
     marked: app.showing.map(letter => app.find(letter).family),
     account: account(app),
   }
