@@ -33,6 +33,12 @@ pub fn letter_on(finds: [Find], branch: Tree) -> Letter? {
   letter_of(finds, family_of(branch.fossils()))
 }
 
+// Returns the letters that no fork of this tree carries.
+pub fn lacking(finds: [Find], whole: Tree) -> List<Letter> {
+  carried = whole.routes().filter_map(route => letter_on(finds, whole.branch(route)))
+  Letter.all[..finds.size].filter(letter => not carried.has(letter))
+}
+
 // Returns the last creature from which all of these fossils descend.
 pub fn last_common_ancestor(whole: Lineage, ids: [FossilId]) -> Find {
   claim if left_all(whole, ids) { is_last_common_ancestor(result, whole, ids) }

@@ -202,12 +202,25 @@ pub fn Player.message(self) -> Text {
   wins = model.points(@own, @seen) <= model.points(@real.tree, @seen)
   match @stage {
     :holding(_) => "Choose a new sister"
-    :confirming => if wins { "This tree wins." } else { "This tree would lose." }
+    :confirming if wins => "This tree wins. {@lack()}Finish, and see the hidden history?"
+    :confirming => "This tree would lose. {@lack()}Give up, and see the hidden history?"
     :comparing => "A family is"
     :exploring(true) => "Ancestors and changes are guesses. CAPITALS weren't dug up"
     :exploring(false) => "Ancestors and changes are real. CAPITALS weren't dug up"
     _ if @traced is some(part) => "Tracing {part.name}:"
     else => if wins { "Press f to finish" } else { "↑↓ choose a fossil" }
+  }
+}
+
+fn Player.lack(self) -> Text {
+  carried = branches_of(@own).map(branch => model.letter_for(branch, @found))
+  match List
+      .filled_by(@found.size, at => model.letter(at))
+      .filter(letter => not carried.has(letter)) {
+    [] => ""
+    [only] => "It lacks {only}. "
+    [first, second] => "It lacks {first} and {second}. "
+    else => "It lacks A, B and C. "
   }
 }
 

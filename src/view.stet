@@ -5,6 +5,8 @@ import ./app { App }
 import ./board { Account, Board }
 import ./comparison
 import ./controls
+import ./finds
+import ./game { Game }
 import ./help
 import ./page
 import ./portrait
@@ -112,8 +114,7 @@ fn account(app: App) -> Account {
 fn hint(app: App) -> Text {
   match app.mode {
     :holding(_) => "Choose a new sister for the » branch, and press Enter to drop it there."
-    :confirming if app.game.is_winning() => "This tree wins. Finish, and see the hidden history?"
-    :confirming => "This tree would lose. Give up, and see the hidden history?"
+    :confirming => question(app.game)
     :comparing => "A family is all that descends from one fork. ✓ marks those in both trees."
     :exploring(:real) =>
       "Ancestors and changes are real. CAPITALS weren't dug up, so aren't scored."
@@ -126,5 +127,19 @@ fn hint(app: App) -> Text {
       "Press f to finish, or keep looking for the real families."
     :arranging | :reading_help =>
       "↑↓ choose a fossil, and ← takes in its relatives. Enter picks the branch up."
+  }
+}
+
+fn question(game: Game) -> Text {
+  lack = match finds.lacking(game.finds, game.tree).map(letter => letter.capital) {
+    [] => ""
+    [only] => " It lacks {only}."
+    letters => " It lacks {letters[..letters.size - 1].join(", ")} and {letters[letters.size - 1]}."
+  }
+
+  if game.is_winning() {
+    "This tree wins.{lack} Finish, and see the hidden history?"
+  } else {
+    "This tree would lose.{lack} Give up, and see the hidden history?"
   }
 }
