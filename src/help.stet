@@ -13,7 +13,6 @@ const goal = [
 const rows: List<(Text, Text)> = [
   ("Changes", "{points_per_change} points each time that a shell, a tail or another trait must"),
   ("", "have changed. Put look-alikes together. An unknown, ?, is free."),
-  ("", ""),
   ("Gaps ░░●", "1 point for each rock layer in which a lineage lived unseen."),
   ("", "Sister branches begin together, so a young fossil beside an old"),
   ("", "one leaves a long gap."),
@@ -23,7 +22,10 @@ const rows: List<(Text, Text)> = [
   ("Enter", "Pick the branch up. Choose its new sister, and press it again."),
   ("s", "Swap two sister branches. That never changes the score."),
   ("d", "Dig up a fossil's missing traits, a clue to where it belongs."),
-  ("", "You have {digs_allowed} digs. What you find counts for both trees."),
+  ("", "You have {digs_allowed} digs. What you dig up counts for both trees."),
+  ("m", "Spend a dig to search for the selected fossils' real ancestor."),
+  ("", "A find changes no score. Its letter marks a fork of its family."),
+  ("a b c", "Show a find and mark who descends from it, or put it away."),
   ("1 to 6", "Trace one trait. A digit on a branch counts its changes."),
   ("u", "Undo a move or a swap."),
   ("f", "Finish, and see what really happened."),
