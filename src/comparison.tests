@@ -7,7 +7,7 @@ import ./view
 import ./fossil { Fossils }
 
 // Reads the tree under a heading, and checks its fossils' names and layers.
-fn drawing_under(sheet: Sheet, heading: Str, seen: Fossils) -> Drawing {
+pub fn drawing_under(sheet: Sheet, heading: Str, seen: Fossils) -> Drawing {
   (top, left) = sheet.find(heading)
   drawing = sheet.drawing(top + 1, sheet.find("─".repeat(80)).0 - 1, left - 1, 23)
   for label in drawing.labels {

@@ -19,7 +19,7 @@ const three_digs = "jjdjjjdjd"
 // Puzzle 1 reveals the same with digs as without.
 fn revealed_after(keys: Str) -> Sheet { sheet_after("{each("", three_digs)}fy\t{keys}") }
 
-fn words_for(creature: Portrait) -> Text {
+pub fn words_for(creature: Portrait) -> Text {
   Trait.all.map(part => part.word(creature.forms[Int(part)])).join(" ")
 }
 
@@ -36,8 +36,8 @@ test "puzzle 1 shows all 18 of its changes, and all 25 layers of gap" {
   expect listing.heading == "What really happened"
 }
 
-fn score_of(title: Str, sheet: Sheet) -> Text {
-  (row, column) = sheet.find(title)
+pub fn score_of(title: Str, sheet: Sheet) -> Text {
+  (row, column) = sheet.find(title, sheet.find("changes  gaps  score").0)
   sheet.rest(row, column + title.size).trim()
 }
 

@@ -1,8 +1,12 @@
 // Searching for ancestors in puzzle 1, from the keyboard.
 import ./app { App }
-import ./reader { Sheet }
+import ./comparison
+import ./model { tips }
+import ./reader { Drawing, Sheet }
+import ./reveal as revealing { score_of, words_for }
 import ./view
 
+const up = "\x1b[A"
 const down = "\x1b[B"
 const left = "\x1b[D"
 
@@ -25,6 +29,161 @@ fn App.moving(self, name: Str, beside: Str) -> App {
 fn App.sheet(self) -> Sheet { view.sheet_of(self, (80, each(24, 35))) }
 
 fn message(sheet: Sheet) -> Text { sheet.rest(sheet.find("q quit").0 - 1, 1) }
+
+fn digs(sheet: Sheet) -> Text { sheet.rest(0, sheet.find("Puzzle").1 + 8).trim() }
+
+// Returns the panel's caption, and then the six traits in its portrait.
+fn panel(sheet: Sheet) -> Text {
+  creature = sheet.portrait()
+  "{creature.title}, {creature.age}: {words_for(creature)}"
+}
+
+fn marked(sheet: Sheet) -> Text {
+  sheet.listing().entries
+    .filter(entry => entry.is_marked)
+    .map(entry => entry.name)
+    .sorted()
+    .join(" ")
+}
+
+// Returns each lettered fork, with the initials of its fossils.
+fn letters_in(drawing: Drawing) -> List<Text> {
+  drawing.limbs
+    .filter(limb => not limb.letter.is_empty())
+    .map(limb => {
+      "{limb.letter}: {tips(limb.branch).sorted().map(id => "{Char(u8('A' + id))}").join("")}"
+    })
+    .sorted()
+}
+
+fn letters(sheet: Sheet) -> List<Text> { letters_in(sheet.listing().drawing) }
+
+const ancestor_of_seven = "Ancestor A of 7, found in layer 2: none none none fins none none"
+const the_seven = "Corites Eldites Galella Iskites Jorites Kelites Lumax"
+const ancestor_of_three = "Ancestor B of 3, found in layer 4: none none none fins fork none"
+const ancestor_of_two = "Ancestor A of 2, found in layer 4: coil long many fins none fang"
+
+fn case_1() -> App { start().pressing(up + left + "m") }
+
+test "a search for a family that isn't real finds a larger one, and changes nothing else" {
+  sheet = case_1().sheet()
+  expect message(sheet) == "Not a real family. You found their last common ancestor, A."
+  expect digs(sheet) == "2 digs left" and panel(sheet) == ancestor_of_seven
+  expect marked(sheet) == the_seven and letters(sheet).is_empty()
+  expect score_of("Your tree", sheet) == "19×3 +  25 =   82"
+  expect score_of("Hidden history", sheet) == "14×3 +  16 =   58"
+
+  size = (80, each(24, 35))
+  before = view.sheet_of(start().pressing(up + left), size).listing()
+  var unmarked = view.sheet_of(case_1(), size).listing()
+  for edit entry in unmarked.entries { entry.is_marked = false }
+  expect unmarked == before
+}
+
+fn case_2() -> App { case_1().pressing(left + "m" + left + "ma") }
+
+test "a search that would repeat a find is free, and a wider one finds the first ancestor" {
+  repeated = case_1().pressing(left + "m")
+  expect message(repeated.sheet()) == "That would only find A again."
+  expect repeated.game == case_1().game and repeated.game.digs_left == 2
+
+  sheet = repeated.pressing(left + "m").sheet()
+  expect sheet.listing().entries.count(entry => entry.is_highlighted) == 6
+  expect message(sheet) == "Not a real family. You found their last common ancestor, B."
+  expect digs(sheet) == "1 dig left" and letters(sheet) == ["B: ABCDEFGHIJKL"]
+  expect panel(sheet) == "Ancestor B of 12, found in layer 1: none none none fins none fang"
+  expect sheet.listing().entries.all(entry => entry.is_marked)
+
+  again = case_2().sheet()
+  expect panel(again) == ancestor_of_seven and marked(again) == the_seven
+}
+
+fn case_3() -> App {
+  start().moving("Fenopus", beside: "Abax").pressing(left + "m")
+}
+
+test "a real family's fork carries its letter, and its other ancestor is named as a guess" {
+  sheet = case_3().sheet()
+  expect message(sheet) == "A real family! You found its ancestor, A."
+  expect panel(sheet) == ancestor_of_two and letters(sheet) == ["A: AF"]
+  expect score_of("Your tree", sheet).ends_with("=   85")
+
+  put_away = case_3().pressing("a").sheet()
+  expect marked(put_away).is_empty() and letters(put_away) == ["A: AF"]
+  expect panel(put_away).starts_with("Ancestor of 2 (guess), lived by layer 4:")
+}
+
+test "a letter follows its family through a swap, undos and another move" {
+  swapped = case_3().pressing("as")
+  expect letters(swapped.sheet()) == ["A: AF"]
+
+  undone = swapped.pressing("uua")
+  sheet = undone.sheet()
+  expect letters(sheet).is_empty() and digs(sheet) == "2 digs left"
+  expect panel(sheet) == ancestor_of_two and marked(sheet) == "Abax Fenopus"
+  expect letters(undone.moving("Abax", beside: "Fenopus").sheet()) == ["A: AF"]
+}
+
+test "m needs a family and no branch held, and a, b and c need a find" {
+  refused = start().pressing("m")
+  expect message(refused.sheet()) == "Press ← to take in a family first."
+  expect refused.pressing(each("a", "b", "c")) == refused
+
+  holding = refused.pressing(left + "\r")
+  expect holding.pressing("m") == holding and holding.game == start().game
+}
+
+test "with no digs left, d and m say so before any other reason" {
+  spent = case_2().pointing_at("Corites").pressing("d")
+  (name, keys) = each(("Fenopus", "d"), ("Fenopus", "m"), ("Lumax", left + "m"))
+  sheet = spent.pointing_at(name).pressing(keys).sheet()
+  expect message(sheet) == "There are no digs left." and digs(sheet) == "0 digs left"
+  expect spent.showing == :a and panel(sheet) == ancestor_of_seven
+}
+
+fn case_7() -> App {
+  case_1()
+    .moving("Galella", beside: "Lumax")
+    .moving("Iskites", beside: "Galella")
+    .moving("Eldites", beside: "Jorites")
+    .moving("Fenopus", beside: "Corites")
+    .pointing_at("Lumax")
+    .pressing(left + "m")
+}
+
+test "a tree that lacks a found family can still win" {
+  played = case_7()
+  sheet = played.sheet()
+  expect message(sheet) == "A real family! You found its ancestor, B."
+  expect panel(sheet) == ancestor_of_three and marked(sheet) == "Galella Iskites Lumax"
+  expect score_of("Your tree", sheet) == "14×3 +  14 =   56"
+  expect message(played.pressing("f").sheet())
+    == "This tree wins. It lacks A. Finish, and see the hidden history?"
+
+  ending = played.pressing("fy").sheet()
+  _ = (ending.find("You win!"), ending.find("You found 1 of the 10 real families."))
+  seen = played.game.fossils
+  expect letters_in(comparison.drawing_under(ending, "Your tree", seen)) == ["B: GIL"]
+  expect letters_in(comparison.drawing_under(ending, "The hidden history", seen))
+    == ["A: CEGIJKL", "B: GIL"]
+}
+
+test "finds stay on the history in both of its views, and the next puzzle has none" {
+  revealed = case_7().pressing("fy\t")
+  expect revealed.showing is none and marked(revealed.sheet()).is_empty()
+
+  at_a = revealed.pointing_at("Kelites").pressing(left + left)
+  expect panel(at_a.sheet()) == "Ancestor of 7, lived in layer 2: none none none fins none none"
+  expect letters(at_a.pressing(each("", "r")).sheet()) == ["A: CEGIJKL", "B: GIL"]
+
+  shown = at_a.pressing("rb")
+  expect panel(shown.sheet()) == ancestor_of_three and shown.pressing("m") == shown
+
+  next = shown.pressing("n")
+  sheet = next.sheet()
+  expect digs(sheet) == "3 digs left" and letters(sheet).is_empty() and marked(sheet).is_empty()
+  expect next == App.new(2) and next.pressing("a") == next
+}
 
 // Finds the ancestor of Abax and another fossil, and leaves the tree as it was.
 fn App.trying(self, name: Str) -> App { @moving(name, beside: "Abax").pressing(left + "mu") }

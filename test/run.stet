@@ -1,5 +1,5 @@
 // Types into the built program, PROGRAM, on a terminal of its own, and checks what it draws.
-// It wins one game, sees its history both ways, starts the next and quits.
+// It makes a search, wins one game, sees its history both ways, starts the next and quits.
 import exec
 import net
 import settings
@@ -31,6 +31,11 @@ fn main() {
   terminal.add("\r".bytes)
   wait_for(terminal, edit screen, "24 points too many")
 
+  // This ends with the cursor back on the first fossil.
+  terminal.add("khm".bytes)
+  wait_for(terminal, edit screen, "Ancestor A of 7")
+  terminal.add("aj".bytes)
+
   // One dig and five moves win puzzle 1.
   for keys in [
     "jjd",
@@ -49,6 +54,8 @@ fn main() {
   wait_for(terminal, edit screen, "These totals are what happened.")
   terminal.add("r".bytes)
   wait_for(terminal, edit screen, "Ancestors and changes are guesses.")
+  terminal.add("a".bytes)
+  wait_for(terminal, edit screen, "Ancestor A of 7")
   terminal.add("n".bytes)
   wait_for(terminal, edit screen, "Puzzle 2")
   terminal.add("q".bytes)
