@@ -25,8 +25,9 @@ fn App.moving(self, name: Str, beside: Str) -> App {
   @pointing_at(name).pressing("\r").pointing_at(beside).pressing("\r")
 }
 
-// Draws the screen in each layout.
-fn App.sheet(self) -> Sheet { view.sheet_of(self, (80, each(24, 35))) }
+fn each_layout() -> (Int, Int) { (80, each(24, 35)) }
+
+fn App.sheet(self, size: (Int, Int)) -> Sheet { view.sheet_of(self, size) }
 
 fn message(sheet: Sheet) -> Text { sheet.rest(sheet.find("q quit").0 - 1, 1) }
 
@@ -66,16 +67,16 @@ const ancestor_of_two = "Ancestor A of 2, found in layer 4: coil long many fins 
 fn case_1() -> App { start().pressing(up + left + "m") }
 
 test "a search for a family that isn't real finds a larger one, and changes nothing else" {
-  sheet = case_1().sheet()
+  size = each_layout()
+  sheet = case_1().sheet(size)
   expect message(sheet) == "Not a real family. You found their last common ancestor, A."
   expect digs(sheet) == "2 digs left" and panel(sheet) == ancestor_of_seven
   expect marked(sheet) == the_seven and letters(sheet).is_empty()
   expect score_of("Your tree", sheet) == "19×3 +  25 =   82"
   expect score_of("Hidden history", sheet) == "14×3 +  16 =   58"
 
-  size = (80, each(24, 35))
-  before = view.sheet_of(start().pressing(up + left), size).listing()
-  var unmarked = view.sheet_of(case_1(), size).listing()
+  before = start().pressing(up + left).sheet(size).listing()
+  var unmarked = sheet.listing()
   for edit entry in unmarked.entries { entry.is_marked = false }
   expect unmarked == before
 }
@@ -83,18 +84,19 @@ test "a search for a family that isn't real finds a larger one, and changes noth
 fn case_2() -> App { case_1().pressing(left + "m" + left + "ma") }
 
 test "a search that would repeat a find is free, and a wider one finds the first ancestor" {
+  size = each_layout()
   repeated = case_1().pressing(left + "m")
-  expect message(repeated.sheet()) == "That would only find A again."
+  expect message(repeated.sheet(size)) == "That would only find A again."
   expect repeated.game == case_1().game and repeated.game.digs_left == 2
 
-  sheet = repeated.pressing(left + "m").sheet()
+  sheet = repeated.pressing(left + "m").sheet(size)
   expect sheet.listing().entries.count(entry => entry.is_highlighted) == 6
   expect message(sheet) == "Not a real family. You found their last common ancestor, B."
   expect digs(sheet) == "1 dig left" and letters(sheet) == ["B: ABCDEFGHIJKL"]
   expect panel(sheet) == "Ancestor B of 12, found in layer 1: none none none fins none fang"
   expect sheet.listing().entries.all(entry => entry.is_marked)
 
-  again = case_2().sheet()
+  again = case_2().sheet(size)
   expect panel(again) == ancestor_of_seven and marked(again) == the_seven
 }
 
@@ -103,30 +105,33 @@ fn case_3() -> App {
 }
 
 test "a real family's fork carries its letter, and its other ancestor is named as a guess" {
-  sheet = case_3().sheet()
+  size = each_layout()
+  sheet = case_3().sheet(size)
   expect message(sheet) == "A real family! You found its ancestor, A."
   expect panel(sheet) == ancestor_of_two and letters(sheet) == ["A: AF"]
   expect score_of("Your tree", sheet).ends_with("=   85")
 
-  put_away = case_3().pressing("a").sheet()
+  put_away = case_3().pressing("a").sheet(size)
   expect marked(put_away).is_empty() and letters(put_away) == ["A: AF"]
   expect panel(put_away).starts_with("Ancestor of 2 (guess), lived by layer 4:")
 }
 
 test "a letter follows its family through a swap, undos and another move" {
+  size = each_layout()
   swapped = case_3().pressing("as")
-  expect letters(swapped.sheet()) == ["A: AF"]
+  expect letters(swapped.sheet(size)) == ["A: AF"]
 
   undone = swapped.pressing("uua")
-  sheet = undone.sheet()
+  sheet = undone.sheet(size)
   expect letters(sheet).is_empty() and digs(sheet) == "2 digs left"
   expect panel(sheet) == ancestor_of_two and marked(sheet) == "Abax Fenopus"
-  expect letters(undone.moving("Abax", beside: "Fenopus").sheet()) == ["A: AF"]
+  expect letters(undone.moving("Abax", beside: "Fenopus").sheet(size)) == ["A: AF"]
 }
 
 test "m needs a family and no branch held, and a, b and c need a find" {
+  size = each_layout()
   refused = start().pressing("m")
-  expect message(refused.sheet()) == "Press ← to take in a family first."
+  expect message(refused.sheet(size)) == "Press ← to take in a family first."
   expect refused.pressing(each("a", "b", "c")) == refused
 
   holding = refused.pressing(left + "\r")
@@ -134,9 +139,10 @@ test "m needs a family and no branch held, and a, b and c need a find" {
 }
 
 test "with no digs left, d and m say so before any other reason" {
+  size = each_layout()
   spent = case_2().pointing_at("Corites").pressing("d")
   (name, keys) = each(("Fenopus", "d"), ("Fenopus", "m"), ("Lumax", left + "m"))
-  sheet = spent.pointing_at(name).pressing(keys).sheet()
+  sheet = spent.pointing_at(name).pressing(keys).sheet(size)
   expect message(sheet) == "There are no digs left." and digs(sheet) == "0 digs left"
   expect spent.showing == :a and panel(sheet) == ancestor_of_seven
 }
@@ -152,15 +158,16 @@ fn case_7() -> App {
 }
 
 test "a tree that lacks a found family can still win" {
+  size = each_layout()
   played = case_7()
-  sheet = played.sheet()
+  sheet = played.sheet(size)
   expect message(sheet) == "A real family! You found its ancestor, B."
   expect panel(sheet) == ancestor_of_three and marked(sheet) == "Galella Iskites Lumax"
   expect score_of("Your tree", sheet) == "14×3 +  14 =   56"
-  expect message(played.pressing("f").sheet())
+  expect message(played.pressing("f").sheet(size))
     == "This tree wins. It lacks A. Finish, and see the hidden history?"
 
-  ending = played.pressing("fy").sheet()
+  ending = played.pressing("fy").sheet(size)
   _ = (ending.find("You win!"), ending.find("You found 1 of the 10 real families."))
   seen = played.game.fossils
   expect letters_in(comparison.drawing_under(ending, "Your tree", seen)) == ["B: GIL"]
@@ -169,18 +176,19 @@ test "a tree that lacks a found family can still win" {
 }
 
 test "finds stay on the history in both of its views, and the next puzzle has none" {
+  size = each_layout()
   revealed = case_7().pressing("fy\t")
-  expect revealed.showing is none and marked(revealed.sheet()).is_empty()
+  expect revealed.showing is none and marked(revealed.sheet(size)).is_empty()
 
   at_a = revealed.pointing_at("Kelites").pressing(left + left)
-  expect panel(at_a.sheet()) == "Ancestor of 7, lived in layer 2: none none none fins none none"
-  expect letters(at_a.pressing(each("", "r")).sheet()) == ["A: CEGIJKL", "B: GIL"]
+  expect panel(at_a.sheet(size)) == "Ancestor of 7, lived in layer 2: none none none fins none none"
+  expect letters(at_a.pressing(each("", "r")).sheet(size)) == ["A: CEGIJKL", "B: GIL"]
 
   shown = at_a.pressing("rb")
-  expect panel(shown.sheet()) == ancestor_of_three and shown.pressing("m") == shown
+  expect panel(shown.sheet(size)) == ancestor_of_three and shown.pressing("m") == shown
 
   next = shown.pressing("n")
-  sheet = next.sheet()
+  sheet = next.sheet(size)
   expect digs(sheet) == "3 digs left" and letters(sheet).is_empty() and marked(sheet).is_empty()
   expect next == App.new(2) and next.pressing("a") == next
 }
@@ -189,6 +197,7 @@ test "finds stay on the history in both of its views, and the next puzzle has no
 fn App.trying(self, name: Str) -> App { @moving(name, beside: "Abax").pressing(left + "mu") }
 
 test "the question names each found family that the tree lacks, and has room for all three" {
+  size = each_layout()
   with_root = start().pressing("hhhhm")
   (played, lack) = each(
     (with_root, ""),
@@ -197,12 +206,13 @@ test "the question names each found family that the tree lacks, and has room for
     (start().trying("Fenopus").trying("Dovodon").trying("Huxax"), " It lacks A, B and C."),
   )
 
-  expect message(played.pressing("f").sheet())
+  expect message(played.pressing("f").sheet(size))
     == "This tree would lose.{lack} Give up, and see the hidden history?"
 }
 
 test "the help explains searching, and all of it fits above the row of keys" {
-  sheet = start().pressing("?").sheet()
+  size = each_layout()
+  sheet = start().pressing("?").sheet(size)
   _ = sheet.find("m          Spend a dig to search for the selected fossils' real ancestor.")
   _ = sheet.find("a b c      Show a find and mark who descends from it, or put it away.")
   expect sheet.find("Finish, and see what really happened.").0 < sheet.find("Enter play  q quit").0
