@@ -136,19 +136,34 @@ pub fn App.act(edit self, action: Action) {
   }
 }
 
-// Before the finish, nothing that an action does depends on the hidden history, except for the
-// traits that a dig finds, and the ancestor that a search finds or would find again.
+// Before the finish, nothing that an action other than a search does depends on the hidden history,
+// except for the traits that a dig finds.
 pub fn action_keeps_secret(edit a: App, edit b: App, action: Action) -> ProofOnly<Bool> {
-  proved require differ_only_in_secret(a, b) and action is not :finish | :next_puzzle
+  proved require differ_only_in_secret(a, b) and action is not :search | :finish | :next_puzzle
   claim result
 
   id = a.cursor.fossil
-  spec ancestors_differ =
-    action is :search and game.search_tells_apart(a.game, b.game, a.selected_fossils())
   a.act(action)
   b.act(action)
   traits_differ = action is :dig and a.game.fossils[id] != b.game.fossils[id]
-  proof_only(traits_differ or ancestors_differ or differ_only_in_secret(a, b))
+  proof_only(traits_differ or differ_only_in_secret(a, b))
+}
+
+// A search depends on the hidden history only through the find that it makes, or would repeat. With
+// no digs left or one fossil selected, it doesn't depend on it at all.
+pub fn search_keeps_secret(edit a: App, edit b: App, find: Find) -> ProofOnly<Bool> {
+  proved require differ_only_in_secret(a, b)
+  claim result
+
+  selected = a.selected_fossils()
+  spec is_alike = a.game.digs_left == 0
+    or selected.size < 2
+    or (game.is_real_ancestor(a.game, find, selected)
+      and game.is_real_ancestor(b.game, find, selected))
+
+  a.act(:search)
+  b.act(:search)
+  proof_only(not is_alike or differ_only_in_secret(a, b))
 }
 
 pub fn App.shown_tree(self) -> Tree {

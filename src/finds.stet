@@ -41,7 +41,14 @@ pub fn lacking(finds: [Find], whole: Tree) -> List<Letter> {
 
 // Returns the last creature from which all of these fossils descend.
 pub fn last_common_ancestor(whole: Lineage, ids: [FossilId]) -> Find {
+  proved require every id: FossilId { copies(shape_of(whole), id) <= 1 }
+  claim lived_in(result, whole)
   claim if left_all(whole, ids) { is_last_common_ancestor(result, whole, ids) }
+
+  // There's only one.
+  claim every other: Find {
+    if ids.size > 0 and is_last_common_ancestor(other, whole, ids) { other == result }
+  }
 
   if whole is :fork(_, upper, lower) {
     if has_all(upper, ids) { return last_common_ancestor(upper, ids) }
@@ -63,17 +70,70 @@ pub spec fn left_all(branch: Lineage, ids: [FossilId]) -> Bool {
   every id in ids { copies(shape_of(branch), id) > 0 }
 }
 
-// Whether a find has the traits, the layer and the family of a creature in `whole` which left all
-// of these fossils, while neither of its children did.
-pub spec fn is_last_common_ancestor(find: Find, whole: Lineage, ids: [FossilId]) -> Bool {
-  spec is_here = find.ancestor == whole.root()
-    and left_all(whole, ids)
-    and every id: FossilId { find.family[id] == (copies(shape_of(whole), id) > 0) }
+// Whether a find has the traits, the layer and the family of the first creature of a branch.
+spec fn is_root_of(find: Find, branch: Lineage) -> Bool {
+  find.ancestor == branch.root()
+    and every id: FossilId { find.family[id] == (copies(shape_of(branch), id) > 0) }
+}
 
+// Whether a find is any of the creatures in `whole`.
+pub spec fn lived_in(find: Find, whole: Lineage) -> Bool {
+  is_root_of(find, whole)
+    or (whole is :fork(_, upper, lower) and (lived_in(find, upper) or lived_in(find, lower)))
+}
+
+// Whether a find is a creature in `whole` that left all of these fossils, while neither of its
+// children did.
+pub spec fn is_last_common_ancestor(find: Find, whole: Lineage, ids: [FossilId]) -> Bool {
+  claim if result { left_all(whole, ids) }
+
+  spec is_common = is_root_of(find, whole) and left_all(whole, ids)
   match whole {
-    :tip(_, _) => is_here
-    :fork(_, upper, lower) => (is_here and not left_all(upper, ids) and not left_all(lower, ids))
+    :tip(_, _) => is_common
+    :fork(_, upper, lower) => (is_common and not left_all(upper, ids) and not left_all(lower, ids))
       or is_last_common_ancestor(find, upper, ids)
       or is_last_common_ancestor(find, lower, ids)
+  }
+}
+
+// No two creatures left the same family, so comparing families is enough to spot a repeat.
+pub proof fn family_tells_ancestor(a: Find, b: Find, whole: Lineage) {
+  require every id: FossilId { copies(shape_of(whole), id) <= 1 }
+  require lived_in(a, whole) and lived_in(b, whole) and a.family == b.family
+  claim a == b
+
+  if whole is :fork(_, upper, lower) {
+    // A creature on one side has a descendant there, and none on the other side.
+    family_is_within(a, upper)
+    family_is_within(a, lower)
+    family_is_within(b, upper)
+    family_is_within(b, lower)
+    prove copies(shape_of(upper), top_fossil(upper)) > 0
+    prove copies(shape_of(lower), top_fossil(lower)) > 0
+    if lived_in(a, upper) and lived_in(b, upper) { family_tells_ancestor(a, b, upper) }
+    if lived_in(a, lower) and lived_in(b, lower) { family_tells_ancestor(a, b, lower) }
+  }
+}
+
+proof fn family_is_within(find: Find, branch: Lineage) {
+  claim if lived_in(find, branch) {
+    (any id: FossilId { find.family[id] })
+      and every id: FossilId { not find.family[id] or copies(shape_of(branch), id) > 0 }
+  }
+
+  prove copies(shape_of(branch), top_fossil(branch)) > 0
+
+  if branch is :fork(_, upper, lower) {
+    family_is_within(find, upper)
+    family_is_within(find, lower)
+  }
+}
+
+spec fn top_fossil(branch: Lineage) -> FossilId {
+  claim copies(shape_of(branch), result) > 0
+
+  match branch {
+    :tip(_, id) => id
+    :fork(_, upper, _) => top_fossil(upper)
   }
 }

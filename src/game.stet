@@ -26,6 +26,7 @@ pub type Game {
   claim every past in @earlier { is_complete(past) }
   claim is_part_of(@fossils, @truth.fossils)
   claim @finds.size + @digs_left <= 3
+  claim every find in @finds { finds.lived_in(find, @truth.lineage) }
   claim every later in 0..@finds.size {
     every first in 0..later { @finds[first].family != @finds[later].family }
   }
@@ -90,14 +91,6 @@ pub spec fn differ_only_in_secret(a: Game, b: Game) -> Bool {
     and a.finds == b.finds
     and a.digs_left == b.digs_left
     and a.earlier == b.earlier
-}
-
-// Whether a search for these fossils is allowed, and would come upon a different find in each game.
-pub spec fn search_tells_apart(a: Game, b: Game, ids: [FossilId]) -> Bool {
-  a.digs_left > 0
-    and ids.size >= 2
-    and finds.last_common_ancestor(a.truth.lineage, ids)
-      != finds.last_common_ancestor(b.truth.lineage, ids)
 }
 
 // Whether a game is at the start of this puzzle. All that it holds but the fossils and the history
@@ -236,6 +229,7 @@ pub fn Game.search(edit self, ids: [FossilId]) -> Letter {
 
   find = finds.last_common_ancestor(@truth.lineage, ids)
   if finds.letter_of(@finds, find.family) is some(letter) {
+    proof finds.family_tells_ancestor(@finds[Int(letter)], find, @truth.lineage)
     fail SearchRefusal.already_found(letter)
   }
 
