@@ -26,7 +26,7 @@ A terminal puzzle. You get a dozen invented fossils, each with six traits and a 
      ╰──────────────╯   shell
        /_/    /_/                            24 points too many
  ↑↓ choose a fossil, and ← takes in its relatives. Enter picks the branch up.
- ↑↓←→ select  Enter pick up  s swap  d dig  u undo  f finish  ? help  q quit
+ ↑↓←→ select Enter pick up s swap d dig m search u undo f finish ? help q quit
 ```
 
 ## Running it
@@ -48,11 +48,48 @@ Each change in anatomy costs 3 points, and the digits on the branches show where
 | Enter or Space | Pick the branch up, and then drop it beside its new sister. Esc puts it back |
 | s | Swap two sister branches |
 | d | Dig up all of a fossil's unknown traits. You have 3 digs, and 6 fossils are damaged |
+| m | Search for the ancestor of the selected fossils. It costs one of the same 3 digs |
+| a, b, c | Show that find, or put it away |
 | 1 to 6 | Trace one trait through the tree |
 | u | Undo a move or a swap |
 | f | Finish, and reveal the history. Then Tab explores it, and n starts the next puzzle |
 | r | While you explore the history, switch between what really happened and the guess |
 | ?, q | Help, quit |
+
+## Searching for an ancestor
+
+If you believe in a family, select it and press m. You find the real last common ancestor of those fossils: its six traits, its layer, and which of the twelve descend from it. If there are more of them than you selected, yours wasn't a real family. Here Fenopus was moved beside Abax, and then came ← and m:
+
+```
+ Branches and Missing Fossils                            Puzzle 1   2 digs left
+                        trace:  1     2      3    4    5    6    rock: old → new
+ Your tree                      shell spines eyes legs tail jaws 1 2 3 4 5 6 7 8
+             ╭━1━━A━━━━ Abax   ◆dome  long   many fins none fang · · ░░● · · · ·
+        ╭────┤    ┗━1━━▸Fenopus◆coil  ?      ?    fins none fang · · · ░░░░░░● ·
+   ╭─3──┤    ╰────┬─1── Bryura  none  long   pair fins none fang · ░░● · · · · ·
+   │    │         ╰──── Corites none  ?      many ?    ?    fang · · ░░░░░░● · ·
+  ─┤    ╰─────────┬─1── Dovodon none  long   many fins fork fang · ● · · · · · ·
+   │              ╰─3── Eldites none  none   pair feet none fang · ░░░░░░░░░░● ·
+   │    ╭────┬────1──── Galella none  ?      none ?    fork ?    · ░░░░░░░░░░░░●
+   ╰─1──┤    ╰────┬─1── Huxax   ?     ?      pair fins none none · ● · · · · · ·
+        │         ╰──── Iskites none  ?      ?    fins fork none · ░░░░░░░░● · ·
+        ╰────┬────1──── Jorites none  none   pair feet ?    ?    · · · · ░░░░● ·
+             ╰─1──┬─2── Kelites coil  none   pair fins none none · ░░░░░░● · · ·
+                  ╰─2── Lumax   dome  short  none fins fork none · · · · ● · · ·
+                        changes 4     3      5    2    4    1    gaps 28
+────────────────────────────────────────────────────────────────────────────────
+      \ \ | / / o°o°o   Ancestor A of 2                    changes  gaps  score
+     ╭(@@@@@@@)╮╭───╮   found in layer 4     Your tree        19×3 +  28 =   85
+     │ ) ) ) ) ╰╯   ├VV ◆ marks its family   Hidden history   14×3 +  16 =   58
+     ╰──────────────╯   Press a to put away
+       /_/    /_/                            27 points too many
+ A real family! You found its ancestor, A.
+ ↑↓←→ select Enter pick up s swap d dig m search u undo f finish ? help q quit
+```
+
+Finds are lettered A, B and C. While one is showing, the panel has its portrait and `◆` marks its descendants, so that you can gather them. A fork whose fossils are exactly a found family carries its letter, on every tree that's drawn. With the find put away, that fork on your tree still gives the ancestor that explains your score, which is captioned as a guess.
+
+A find is only a clue. It doesn't join your tree, fill in a ? or change a score. So a tree that lacks a found family can still win, though the question before finishing names the letters that it lacks. A search that would find the same ancestor again is refused, and costs nothing.
 
 ## Exploring the history
 
@@ -98,11 +135,12 @@ These hold for every tree and every set of fossils, in any call that returns:
 - A score is 3 points for each change and 1 for each layer of gap.
 - Swapping sister branches, any number of times, never changes a score.
 - Every trait that you've been given or have dug up agrees with the hidden history, and is never taken back. Only starting the next puzzle replaces the history, or changes a game that's over.
-- You start each puzzle with 3 digs and never gain one. A dig is spent just when it shows something new, and is refused only if you have none left or the fossil is complete. A refusal blames the fossil only if you still have a dig. A dig fills in the fossil that the cursor is on, and no other.
+- You start each puzzle with 3 digs and never gain one. Digs and searches both come out of those, and one is spent just when it shows something new. A dig is refused only if you have none left or the fossil is complete. A refusal blames the fossil only if you still have a dig. A dig fills in the fossil that the cursor is on, and no other.
+- A find is the real last common ancestor of the fossils that the search was for, with its true traits, layer and family. Working out which fossils are selected is only tested. No ancestor is found twice, and a find keeps its letter until the next puzzle, which starts with none. A search changes neither your tree nor the fossils. It's refused, at no cost, just when you have no digs left, have selected one fossil or already have that ancestor, and for the first of those reasons.
 - A tree wins exactly when it scores no more than the history does on the traits that you've seen. So the history's own tree always wins, whichever way up it's drawn.
 - Every fossil is on your tree exactly once, after any moves, swaps and undos.
 - The creatures that the history keeps lead to your fossils. The first lived in layer 1, none is older than its parent, and each line ends in just the traits and the layer of its fossil. Turning the history to match your tree leaves each family with the same ancestor. Putting them on screen, and adding up their changes and gaps, is only tested.
-- Until you finish, the history, with its ancestors, shows only through the fossils that you're dealt, its change and gap counts, and what you dig up. Two games that differ only in their histories, and where those counts match, are drawn alike in every cell. They still differ in nothing else after any action, unless it finishes, starts the next puzzle or digs up different traits. Every puzzle starts from the same tree, with nothing to undo.
+- Until you finish, the history, with its ancestors, shows only through the fossils that you're dealt, its change and gap counts, what you dig up and what your searches find, or would find again. Two games that differ only in their histories, and where those counts match, are drawn alike in every cell. They still differ in nothing else after any action, unless it finishes, starts the next puzzle, digs up different traits or searches for an ancestor that's different in each. With no digs left or one fossil selected, a search tells nothing. Every puzzle starts from the same tree, with nothing to undo.
 
 The proofs stop short of the keys, so they don't say which action a key takes. Of the drawing, they say only that it keeps the secret, and not that it's right. Nor do they hide the history from someone who replays a puzzle's number.
 
@@ -110,8 +148,9 @@ The proofs stop short of the keys, so they don't say which action a key takes. O
 
 - **The screen.** Tests read the tree back from its lines, in both layouts. They compare the traits, the rock, the digits, the counts and the scores with a plain model of the rules. They read the ending in the same way: both trees, the ticks, and the verdict on either side of a tie. The portraits and the help have lighter tests.
 - **What really happened.** On many puzzles, with any tree and digs, a test follows the changes and gaps on screen from the first ancestor to every fossil. It compares each portrait and caption with the creature that lived.
+- **Finds on screen.** In whole sessions, a model says what each search finds. Tests read back its portrait, the marks, the letters on every tree, the messages and the letters in the question before finishing. They also check that a find changes no score.
 - **The keys.** Sessions on many puzzles and window sizes are compared with a model after every key. That covers where a moved branch lands, undo, that ▸ is where the cursor is, the messages and the list of keys, that n works only after the finish and r only in the history, and that only q works in a window that's too small.
 - **Making a puzzle.** It's a random search with no proof that it ends, or that the fossils it deals don't hint at the history in unintended ways. Tests check that six fossils are damaged, whatever their traits were, that no two are alike, that no single move improves the history, that neither the starting tree nor a line-up by age wins before any digs, and that the order of the names says nothing about who are sisters. They also check that the first hundred numbers still give the same puzzles.
-- **The terminal.** A script wins a game in the built program.
+- **The terminal.** A script makes a search and wins a game in the built program.
 
-Indexes, arithmetic and routes through a tree are checked at run time. So is the rule that nobody tries a move, a dig or an undo after the finish.
+Indexes, arithmetic and routes through a tree are checked at run time. So is the rule that nobody tries a move, a dig, a search or an undo after the finish.
