@@ -1,7 +1,7 @@
 # Notes
 
 ## Open questions about the spec
-None.
+- What is my best tree after a dig? The ticket for g says that it comes back "with the changes, gaps and score that it had", but a dig can raise the change count of any tree, and of some more than others. The old score would then break rule 1, or need the dig taken back, against rule 3. So a dig scores every tree that I've had again, and my best is the lowest of them on the traits that I've now seen. Its score may have risen, and it may be another tree than before.
 
 ## Rules that must always hold
 1. The change count is the true minimum for the tree on screen, in every score, and in the totals of every view but "What really happened".
@@ -15,6 +15,8 @@ None.
 9. What's shown as real is what made my fossils. Starting from the first ancestor and following its changes and gaps gives every fossil's traits and layer, however I played.
 10. A number always gives the same puzzle, and the same play gives the same scores and verdict. It gets another puzzle only to keep a rule.
 11. A find is the real last common ancestor of the fossils that I selected, with its true traits, layer and family, and is never taken back.
+12. Going back to my best tree gives me exactly the score that the "Best so far" line showed.
+13. Going back never raises my score.
 
 ## Other rules
 - Any form of a trait can become any other in one change, and losing a part costs the same as gaining one. No form is assumed for the first ancestor.
@@ -31,7 +33,9 @@ None.
 - A change costs 3 points, and a layer of gap costs 1.
 - A winning tree doesn't end the game until the player finishes. Finishing asks first, and is final. Quitting doesn't ask.
 - With no digs left, d says so, even on a complete fossil.
-- Undo doesn't give a dig back, or take back a find.
+- Neither undo nor g gives a dig back, or takes back a find.
+- A tree that undo or g brings back counts as the one that I had last, when there's a tie for my best.
+- Going back selects just the fossil that ▸ points at, and keeps the traced trait and the find that's showing. If I'm level with my best, g changes only the message, and leaves nothing to undo.
 - Traits that were never dug up are shown with the revealed history, and count for neither tree.
 - Tab from the two trees side by side always opens what really happened. Outside the history's two views, r does nothing.
 - With a fork selected, a dig is for the fossil that ▸ points at.
