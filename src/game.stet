@@ -12,6 +12,8 @@ pub const digs_allowed = 3
 const losses = [3, 3, 2, 2, 2, 2]
 
 // `fossils` are as the player has seen them, and `earlier` has the trees that undo goes back to.
+// `tried` has every tree that the player has had, in order, since a dig can make any of them the
+// best. `best_at` is the position of the one that's best now.
 pub type Game {
   pub readonly number: u64,
   pub readonly tree: Tree,
@@ -20,6 +22,8 @@ pub type Game {
   pub readonly digs_left: Size = digs_allowed,
   pub readonly is_finished: Bool = false,
   earlier: List<Tree> = [],
+  tried: List<Tree>,
+  best_at: Size = 0,
   truth: History,
 }
   claim is_complete(@tree)
@@ -91,6 +95,8 @@ pub spec fn differ_only_in_secret(a: Game, b: Game) -> Bool {
     and a.finds == b.finds
     and a.digs_left == b.digs_left
     and a.earlier == b.earlier
+    and a.tried == b.tried
+    and a.best_at == b.best_at
 }
 
 // Whether a game is at the start of this puzzle. All that it holds but the fossils and the history
@@ -102,17 +108,20 @@ pub spec fn is_fresh(game: Game, number: u64) -> Bool {
     and game.finds.is_empty()
     and not game.is_finished
     and game.earlier.is_empty()
+    and game.tried == [game.tree]
+    and game.best_at == 0
 }
 
 // The same number always gives the same puzzle.
 pub fn Game.new(number: u64) -> Game {
   claim is_fresh(result, number)
 
+  start = balanced(tree.all_ids())
   var rng = random.new(number)
   loop {
     truth = history.invent(edit rng)
     fossils = damaged(truth.fossils, edit rng)
-    game = Game { number, tree: balanced(tree.all_ids()), fossils, truth }
+    game = Game { number, tree: start, fossils, tried: [start], truth }
     if game.needs_thought() { return game }
   }
 }
@@ -163,6 +172,28 @@ pub fn Game.score(self) -> Score { score.of(@tree, @fossils) }
 // The hidden history's score, on the same evidence as the player's.
 pub fn Game.target(self) -> Score { score.of(@truth.tree, @fossils) }
 
+// Returns the score of the player's best tree, or none if the one that they have is level with it.
+pub fn Game.better_score(self) -> Score? {
+  best = score.of(@tried[@best_at], @fossils)
+  if best.points() < @score().points() { best } else { none }
+}
+
+// Returns the position of the tree with the lowest score, and in a tie the last.
+fn find_best(trees: [Tree], fossils: Fossils) -> Size {
+  require not trees.is_empty()
+
+  var best_at = 0
+  for at, next in trees {
+    if is_as_good(next, trees[best_at], fossils) { best_at = at }
+  }
+
+  best_at
+}
+
+fn is_as_good(a: Tree, b: Tree, fossils: Fossils) -> Bool {
+  score.of(a, fossils).points() <= score.of(b, fossils).points()
+}
+
 pub fn Game.is_winning(self) -> Bool {
   claim result == (score.of(@tree, @fossils).points() <= score.of(@truth.tree, @fossils).points())
 
@@ -201,6 +232,7 @@ pub fn Game.dig(edit self, id: FossilId) {
 
   if @dig_refusal(id) is some(refusal) { fail refusal }
   @fossils[id] = @truth.fossils[id]
+  @best_at = find_best(@tried, @fossils)
   @digs_left -= 1
 }
 
@@ -242,23 +274,30 @@ pub fn Game.swap_sisters(edit self, route: [Side]) {
   require not @is_finished
   claim is_same_family((old self).tree, @tree) and @fossils == (old self).fossils
 
-  swapped = @tree.swapped(route)
-  @earlier.push(replace(edit @tree, swapped))
+  @earlier.push(@tree)
+  @set_tree(@tree.swapped(route))
 }
 
 pub fn Game.move_branch(edit self, from: [Side], to: [Side]) {
   require not @is_finished
 
-  moved = @tree.moved(from, to)
-  @earlier.push(replace(edit @tree, moved))
+  @earlier.push(@tree)
+  @set_tree(@tree.moved(from, to))
 }
 
 // Takes back the last move or swap, and returns false if there's none. Digs stay spent.
 pub fn Game.undo(edit self) -> Bool {
   require not @is_finished
 
-  @tree = @earlier.pop() else return false
+  previous = @earlier.pop() else return false
+  @set_tree(previous)
   true
+}
+
+fn Game.set_tree(edit self, take next: Tree) {
+  if is_as_good(next, @tried[@best_at], @fossils) { @best_at = @tried.size }
+  @tried.push(next)
+  @tree = next
 }
 
 pub fn Game.finish(edit self) { @is_finished = true }

@@ -18,7 +18,15 @@ pub fn with_founder_of(donor: Game, game: Game) -> Game {
   Game { ..game, truth: history.with_founder(game.truth, donor.truth.lineage.root()) }
 }
 
-pub fn with_tree(game: Game, whole: Tree) -> Game { Game { ..game, tree: whole } }
+pub fn with_tree(take game: Game, whole: Tree) -> Game {
+  game.set_tree(whole)
+  game
+}
+
+// Returns the game as it would be if the player had gone on to have these trees, each the best yet.
+pub fn having_tried(game: Game, trees: List<Tree>) -> Game {
+  Game { ..game, tried: game.tried + trees, best_at: game.tried.size + trees.size - 1 }
+}
 
 fn damaged_ids(game: Game) -> List<FossilId> {
   tree.all_ids().filter(id => game.fossils[id].traits.has(none))
@@ -166,7 +174,8 @@ test "a find changes no tree, fossil or score, and undo doesn't take it back" {
   game.swap_sisters([])
   _ = game.search([0, 5])
   expect game.undo() and not game.undo()
-  expect game.finds.size == 1 and game == Game { ..start, finds: game.finds, digs_left: 2 }
+  unsearched = having_tried(start, [start.tree.swapped([]), start.tree])
+  expect game.finds.size == 1 and game == Game { ..unsearched, finds: game.finds, digs_left: 2 }
   expect game.score() == start.score() and game.target() == start.target()
 }
 
@@ -215,4 +224,31 @@ test "another tree wins on a tie, and loses by one point" {
   }
 
   expect margins.has(0) and margins.has(1)
+}
+
+fn Game.move_at_random(edit self, edit rng: Rng) {
+  routes = @tree.routes()
+  from = routes[rng.between(1, routes.size - 1)]
+  targets = routes.filter(to => not tree.is_within(to, from))
+  @move_branch(from, targets[rng.below(targets.size)])
+}
+
+test "the best tree is the model's after any moves, swaps, undos and digs" (number: u64) {
+  var game = Game.new(number), rng = random.new(number)
+  var had: List<Tree> = [game.tree]
+  for _ in 0..40 {
+    match rng.below(10) {
+      0 => game.dig(rng.below(fossil_count)) catch _ {}
+      1 | 2 => game.swap_sisters([])
+      3..=6 => _ = game.undo()
+      else => game.move_at_random(edit rng)
+    }
+
+    had.push(game.tree)
+    best = model.best_of(had, game.fossils)
+    expect game.tried[game.best_at] == best
+
+    (lowest, own) = (model.points(best, game.fossils), model.points(game.tree, game.fossils))
+    expect game.better_score()?.points() == if lowest < own { some(lowest) } else { none }
+  }
 }

@@ -71,6 +71,12 @@ pub fn points(whole: Tree, fossils: Fossils) -> Int {
   3 * change_counts(whole, fossils).sum() + gap_lengths(whole, fossils).sum()
 }
 
+// Of the trees that a player has had, returns the last of those with the lowest score.
+pub fn best_of(had: [Tree], fossils: Fossils) -> Tree {
+  lowest = least(had.map(whole => points(whole, fossils)))
+  had.last_where(whole => points(whole, fossils) == lowest) else panic("one has the lowest")
+}
+
 // Returns none if nothing is left.
 fn without(whole: Tree, cutting: Tree) -> Tree? {
   if whole == cutting { return none }

@@ -1,6 +1,7 @@
 // A Session runs the view with no terminal.
 import random
 import ./fossil { Trait }
+import ./game
 import ./reader { Sheet }
 import ./score
 import ./tree
@@ -100,7 +101,8 @@ test "the whole tree can't be picked up" {
 test "s swaps sisters, and u takes that back" {
   expect after("s").game.tree.fossils()[..3] == [1, 2, 0]
   expect after("s").game.score() == first_puzzle.game.score()
-  expect after("su").game == first_puzzle.game
+  expect after("su").game
+    == game.having_tried(first_puzzle.game, [after("s").game.tree, first_puzzle.game.tree])
   expect screen_of(after("u")).contains("There's no move to undo.")
 }
 
