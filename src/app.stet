@@ -56,6 +56,7 @@ pub type Action =
   | dig
   | search
   | undo
+  | go_back
   | trace(Trait)
   | show(Letter)
   | open_help
@@ -74,7 +75,7 @@ pub fn App.act(edit self, action: Action) {
   claim action is :next_puzzle or game.carries_on(before, @game)
   claim action is :next_puzzle or not before.is_finished or @game == before
   claim action is :next_puzzle or @game.is_finished == (before.is_finished or action is :finish)
-  claim action is :next_puzzle | :drop | :swap | :undo or @game.tree == before.tree
+  claim action is :next_puzzle | :drop | :swap | :undo | :go_back or @game.tree == before.tree
   claim if action is :next_puzzle { game.is_fresh(@game, before.number +% 1) }
 
   // Only a dig fills in a fossil, only a search makes a find, and nothing else spends a dig.
@@ -124,6 +125,7 @@ pub fn App.act(edit self, action: Action) {
     :dig => @dig()
     :search => @search()
     :undo => @undo()
+    :go_back => @go_back()
     :trace(part) => @traced = if @traced == part { none } else { some(part) }
     :show(letter) => @showing = if @showing == letter { none } else { some(letter) }
     :open_help => @mode = :reading_help
@@ -266,6 +268,15 @@ fn App.search(edit self) {
 
 fn App.undo(edit self) {
   if @game.undo() { @cursor.climbed = 0 } else { @notice = "There's no move to undo." }
+}
+
+fn App.go_back(edit self) {
+  if @game.go_back() {
+    @cursor.climbed = 0
+    @notice = "Back to your best tree."
+  } else {
+    @notice = "This tree is already your best."
+  }
 }
 
 fn App.finish(edit self) {

@@ -26,6 +26,7 @@ const arranging_keys: List<Binding> = [
   (:char('d'), :dig),
   (:char('m'), :search),
   (:char('u'), :undo),
+  (:char('g'), :go_back),
   (:char('f'), :offer_finish),
   (:char('?'), :open_help),
 ]

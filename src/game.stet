@@ -285,7 +285,17 @@ pub fn Game.move_branch(edit self, from: [Side], to: [Side]) {
   @set_tree(@tree.moved(from, to))
 }
 
-// Takes back the last move or swap, and returns false if there's none. Digs stay spent.
+// Brings back the best tree, and returns false if the one that the player has is level with it.
+pub fn Game.go_back(edit self) -> Bool {
+  require not @is_finished
+
+  if @better_score() is none { return false }
+  @earlier.push(@tree)
+  @set_tree(@tried[@best_at])
+  true
+}
+
+// Takes back the last change to the tree, and returns false if there's none. Digs stay spent.
 pub fn Game.undo(edit self) -> Bool {
   require not @is_finished
 

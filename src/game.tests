@@ -233,14 +233,15 @@ fn Game.move_at_random(edit self, edit rng: Rng) {
   @move_branch(from, targets[rng.below(targets.size)])
 }
 
-test "the best tree is the model's after any moves, swaps, undos and digs" (number: u64) {
+test "the best tree is the model's however the tree is changed, and after any digs" (number: u64) {
   var game = Game.new(number), rng = random.new(number)
   var had: List<Tree> = [game.tree]
   for _ in 0..40 {
     match rng.below(10) {
       0 => game.dig(rng.below(fossil_count)) catch _ {}
       1 | 2 => game.swap_sisters([])
-      3..=6 => _ = game.undo()
+      3..=5 => _ = game.undo()
+      6 => _ = game.go_back()
       else => game.move_at_random(edit rng)
     }
 

@@ -19,7 +19,7 @@ import ./view
 
 // Every key that ever works but q, and two that never do.
 const all_keys: List<Key> = [Key.up, :down, :left, :right, :enter, :escape, :tab]
-  + "hjkl sdmabcufynr?1234567x".char_list().map(char => Key.char(char))
+  + "hjkl sdmabcugfynr?1234567x".char_list().map(char => Key.char(char))
 
 // A new key has to be added to `all_keys`, so that these tests press it.
 fn is_known(key: Key) -> Bool { key == :char('q') or all_keys.has(key) }
@@ -226,6 +226,16 @@ test "in any puzzle, finds can be shown and put away wherever a trait can be tra
   check_session(number, typed(searches + place + "aabcjh2sud\r\t\trb"))
 }
 
+test "in any puzzle, g answers after moves, swaps, undos and digs" (number: u64, row: FossilId) {
+  moves = "j".repeat(row) + "\rjjj\rsjj\rjjjjj\rjh\rkkkk\r"
+  check_session(number, typed(moves + each("", "djdjdjdjd") + "hggugusuuuhgug"))
+}
+
+test "g does nothing anywhere but while arranging" {
+  place = each("\r", "f", "?", "fy", "fy\t", "fy\tr")
+  check_session(1, typed("jjjjj\rkkkk\r" + place + "g\rng"))
+}
+
 test "in a window that's too small, no key but q works, then or later" {
   before = typed(each("jj", "jjs", "jj\rjj", "f", "fy", "?"))
   every_key = List.filled_by(all_keys.size, choice => Step.press(choice))
@@ -250,7 +260,7 @@ fn trees_that_tie(seen: Fossils, edit rng: random.Rng) -> (Tree, Tree) {
 
 // The proofs stop at `App.act` and `draw_centered`, and this goes through all of the view.
 test "until the finish, two histories with one score give the same screens" (seed: u64) {
-  digs = each("", "jjd", "jjdjjjdjd", "khm", "khmhhmjjjd")
+  digs = each("", "jjd", "jjdjjjdjd", "khm", "khmhhmjjjd", "jjjjj\rkkkk\r")
   start = view.after(digs).game
   var rng = random.new(seed)
   (first, second) = trees_that_tie(start.fossils, edit rng)

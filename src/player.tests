@@ -18,7 +18,8 @@ pub type Stage =
   | exploring(is_guess: Bool)
 
 // `seen` is what the player knows of the real fossils, `showing` is a position in `found`, and
-// `reply` answers the last key that worked.
+// `reply` answers the last key that worked. `left_behind` has every tree before `own`, undone or
+// not.
 pub data Player {
   number: u64,
   real: History,
@@ -26,6 +27,7 @@ pub data Player {
   seen: Fossils,
   selection: Selection,
   earlier: List<Tree> = [],
+  left_behind: List<Tree> = [],
   digs: Int = 3,
   found: List<Ancestor> = [],
   stage: Stage = :arranging,
@@ -67,6 +69,7 @@ pub fn Player.press(edit self, key: Key) {
     (:arranging, :char('d')) => @dig()
     (:arranging, :char('m')) => @search()
     (:arranging, :char('u')) => @undo()
+    (:arranging, :char('g')) => @go_back()
     (:arranging, :char('f')) => @stage = :confirming
     (:arranging, :char('?')) => @stage = :reading
     (:holding(held), :enter | :char(' ') | :escape) => {
@@ -136,7 +139,10 @@ pub fn Player.after_drop(self) -> Tree? {
   if model.family_list(moved) == model.family_list(@own) { @own } else { moved }
 }
 
-fn Player.change_to(edit self, whole: Tree) { @earlier.push(replace(edit @own, whole)) }
+fn Player.change_to(edit self, whole: Tree) {
+  @left_behind.push(@own)
+  @earlier.push(replace(edit @own, whole))
+}
 
 fn Player.swap(edit self) {
   is_fork = @selection.branch is :fork(_, _)
@@ -187,12 +193,31 @@ fn Player.search(edit self) {
 }
 
 fn Player.undo(edit self) {
-  @own = @earlier.pop() else {
+  previous = @earlier.pop() else {
     @reply = "There's no move to undo."
     return
   }
 
+  @left_behind.push(replace(edit @own, previous))
   @selection = just(@selection.pointer)
+}
+
+// Returns the tree that g would bring back.
+pub fn Player.better_tree(self) -> Tree? {
+  if @stage is not :arranging { return none }
+  best = model.best_of(@left_behind + [@own], @seen)
+  if model.points(@own, @seen) > model.points(best, @seen) { best } else { none }
+}
+
+fn Player.go_back(edit self) {
+  best = @better_tree() else {
+    @reply = "This tree is already your best."
+    return
+  }
+
+  @change_to(best)
+  @selection = just(@selection.pointer)
+  @reply = "Back to your best tree."
 }
 
 // Returns how the message has to begin.
