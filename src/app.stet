@@ -4,6 +4,7 @@ import ./finds { Find, Letter }
 import ./fossil { Trait }
 import ./game { Game }
 import ./history { History }
+import ./score { Score }
 import ./tree { FossilId, Side, Tree }
 
 // The hidden history can be explored as it happened, or as the guess that explains its score.
@@ -203,6 +204,11 @@ pub fn App.tree_after_drop(self) -> Tree? {
   if @mode is not :holding(_) { return none }
   (from, to) = @pending_move() else return @game.tree
   @game.tree.moved(from, to)
+}
+
+// Returns the score that going back would give, or none if that isn't on offer.
+pub fn App.score_after_going_back(self) -> Score? {
+  if @mode is :arranging { @game.better_score() } else { none }
 }
 
 fn App.pick_up(edit self) {

@@ -50,7 +50,7 @@ fn check_finish(start: Game, own: Tree) {
 
   sheet = view.sheet_of(view.after("fy", playing), (80, each(24, 35)))
   check_ending(sheet, own, real, seen)
-  scoreboard.check_scores(sheet, own, real, none, seen)
+  scoreboard.check_scores(sheet, own, real, proposed: none, best: none, seen: seen)
 }
 
 test "the ending shows any tree beside the real history" (number: u64, seed: u64) {

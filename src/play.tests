@@ -86,6 +86,7 @@ fn check_screen(sheet: Sheet, expected: Player, window: Window) {
     expected.own,
     expected.real.tree,
     expected.after_drop(),
+    expected.better_tree(),
     expected.seen,
   )
   if expected.stage is :comparing {

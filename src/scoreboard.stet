@@ -7,14 +7,17 @@ import ./tree { Tree }
 
 const left = 45
 
-// `proposed` is the tree that the player is about to make.
-pub fn draw(edit frame: Frame, game: Game, proposed: Tree?) {
+// `proposed` is the tree that the player is about to make, and `best` is the score that they can go
+// back to.
+pub fn draw(edit frame: Frame, game: Game, proposed: Tree?, best: Score?) {
   top = page.panel_top(frame)
   page.put_right(edit frame, page.columns - 1, top, "changes  gaps  score", page.muted)
   draw_score(edit frame, top + 1, "Your tree", game.score(), page.strong)
   draw_score(edit frame, top + 2, "Hidden history", game.target(), page.plain)
   if proposed is some(next) {
     draw_score(edit frame, top + 3, "If dropped here", score.of(next, game.fossils), page.held)
+  } else if best is some(total) {
+    draw_score(edit frame, top + 3, "Best so far (g)", total, page.plain)
   }
 
   behind = game.score().points() - game.target().points()

@@ -14,12 +14,22 @@ fn sum_for(whole: Tree, seen: Fossils) -> Text {
 }
 
 // Checks each score on the screen, and what's said about them.
-pub fn check_scores(sheet: Sheet, own: Tree, real: Tree, proposed: Tree?, seen: Fossils) {
+pub fn check_scores(
+  sheet: Sheet,
+  own: Tree,
+  real: Tree,
+  proposed: Tree?,
+  best: Tree?,
+  seen: Fossils,
+) {
   rows = panel_rows(sheet)
   expect rows[0] == "Your tree {sum_for(own, seen)}"
   expect rows[1] == "Hidden history {sum_for(real, seen)}"
-  expect rows[2]
-    == if proposed is some(next) { "If dropped here {sum_for(next, seen)}" } else { "" }
+  expect rows[2] == match (proposed, best) {
+    (some(next), _) => "If dropped here {sum_for(next, seen)}"
+    (none, some(better)) => "Best so far (g) {sum_for(better, seen)}"
+    (none, none) => ""
+  }
 
   behind = model.points(own, seen) - model.points(real, seen)
   expect rows[3] == match behind {

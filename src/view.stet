@@ -74,7 +74,7 @@ fn draw(edit frame: Frame, app: App) {
     )
   }
 
-  scoreboard.draw(edit frame, game, app.tree_after_drop())
+  scoreboard.draw(edit frame, game, app.tree_after_drop(), app.score_after_going_back())
   if app.notice.is_empty() {
     page.draw_message(
       edit frame,
