@@ -27,16 +27,17 @@ const rows: List<(Text, Text)> = [
   ("", "A find changes no score. Its letter marks a fork of its family."),
   ("a b c", "Show a find and mark who descends from it, or put it away."),
   ("1 to 6", "Trace one trait. A digit on a branch counts its changes."),
-  ("u", "Undo a move or a swap."),
+  ("g", "Go back to your best tree so far, the one that scores lowest."),
+  ("u", "Undo a move, a swap or going back."),
   ("f", "Finish, and see what really happened."),
 ]
 
 const text_column = 12
 
 pub fn draw(edit frame: Frame) {
-  for row, line in goal { frame.put(1, 2 + row, line, page.plain) }
+  for row, line in goal { frame.put(1, 1 + row, line, page.plain) }
 
-  top = 3 + goal.size
+  top = 2 + goal.size
   for row, (heading, text) in rows {
     frame.put(1, top + row, heading, page.strong)
     frame.put(text_column, top + row, text, page.plain)

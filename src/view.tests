@@ -265,6 +265,13 @@ test "? shows the rules, and leaves the game as it was" {
   expect after(each("?\r", "??", "?jdsf ")) == first_puzzle
 }
 
+test "the help explains g, and all of it fits between the title and the row of keys" {
+  sheet = sheet_of(after("?"), (80, each(24, 35)))
+  _ = sheet.find("g          Go back to your best tree so far, the one that scores lowest.")
+  expect sheet.find("Branches and Missing Fossils").0 < sheet.find("Twelve fossils").0
+  expect sheet.find("Finish, and see what really happened.").0 < sheet.find("Enter play  q quit").0
+}
+
 test "the last row has room for every key" {
   expect screen_of(after(each("", "?", "\r", "f", "fy", "fy\t", "fy\tr")))
     .lines()[23]
