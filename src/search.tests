@@ -11,7 +11,7 @@ const down = "\x1b[B"
 const left = "\x1b[D"
 
 // The help has just been closed.
-fn start() -> App { view.after("?\r") }
+pub fn start() -> App { view.after("?\r") }
 
 fn App.pressing(self, keys: Str) -> App { view.after(keys, self) }
 
@@ -25,11 +25,11 @@ fn App.moving(self, name: Str, beside: Str) -> App {
   @pointing_at(name).pressing("\r").pointing_at(beside).pressing("\r")
 }
 
-fn each_layout() -> (Int, Int) { (80, each(24, 35)) }
+pub fn each_layout() -> (Int, Int) { (80, each(24, 35)) }
 
 fn App.sheet(self, size: (Int, Int)) -> Sheet { view.sheet_of(self, size) }
 
-fn message(sheet: Sheet) -> Text { sheet.rest(sheet.find("q quit").0 - 1, 1) }
+pub fn message(sheet: Sheet) -> Text { sheet.rest(sheet.find("q quit").0 - 1, 1) }
 
 fn digs(sheet: Sheet) -> Text { sheet.rest(0, sheet.find("Puzzle").1 + 8).trim() }
 
@@ -39,7 +39,7 @@ fn panel(sheet: Sheet) -> Text {
   "{creature.title}, {creature.age}: {words_for(creature)}"
 }
 
-fn marked(sheet: Sheet) -> Text {
+pub fn marked(sheet: Sheet) -> Text {
   sheet.listing().entries
     .filter(entry => entry.is_marked)
     .map(entry => entry.name)
@@ -57,7 +57,7 @@ fn letters_in(drawing: Drawing) -> List<Text> {
     .sorted()
 }
 
-fn letters(sheet: Sheet) -> List<Text> { letters_in(sheet.listing().drawing) }
+pub fn letters(sheet: Sheet) -> List<Text> { letters_in(sheet.listing().drawing) }
 
 const ancestor_of_seven = "Ancestor A of 7, found in layer 2: none none none fins none none"
 const the_seven = "Corites Eldites Galella Iskites Jorites Kelites Lumax"

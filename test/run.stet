@@ -1,5 +1,6 @@
 // Types into the built program, PROGRAM, on a terminal of its own, and checks what it draws.
-// It makes a search, wins one game, sees its history both ways, starts the next and quits.
+// It makes a search, wins one game by going back to its best tree, sees the history both ways,
+// starts the next game and quits.
 import exec
 import net
 import settings
@@ -44,11 +45,16 @@ fn main() {
     "jjjh\rjjjj\r",
     "jjjjjjjjjh\rjjjjj\r",
     "jjjj\rjjhh\r",
-    "fy",
   ] {
     terminal.add(keys.bytes)
   }
 
+  // One more move spoils that tree.
+  terminal.add("j\rjjjjj\r".bytes)
+  wait_for(terminal, edit screen, "Best so far (g)")
+  terminal.add("g".bytes)
+  wait_for(terminal, edit screen, "Back to your best tree.")
+  terminal.add("fy".bytes)
   wait_for(terminal, edit screen, "You win!")
   terminal.add("\t".bytes)
   wait_for(terminal, edit screen, "These totals are what happened.")
