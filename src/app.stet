@@ -113,6 +113,14 @@ pub fn App.act(edit self, action: Action) {
 
   claim if action is :swap { tree.is_same_family(before.tree, @game.tree) }
 
+  // Going back gives the best tree, with just the score that was on offer, and never a higher one.
+  claim if action is :go_back { @game.tree == game.best_tree(before) }
+  claim if action is :go_back and (old self).score_after_going_back() is some(offered) {
+    @game.score() == offered
+  }
+
+  claim if action is :go_back { @game.score().points() <= before.score().points() }
+
   @notice = ""
   match action {
     :up => @cursor.step(@shown_tree(), -1, @held_fossils())

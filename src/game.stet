@@ -3,7 +3,7 @@ import random { Rng }
 import ./finds { Find, Letter }
 import ./fossil { Fossil, Fossils, trait_count }
 import ./history { History }
-import ./score { Score }
+import ./score { Score, points_of }
 import ./tree { FossilId, Side, Tree, copies, fossil_count, is_complete, is_same_family }
 
 pub const digs_allowed = 3
@@ -28,6 +28,8 @@ pub type Game {
 }
   claim is_complete(@tree)
   claim every past in @earlier { is_complete(past) }
+  claim every past in @tried { is_complete(past) }
+  claim is_best(@tried, @best_at, @fossils) and @tried[@tried.size - 1] == @tree
   claim is_part_of(@fossils, @truth.fossils)
   claim @finds.size + @digs_left <= 3
   claim every find in @finds { finds.lived_in(find, @truth.lineage) }
@@ -38,6 +40,7 @@ pub type Game {
     @truth == (old self).truth
       and is_part_of((old self).fossils, @fossils)
       and keeps_finds(old self, self)
+      and keeps_trees(old self, self)
       and @digs_left <= (old self).digs_left
   }
   claim every method {
@@ -66,12 +69,28 @@ pub spec fn keeps_finds(before: Game, later: Game) -> Bool {
   before.finds.size <= later.finds.size and later.finds[..before.finds.size] == before.finds
 }
 
+// Whether `later` remembers every tree that `before` did, and at most its own besides.
+pub spec fn keeps_trees(before: Game, later: Game) -> Bool {
+  later.tried == before.tried or later.tried == before.tried + [later.tree]
+}
+
+// Whether no tree scores lower than the one at `best_at`, and no later one scores as low.
+spec fn is_best(trees: [Tree], best_at: Int, fossils: Fossils) -> Bool {
+  0 <= best_at < trees.size and every at in 0..trees.size {
+    (best, other) = (points_of(trees[best_at], fossils), points_of(trees[at], fossils))
+    if at <= best_at { best <= other } else { best < other }
+  }
+}
+
+pub spec fn best_tree(game: Game) -> Tree { game.tried[game.best_at] }
+
 // Whether `later` has the same history as `before`, with nothing taken back and no dig gained.
 pub spec fn carries_on(before: Game, later: Game) -> Bool {
   later.number == before.number
     and later.truth == before.truth
     and is_part_of(before.fossils, later.fossils)
     and keeps_finds(before, later)
+    and keeps_trees(before, later)
     and later.digs_left <= before.digs_left
 }
 
@@ -174,6 +193,9 @@ pub fn Game.target(self) -> Score { score.of(@truth.tree, @fossils) }
 
 // Returns the score of the player's best tree, or none if the one that they have is level with it.
 pub fn Game.better_score(self) -> Score? {
+  claim (result is none)
+    == every past in @tried { points_of(@tree, @fossils) <= points_of(past, @fossils) }
+
   best = score.of(@tried[@best_at], @fossils)
   if best.points() < @score().points() { best } else { none }
 }
@@ -181,9 +203,12 @@ pub fn Game.better_score(self) -> Score? {
 // Returns the position of the tree with the lowest score, and in a tie the last.
 fn find_best(trees: [Tree], fossils: Fossils) -> Size {
   require not trees.is_empty()
+  claim is_best(trees, result, fossils)
 
   var best_at = 0
   for at, next in trees {
+    invariant is_best(trees[..max(at, 1)], best_at, fossils)
+
     if is_as_good(next, trees[best_at], fossils) { best_at = at }
   }
 
@@ -191,6 +216,8 @@ fn find_best(trees: [Tree], fossils: Fossils) -> Size {
 }
 
 fn is_as_good(a: Tree, b: Tree, fossils: Fossils) -> Bool {
+  claim result == (points_of(a, fossils) <= points_of(b, fossils))
+
   score.of(a, fossils).points() <= score.of(b, fossils).points()
 }
 
@@ -288,6 +315,9 @@ pub fn Game.move_branch(edit self, from: [Side], to: [Side]) {
 // Brings back the best tree, and returns false if the one that the player has is level with it.
 pub fn Game.go_back(edit self) -> Bool {
   require not @is_finished
+  claim result == ((old self).better_score() is not none)
+  claim @tree == best_tree(old self) and @fossils == (old self).fossils
+  claim if result { @earlier == (old self).earlier + [(old self).tree] } else { self == old self }
 
   if @better_score() is none { return false }
   @earlier.push(@tree)
@@ -305,6 +335,8 @@ pub fn Game.undo(edit self) -> Bool {
 }
 
 fn Game.set_tree(edit self, take next: Tree) {
+  proved require is_complete(next) and not @is_finished
+
   if is_as_good(next, @tried[@best_at], @fossils) { @best_at = @tried.size }
   @tried.push(next)
   @tree = next

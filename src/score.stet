@@ -14,10 +14,17 @@ pub fn Score.points(self) -> Int {
   points_per_change * @changes + @gaps
 }
 
+// The points of a tree's score, in a form that claims can use.
+pub spec fn points_of(tree: Tree, fossils: Fossils) -> Int {
+  3 * Trait.all.sum(part => changes.fitch(tree, fossils, part).count)
+    + gaps.unseen_time(gaps.latest_dating(tree, fossils))
+}
+
 pub fn of(tree: Tree, fossils: Fossils) -> Score {
   // Traits evolve independently, so the fewest changes in all is the sum of each one's fewest.
   claim result.changes == Trait.all.sum(part => changes.fitch(tree, fossils, part).count)
   claim result.gaps == gaps.unseen_time(gaps.latest_dating(tree, fossils))
+  claim 3 * result.changes + result.gaps == points_of(tree, fossils)
 
   Score {
     changes: Trait.all.sum(part => changes.fewest(tree, fossils, part)),
