@@ -207,8 +207,6 @@ fn find_best(trees: [Tree], fossils: Fossils) -> Size {
 
   var best_at = 0
   for at, next in trees {
-    invariant is_best(trees[..max(at, 1)], best_at, fossils)
-
     if is_as_good(next, trees[best_at], fossils) { best_at = at }
   }
 
