@@ -51,10 +51,23 @@ Each change in anatomy costs 3 points, and the digits on the branches show where
 | m | Search for the ancestor of the selected fossils. It costs one of the same 3 digs |
 | a, b, c | Show that find, or put it away |
 | 1 to 6 | Trace one trait through the tree |
-| u | Undo a move or a swap |
+| g | Go back to your best tree so far |
+| u | Undo a move, a swap or going back |
 | f | Finish, and reveal the history. Then Tab explores it, and n starts the next puzzle |
 | r | While you explore the history, switch between what really happened and the guess |
 | ?, q | Help, quit |
+
+## Going back to your best tree
+
+Your best tree is the one with the lowest score of all that you've had in this puzzle. The starting tree counts, and so do trees that you've undone, but a drop that you only previewed doesn't. In a tie, it's the one that you had last, the same way up.
+
+While you're arranging with no branch held, and your score is above your best, the scoreboard has one more line:
+
+    Best so far (g)  14×3 +  14 =   56
+
+g then brings that tree back with just that score, and one undo takes g back. Finishing judges the tree on screen, so go back first if you want your best to count.
+
+A dig scores every tree that you've had again, on the traits that you've now seen. So your best score can rise, and another of your trees can become the best.
 
 ## Searching for an ancestor
 
@@ -81,7 +94,7 @@ If you believe in a family, select it and press m. You find the real last common
       \ \ | / / o°o°o   Ancestor A of 2                    changes  gaps  score
      ╭(@@@@@@@)╮╭───╮   found in layer 4     Your tree        19×3 +  28 =   85
      │ ) ) ) ) ╰╯   ├VV ◆ marks its family   Hidden history   14×3 +  16 =   58
-     ╰──────────────╯   Press a to put away
+     ╰──────────────╯   Press a to put away  Best so far (g)  19×3 +  25 =   82
        /_/    /_/                            27 points too many
  A real family! You found its ancestor, A.
  ↑↓←→ select Enter pick up s swap d dig m search u undo f finish ? help q quit
@@ -138,7 +151,8 @@ These hold for every tree and every set of fossils, in any call that returns:
 - You start each puzzle with 3 digs and never gain one. Digs and searches both come out of those, and one is spent just when it shows something new. A dig is refused only if you have none left or the fossil is complete. A refusal blames the fossil only if you still have a dig. A dig fills in the fossil that the cursor is on, and no other.
 - A find is the real last common ancestor of the fossils that the search was for, with its true traits, layer and family. Working out which fossils are selected is only tested. No ancestor is found twice, and a find keeps its letter until the next puzzle, which starts with none. A search changes neither your tree nor the fossils. It's refused, at no cost, just when you have no digs left, have selected one fossil or already have that ancestor, and for the first of those reasons.
 - A tree wins exactly when it scores no more than the history does on the traits that you've seen. So the history's own tree always wins, whichever way up it's drawn.
-- Every fossil is on your tree exactly once, after any moves, swaps and undos.
+- Every fossil is on your tree exactly once, after any moves, swaps, undos and going back.
+- Going back gives you the tree with the lowest score of all that you've had in this puzzle, on the traits that you've now seen, and in a tie the one that you had last. It gives exactly the score that was worked out for the "Best so far" line, and never raises your score. When that line shows, and putting it on screen, is only tested.
 - The creatures that the history keeps lead to your fossils. The first lived in layer 1, none is older than its parent, and each line ends in just the traits and the layer of its fossil. Turning the history to match your tree leaves each family with the same ancestor. Putting them on screen, and adding up their changes and gaps, is only tested.
 - Until you finish, the history, with its ancestors, shows only through the fossils that you're dealt, its change and gap counts, what you dig up and what your searches find, or would find again. Two games that differ only in their histories, and where those counts match, are drawn alike in every cell. They still differ in nothing else after any action, unless it finishes, starts the next puzzle, digs up different traits or searches for an ancestor that's different in each. With no digs left or one fossil selected, a search tells nothing. Every puzzle starts from the same tree, with nothing to undo.
 
@@ -149,8 +163,9 @@ The proofs stop short of the keys, so they don't say which action a key takes. O
 - **The screen.** Tests read the tree back from its lines, in both layouts. They compare the traits, the rock, the digits, the counts and the scores with a plain model of the rules. They read the ending in the same way: both trees, the ticks, and the verdict on either side of a tie. The portraits and the help have lighter tests.
 - **What really happened.** On many puzzles, with any tree and digs, a test follows the changes and gaps on screen from the first ancestor to every fossil. It compares each portrait and caption with the creature that lived.
 - **Finds on screen.** In whole sessions, a model says what each search finds. Tests read back its portrait, the marks, the letters on every tree, the messages and the letters in the question before finishing. They also check that a find changes no score.
+- **Going back.** In whole sessions, a model keeps every tree and says which is best. Tests read back the "Best so far" line after every key, and check the messages, the selection, that one undo takes g back, and that g works only while arranging.
 - **The keys.** Sessions on many puzzles and window sizes are compared with a model after every key. That covers where a moved branch lands, undo, that ▸ is where the cursor is, the messages and the list of keys, that n works only after the finish and r only in the history, and that only q works in a window that's too small.
 - **Making a puzzle.** It's a random search with no proof that it ends, or that the fossils it deals don't hint at the history in unintended ways. Tests check that six fossils are damaged, whatever their traits were, that no two are alike, that no single move improves the history, that neither the starting tree nor a line-up by age wins before any digs, and that the order of the names says nothing about who are sisters. They also check that the first hundred numbers still give the same puzzles.
-- **The terminal.** A script makes a search and wins a game in the built program.
+- **The terminal.** A script makes a search, goes back to its best tree and wins a game in the built program.
 
-Indexes, arithmetic and routes through a tree are checked at run time. So is the rule that nobody tries a move, a dig, a search or an undo after the finish.
+Indexes, arithmetic and routes through a tree are checked at run time. So is the rule that nobody tries a move, a dig, a search, an undo or going back after the finish.
