@@ -13,7 +13,7 @@ const losses = [3, 3, 2, 2, 2, 2]
 
 // `fossils` are as the player has seen them, and `earlier` has the trees that undo goes back to.
 // `tried` has every tree that the player has had, in order, since a dig can make any of them the
-// best. `best_at` is the position of the one that's best now.
+// best. They're frozen, as the game is copied for each key. `best_at` is where the best one is now.
 pub type Game {
   pub readonly number: u64,
   pub readonly tree: Tree,
@@ -22,7 +22,7 @@ pub type Game {
   pub readonly digs_left: Size = digs_allowed,
   pub readonly is_finished: Bool = false,
   earlier: List<Tree> = [],
-  tried: List<Tree>,
+  tried: List<Frozen<Tree>>,
   best_at: Size = 0,
   truth: History,
 }
@@ -71,11 +71,11 @@ pub spec fn keeps_finds(before: Game, later: Game) -> Bool {
 
 // Whether `later` remembers every tree that `before` did, and at most its own besides.
 pub spec fn keeps_trees(before: Game, later: Game) -> Bool {
-  later.tried == before.tried or later.tried == before.tried + [later.tree]
+  later.tried == before.tried or later.tried == before.tried + [Frozen.of(later.tree)]
 }
 
 // Whether no tree scores lower than the one at `best_at`, and no later one scores as low.
-spec fn is_best(trees: [Tree], best_at: Int, fossils: Fossils) -> Bool {
+spec fn is_best(trees: [Frozen<Tree>], best_at: Int, fossils: Fossils) -> Bool {
   0 <= best_at < trees.size and every at in 0..trees.size {
     (best, other) = (points_of(trees[best_at], fossils), points_of(trees[at], fossils))
     if at <= best_at { best <= other } else { best < other }
@@ -127,7 +127,7 @@ pub spec fn is_fresh(game: Game, number: u64) -> Bool {
     and game.finds.is_empty()
     and not game.is_finished
     and game.earlier.is_empty()
-    and game.tried == [game.tree]
+    and game.tried == [Frozen.of(game.tree)]
     and game.best_at == 0
 }
 
@@ -140,7 +140,7 @@ pub fn Game.new(number: u64) -> Game {
   loop {
     truth = history.invent(edit rng)
     fossils = damaged(truth.fossils, edit rng)
-    game = Game { number, tree: start, fossils, tried: [start], truth }
+    game = Game { number, tree: start, fossils, tried: [Frozen.of(start)], truth }
     if game.needs_thought() { return game }
   }
 }
@@ -201,7 +201,7 @@ pub fn Game.better_score(self) -> Score? {
 }
 
 // Returns the position of the tree with the lowest score, and in a tie the last.
-fn find_best(trees: [Tree], fossils: Fossils) -> Size {
+fn find_best(trees: [Frozen<Tree>], fossils: Fossils) -> Size {
   require not trees.is_empty()
   claim is_best(trees, result, fossils)
 
@@ -336,7 +336,7 @@ fn Game.set_tree(edit self, take next: Tree) {
   proved require is_complete(next) and not @is_finished
 
   if is_as_good(next, @tried[@best_at], @fossils) { @best_at = @tried.size }
-  @tried.push(next)
+  @tried.push(Frozen.of(next))
   @tree = next
 }
 

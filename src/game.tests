@@ -25,7 +25,8 @@ pub fn with_tree(take game: Game, whole: Tree) -> Game {
 
 // Returns the game as it would be if the player had gone on to have these trees, each the best yet.
 pub fn having_tried(game: Game, trees: List<Tree>) -> Game {
-  Game { ..game, tried: game.tried + trees, best_at: game.tried.size + trees.size - 1 }
+  tried = game.tried + trees.map(whole => Frozen.of(whole))
+  Game { ..game, tried, best_at: tried.size - 1 }
 }
 
 fn damaged_ids(game: Game) -> List<FossilId> {
@@ -247,7 +248,7 @@ test "the best tree is the model's however the tree is changed, and after any di
 
     had.push(game.tree)
     best = model.best_of(had, game.fossils)
-    expect game.tried[game.best_at] == best
+    expect game.tried[game.best_at].value == best
 
     (lowest, own) = (model.points(best, game.fossils), model.points(game.tree, game.fossils))
     expect game.better_score()?.points() == if lowest < own { some(lowest) } else { none }

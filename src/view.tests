@@ -6,7 +6,7 @@ import ./reader { Sheet }
 import ./score
 import ./tree
 
-const first_puzzle = App.new(1)
+fn first_puzzle() -> App { App.new(1) }
 
 pub fn render(edit session: ui.Session, edit app: App) -> Frame {
   session.render((edit provider) => with ui.View = edit provider { show(edit app) })
@@ -18,7 +18,7 @@ const right = "\x1b[C"
 const left = "\x1b[D"
 const escape = "\x1b"
 
-pub fn after(keys: Str, start: App = first_puzzle) -> App {
+pub fn after(keys: Str, start: App = first_puzzle()) -> App {
   var app = start, session = ui.Session.new((80, 24))
   _ = render(edit session, edit app)
   session.send_keys(keys, uses_alt: false)
@@ -41,7 +41,7 @@ pub fn sheet_of(take app: App, size: (Int, Int)) -> Sheet {
 }
 
 test "the board shows the tree, the traits, the gaps and what each costs" {
-  screen = screen_of(first_puzzle)
+  screen = screen_of(first_puzzle())
   expect screen.lines()[2..16].map(line => Text(line.trim_end())) == [
     " Your tree                      shell spines eyes legs tail jaws 1 2 3 4 5 6 7 8",
     "        ╭────┬━━━━1━━━━▸Abax    dome  long   many fins none fang · · ░░● · · · ·",
@@ -64,9 +64,9 @@ test "the board shows the tree, the traits, the gaps and what each costs" {
 }
 
 test "a screen of any size is drawn whole, or asks for more room" (columns: u8, rows: u8) {
-  screen = screen_of(first_puzzle, (Int(columns), Int(rows)))
+  screen = screen_of(first_puzzle(), (Int(columns), Int(rows)))
   fits = columns >= 80 and rows >= 24
-  expect first_puzzle.game.fossils.all(found => screen.contains(found.name)) == fits
+  expect first_puzzle().game.fossils.all(found => screen.contains(found.name)) == fits
   if not fits and columns >= 20 and rows >= 5 { expect screen.contains("Make the terminal") }
 }
 
@@ -80,7 +80,7 @@ test "the arrows choose a fossil, and then more or fewer of its relatives" {
 test "a dropped branch becomes the sister of the selection, and scores what was promised" {
   holding = after("jh\rjj")
   moved = after("jh\rjj\r")
-  expect holding.game == first_puzzle.game and selected(holding) == [4]
+  expect holding.game == first_puzzle().game and selected(holding) == [4]
   expect moved.game.tree.families().has([1, 2, 4]) and selected(moved) == [1, 2]
   expect holding.tree_after_drop() == moved.game.tree
 
@@ -90,7 +90,7 @@ test "a dropped branch becomes the sister of the selection, and scores what was 
 }
 
 test "a branch that's put back, or dropped where it was, changes nothing" {
-  expect after(each("j\rjj" + escape, "j\r\r", "j\rh\r")).game == first_puzzle.game
+  expect after(each("j\rjj" + escape, "j\r\r", "j\rh\r")).game == first_puzzle().game
 }
 
 test "the whole tree can't be picked up" {
@@ -100,9 +100,9 @@ test "the whole tree can't be picked up" {
 
 test "s swaps sisters, and u takes that back" {
   expect after("s").game.tree.fossils()[..3] == [1, 2, 0]
-  expect after("s").game.score() == first_puzzle.game.score()
+  expect after("s").game.score() == first_puzzle().game.score()
   expect after("su").game
-    == game.having_tried(first_puzzle.game, [after("s").game.tree, first_puzzle.game.tree])
+    == game.having_tried(first_puzzle().game, [after("s").game.tree, first_puzzle().game.tree])
   expect screen_of(after("u")).contains("There's no move to undo.")
 }
 
@@ -122,7 +122,7 @@ test "with no digs left, d on a complete fossil doesn't tell the player to dig e
 
 // Presses the chosen ones of the keys that work, and checks the screen after each.
 fn check_keys(choices: [u8]) {
-  var app = first_puzzle, session = ui.Session.new((80, 24))
+  var app = first_puzzle(), session = ui.Session.new((80, 24))
   _ = render(edit session, edit app)
   for choice in choices {
     events = session.active_events().filter(event => event is not :key(:char('q'), _))
@@ -174,7 +174,7 @@ fn marked_in(screen: Str) -> Int {
 fn marked_changes(app: App) -> Int { marked_in(screen_of(app)) }
 
 test "the branches are marked with every change, or with just one trait's" {
-  expect marked_changes(first_puzzle) == 19
+  expect marked_changes(first_puzzle()) == 19
   expect marked_changes(after("3")) == 5 and marked_changes(after("36")) == 1
   expect marked_changes(after("33")) == 19
 }
@@ -189,7 +189,7 @@ test "the traced trait is named, with the key that stops it" {
 test "f asks first, and the history stays hidden until y" {
   expect screen_of(after("f")).contains("This tree would lose.")
   expect after("f").game.revealed() is none
-  expect after(each("fn", "f" + escape, "y")) == first_puzzle
+  expect after(each("fn", "f" + escape, "y")) == first_puzzle()
 }
 
 test "a tree that scores worse than the history loses, and can't be changed after that" {
@@ -202,7 +202,7 @@ test "Tab and r put the history on the board, with the traits that digs would ha
   screen = screen_of(after("fy\tr"))
   expect screen.contains("The hidden history")
     and not screen.lines()[3..15].any(line => line.contains("?"))
-  expect marked_changes(after("fy\tr")) == first_puzzle.game.target().changes
+  expect marked_changes(after("fy\tr")) == first_puzzle().game.target().changes
 
   dug = screen_of(after("jjd")).lines()[5].cut_text("Corites").1 else panic("it's in the third row")
   revealed =
@@ -262,7 +262,7 @@ test "a puzzle can be won from the keyboard" {
 
 test "? shows the rules, and leaves the game as it was" {
   expect screen_of(after("?")).contains("A tie wins.")
-  expect after(each("?\r", "??", "?jdsf ")) == first_puzzle
+  expect after(each("?\r", "??", "?jdsf ")) == first_puzzle()
 }
 
 test "the help explains g, and all of it fits between the title and the row of keys" {
