@@ -141,22 +141,48 @@ Both views have the same scoreboard, and show the traits that you didn't dig up 
 
 ## What's proved
 
-These hold for every tree and every set of fossils, in any call that returns:
+These rules hold in every puzzle, however you play. They're about what the game works out. Which key does what, which fossils are selected, the messages and whether the screen is drawn right are only tested. Nor do the proofs rule out a crash or a hang.
+
+**Scores**
 
 - A score's change count is the true minimum. No choice of forms for the ancestors and the unknown traits needs fewer changes, and one choice needs just that many.
 - A score's gap count is the true minimum, over every way to date the forks.
 - A score is 3 points for each change and 1 for each layer of gap.
 - Swapping sister branches, any number of times, never changes a score.
-- Every trait that you've been given or have dug up agrees with the hidden history, and is never taken back. Only starting the next puzzle replaces the history, or changes a game that's over.
-- You start each puzzle with 3 digs and never gain one. Digs and searches both come out of those, and one is spent just when it shows something new. A dig is refused only if you have none left or the fossil is complete. A refusal blames the fossil only if you still have a dig. A dig fills in the fossil that the cursor is on, and no other.
-- A find is the real last common ancestor of the fossils that the search was for, with its true traits, layer and family. Working out which fossils are selected is only tested. No ancestor is found twice, and a find keeps its letter until the next puzzle, which starts with none. A search changes neither your tree nor the fossils. It's refused, at no cost, just when you have no digs left, have selected one fossil or already have that ancestor, and for the first of those reasons.
 - A tree wins exactly when it scores no more than the history does on the traits that you've seen. So the history's own tree always wins, whichever way up it's drawn.
-- Every fossil is on your tree exactly once, after any moves, swaps, undos and going back.
-- Going back gives you the tree with the lowest score of all that you've had in this puzzle, on the traits that you've now seen, and in a tie the one that you had last. It gives exactly the score that was worked out for the "Best so far" line, and never raises your score. When that line shows, and putting it on screen, is only tested.
-- The creatures that the history keeps lead to your fossils. The first lived in layer 1, none is older than its parent, and each line ends in just the traits and the layer of its fossil. Turning the history to match your tree leaves each family with the same ancestor. Putting them on screen, and adding up their changes and gaps, is only tested.
-- Until you finish, the history, with its ancestors, shows only through the fossils that you're dealt, its change and gap counts, what you dig up and what your searches find, or would find again. Two games that differ only in their histories, and where those counts match, are drawn alike in every cell. They still differ in nothing else after any action, unless it finishes, starts the next puzzle, digs up different traits or searches for an ancestor that's different in each. With no digs left or one fossil selected, a search tells nothing. Every puzzle starts from the same tree, with nothing to undo.
 
-The proofs stop short of the keys, so they don't say which action a key takes. Of the drawing, they say only that it keeps the secret, and not that it's right. Nor do they hide the history from someone who replays a puzzle's number.
+**Your tree**
+
+- Every puzzle starts from the same tree, with nothing to undo.
+- Every fossil is on your tree exactly once, whatever you do. Where a moved branch lands, and which tree undo brings back, are only tested.
+- Going back gives you the lowest-scoring tree of all that you've had in this puzzle, judged on the traits that you've now seen. In a tie, it's the one that you had last.
+- Going back never raises your score, and gives exactly the score that was worked out for the "Best so far" line. When that line shows is only tested.
+
+**Digs and searches**
+
+- You start each puzzle with 3 digs and no finds, and never gain a dig. One is spent just when a fossil is filled in or a new ancestor is found.
+- Every trait that you've been given or have dug up agrees with the hidden history, and is never taken back.
+- A dig fills in the fossil that the cursor is on, and no other. It's refused only if you have no digs left or the fossil is complete.
+- A find is the last common ancestor, in the hidden history, of the fossils that the search was for. It has that ancestor's traits, layer and family, and keeps its letter until the next puzzle.
+- A search changes neither your tree nor the fossils. It's refused just when you have no digs left, have selected one fossil or already have that ancestor.
+- A refused dig or search costs nothing, and is refused for the first of its reasons that applies.
+
+**The hidden history**
+
+- Only starting the next puzzle replaces the history, or changes a game that's over.
+- The first ancestor lived in layer 1, and no creature is older than its parent. Each line of descent ends in just the traits and the layer of its fossil. That each creature got its traits from its parent is only tested, and so are the totals in "What really happened".
+- Turning the history to match your tree leaves each family with the same ancestor.
+
+**The secret**
+
+Until you finish, nothing on screen depends on the hidden history except:
+
+- the fossils that you're dealt
+- the history's change and gap counts
+- the traits that you dig up
+- what your searches find, or would find again. With no digs left or one fossil selected, a search tells you nothing.
+
+You may still work out more from those clues, or look the answer up by replaying the puzzle's number.
 
 ## What's only tested
 
