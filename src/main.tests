@@ -70,3 +70,92 @@ test "without a number, it picks a puzzle at random" {
   Stdin.after(1s, "q")
   expect main() == 0 and last_screen().contains("Puzzle 654321 ")
 }
+
+data Run { exit_code: u8, screen: Text }
+
+// Plays puzzle 1 with the help closed, typing each of `keys` a second after the last. If the
+// program is still running after that, it gets a Ctrl-C.
+fn play(keys: [Text]) -> Run {
+  run_as_written()
+  (Env.arguments, Stdout.out, Stdin.scheduled) = (["1"], [], [])
+  for at, burst in [Text("\r")] + keys + [Text("\x03")] { Stdin.after(1s * (at + 1), burst) }
+  exit_code = main()
+  expect Terminal.mode is :normal
+  Run { exit_code, screen: last_screen() }
+}
+
+fn screen_after(keys: [Text]) -> Text {
+  run = play(keys)
+  expect run.exit_code == 130
+  run.screen
+}
+
+fn asks_to_quit(screen: Str) -> Bool {
+  screen.lines()[22..24].map(line => Text(line.trim()))
+    == ["Quit, and lose this game?", "y quit  n keep playing"]
+}
+
+fn is_arranging(screen: Str) -> Bool { screen.lines()[23].contains("Enter pick up") }
+
+const escape = "\x1b"
+const left = "\x1b[D"
+const galella_beside_lumax = "jjjjjj\rjjjj\r"
+const to_fenopus = "jjjjj"
+const own_73 = "Your tree        17×3 +  22 =   73"
+
+test "after a move q asks, and only y, n and Esc answer" {
+  question = screen_after([galella_beside_lumax, "q"])
+  expect asks_to_quit(question) and question.contains(own_73)
+  expect screen_after([galella_beside_lumax, "q", "q", "d", "u", "f", "\r"]) == question
+
+  resumed = screen_after([galella_beside_lumax, "qqduf\r", each("n", escape)])
+  expect resumed == screen_after([galella_beside_lumax]) and resumed.contains("3 digs left")
+}
+
+test "q still asks once the move is undone, and y quits" {
+  question = screen_after([galella_beside_lumax, "qnu", "q"])
+  expect asks_to_quit(question) and question.contains("Your tree        19×3 +  25 =   82")
+  expect play([galella_beside_lumax, "qnu", "q", "y"]).exit_code == 0
+}
+
+test "keys that are refused or change nothing don't make q ask" {
+  expect play(["dmug2", "\r\r", "q"]).exit_code == 0
+}
+
+test "q asks after just a swap, a dig or a search" {
+  expect asks_to_quit(screen_after([each("s", to_fenopus + "d", left + "m"), "q"]))
+}
+
+test "playing on keeps the find that was showing" {
+  resumed = screen_after([left + "m", "q", "n"])
+  expect resumed.contains("2 digs left") and resumed.contains("Ancestor A of")
+}
+
+test "q puts a held branch back before it asks" {
+  holding = galella_beside_lumax + "j\rjjjjj"
+  expect ["»Abax", "▸Huxax", "If dropped here"].all(text => screen_after([holding]).contains(text))
+
+  question = screen_after([holding, "q"])
+  expect asks_to_quit(question) and not question.contains("If dropped here")
+
+  resumed = screen_after([holding, "q", escape])
+  expect is_arranging(resumed) and resumed.contains(own_73)
+  expect resumed.contains("▸Abax") and not resumed.contains("»")
+}
+
+test "q closes the help, or the question before finishing, before it asks" {
+  keys = galella_beside_lumax + each("?q", "?qnfq")
+  expect screen_after([keys]) == screen_after([galella_beside_lumax + "q"])
+  expect play([keys, "y"]).exit_code == 0 and not Stdout.out.contains("real families")
+}
+
+test "after the finish, and in the next puzzle, q quits at once" {
+  expect play([galella_beside_lumax, each("fy", "fyn"), "q"]).exit_code == 0
+}
+
+test "q goes by the size that the window has now" {
+  Terminal.after(2500ms, 60, 20)
+  is_restored = each(false, true)
+  if is_restored { Terminal.after(2999ms, 80, 24) }
+  expect play([galella_beside_lumax, "q"]).exit_code == if is_restored { 130 } else { 0 }
+}
