@@ -17,12 +17,12 @@ import ./scoreboard
 import ./tree { FossilId, Tree }
 import ./view
 
-// Every key that ever works but q, and two that never do.
+// Every key that ever works, and two that never do.
 const all_keys: List<Key> = [Key.up, :down, :left, :right, :enter, :escape, :tab]
-  + "hjkl sdmabcugfynr?1234567x".char_list().map(char => Key.char(char))
+  + "hjkl sdmabcugfynr?1234567xq".char_list().map(char => Key.char(char))
 
 // A new key has to be added to `all_keys`, so that these tests press it.
-fn is_known(key: Key) -> Bool { key == :char('q') or all_keys.has(key) }
+fn is_known(key: Key) -> Bool { all_keys.has(key) }
 
 type KeyChoice = Int where 0 <= it < all_keys.size
 
@@ -41,9 +41,10 @@ fn check_session(number: u64, steps: [Step]) {
   var state = App.new(number), expected = Player.new(number), window = Window.smallest
   var session = ui.Session.new((window.columns, window.rows))
   _ = view.render(edit session, edit state)
+  check_ways_out(session, state, expected, window)
   for step in steps {
     match step {
-      :press(choice) => {
+      :press(choice) => if not expected.quits_at(all_keys[choice], window.fits) {
         session.send_event(:key(all_keys[choice], :plain))
         if window.fits { expected.press(all_keys[choice]) }
       }
@@ -54,17 +55,24 @@ fn check_session(number: u64, steps: [Step]) {
     }
 
     frame = view.render(edit session, edit state)
+    expect not session.has_quit()
+    check_ways_out(session, state, expected, window)
     expect session.active_events().all(event => event is :key(key, _) and is_known(key))
     expect frame.text().contains("Make the terminal") == not window.fits
     if window.fits {
       check_screen(Sheet(frame).without_margin(), expected, window)
     }
   }
+}
 
-  expect not session.has_quit()
-  session.send_keys("q")
-  _ = view.render(edit session, edit state)
-  expect session.has_quit()
+// A key that ends the program is pressed in a copy of the session, so that the steps can go on.
+fn check_ways_out(session: ui.Session, state: App, expected: Player, window: Window) {
+  for key in all_keys.filter(key => expected.quits_at(key, window.fits)) {
+    var last_session = copy session, last_state = copy state
+    last_session.send_event(:key(key, :plain))
+    _ = view.render(edit last_session, edit last_state)
+    expect last_session.has_quit()
+  }
 }
 
 fn check_screen(sheet: Sheet, expected: Player, window: Window) {
@@ -73,7 +81,7 @@ fn check_screen(sheet: Sheet, expected: Player, window: Window) {
     " Puzzle {expected.number}   {expected.digs.with_noun("dig", "digs")} left"
   )
 
-  last_row = sheet.find("q quit").0
+  last_row = sheet.find(player.legend(expected.stage)).0
   expect sheet.rest(last_row, 1) == player.legend(expected.stage)
   if expected.stage is :reading {
     _ = sheet.find("A tie wins.")
@@ -146,7 +154,7 @@ fn check_find(sheet: Sheet, listing: Listing, expected: Player) {
     forms: find.creature.forms.map(form => form),
     title: "Ancestor {letter} of {find.heirs.size}",
     age: "found in layer {find.creature.layer}",
-    advice: if expected.stage is :confirming {
+    advice: if expected.stage is :confirming | :quitting {
       ""
     } else {
       "Press {letter.lower_ascii()} to put away"
@@ -233,12 +241,23 @@ test "in any puzzle, g answers after moves, swaps, undos and digs" (number: u64,
 }
 
 test "g does nothing anywhere but while arranging" {
-  place = each("\r", "f", "?", "fy", "fy\t", "fy\tr")
+  place = each("\r", "f", "?", "fy", "fy\t", "fy\tr", "q")
   check_session(1, typed("jjjjj\rkkkk\r" + place + "g\rng"))
 }
 
+test "in any puzzle, asking to quit costs no tree, undo, dig or find" (number: u64, row: FossilId) {
+  play = "j".repeat(row) + "\rjjj\rshmjdjdjd1"
+  place = each("", "\rjj", "f", "?")
+  check_session(number, typed(play + place + "qqdmsugfa1j\rnqnguuu"))
+}
+
+test "in any puzzle, q asks just when a key has changed the game" (number: u64, row: FossilId) {
+  first = each("d", "m", "hm", "su", "ug", "\r\r", "\rh\r", "\rhh\r", "\rj\r", "sfy", "sfyn")
+  check_session(number, typed("j".repeat(row) + first + "qn"))
+}
+
 test "in a window that's too small, no key but q works, then or later" {
-  before = typed(each("jj", "jjs", "jj\rjj", "f", "fy", "?"))
+  before = typed(each("jj", "jjs", "jj\rjj", "f", "fy", "?", "sq"))
   every_key = List.filled_by(all_keys.size, choice => Step.press(choice))
   small = Step.resize(each(:too_narrow, :too_short))
   check_session(1, before + [small] + every_key + [Step.resize(:smallest)] + typed("x"))
@@ -277,6 +296,7 @@ test "until the finish, two histories with one score give the same screens" (see
     key = all_keys[rng.below(all_keys.size)]
     is_spent = key == :char('d') or (key == :char('m') and a.cursor.climbed > 0)
     if key == :char('y') or (is_spent and start.digs_left > 0) { continue }
+    if key == :char('q') and digs.is_empty() { continue }  // It may end the session.
     a_session.send_event(:key(key, :plain))
     b_session.send_event(:key(key, :plain))
   }

@@ -14,6 +14,7 @@ pub type Stage =
   | arranging
   | holding(Selection)
   | confirming
+  | quitting
   | comparing
   | exploring(is_guess: Bool)
 
@@ -28,6 +29,7 @@ pub data Player {
   selection: Selection,
   earlier: List<Tree> = [],
   left_behind: List<Tree> = [],
+  is_under_way: Bool = false,
   digs: Int = 3,
   found: List<Ancestor> = [],
   stage: Stage = :arranging,
@@ -57,6 +59,12 @@ pub fn Player.held(self) -> List<FossilId> {
   if @stage is :holding(held) { tips(held.branch) } else { [] }
 }
 
+// Whether a key ends the program, in a window that the game fits or in one that's too small.
+pub fn Player.quits_at(self, key: Key, fits: Bool) -> Bool {
+  if fits and @stage is :quitting { return key == :char('y') }
+  key == :char('q') and not (fits and @is_under_way)
+}
+
 pub fn Player.press(edit self, key: Key) {
   if key is :char(letter) and letter is 'a'..='c' and Int(letter) - 'a' >= @found.size { return }
 
@@ -64,6 +72,10 @@ pub fn Player.press(edit self, key: Key) {
   if key is not :escape | :tab | :char('y' | 'n' | 'r' | '7' | 'x') { @reply = none }
   if @stage is :arranging | :holding(_) | :exploring(_) { @look_around(key) }
   match (@stage, key) {
+    (_, :char('q')) => {
+      @press(:escape)
+      @stage = :quitting
+    }
     (:arranging, :enter | :char(' ')) => @pick_up()
     (:arranging, :char('s')) => @swap()
     (:arranging, :char('d')) => @dig()
@@ -76,10 +88,9 @@ pub fn Player.press(edit self, key: Key) {
       if key != :escape and @after_drop() is some(moved) and moved != @own { @change_to(moved) }
       (@stage, @selection) = (:arranging, held)
     }
-    (:reading, :enter | :char(' ' | '?') | :escape) | (:confirming, :char('n') | :escape) => {
-      @stage = :arranging
-    }
-    (:confirming, :char('y')) => (@stage, @showing) = (:comparing, none)
+    (:reading, :enter | :char(' ' | '?') | :escape) => @stage = :arranging
+    (:confirming | :quitting, :char('n') | :escape) => @stage = :arranging
+    (:confirming, :char('y')) => (@stage, @showing, @is_under_way) = (:comparing, none, false)
     (:exploring(_), :tab) => @stage = :comparing
     (:comparing, :tab) => {
       @real = @real.arranged(tips(@own))  // This is proved only to swap sisters.
@@ -140,6 +151,7 @@ pub fn Player.after_drop(self) -> Tree? {
 }
 
 fn Player.change_to(edit self, whole: Tree) {
+  @is_under_way = true
   @left_behind.push(@own)
   @earlier.push(replace(edit @own, whole))
 }
@@ -165,6 +177,7 @@ fn Player.dig(edit self) {
     @reply = "{@seen[id].name} is already complete. Dig for a fossil that has a ?."
   } else {
     (@seen[id], @digs, @selection) = (@real.fossils[id], @digs - 1, just(id))
+    @is_under_way = true
     @reply = "You found a whole {@seen[id].name}! Both trees have been scored again."
   }
 }
@@ -189,6 +202,7 @@ fn Player.search(edit self) {
     @showing = @found.size
     @found.push(ancestor)
     @digs -= 1
+    @is_under_way = true
   }
 }
 
@@ -229,6 +243,7 @@ pub fn Player.message(self) -> Text {
     :holding(_) => "Choose a new sister"
     :confirming if wins => "This tree wins. {@lack()}Finish, and see the hidden history?"
     :confirming => "This tree would lose. {@lack()}Give up, and see the hidden history?"
+    :quitting => "Quit, and lose this game?"
     :comparing => "A family is"
     :exploring(true) => "Ancestors and changes are guesses. CAPITALS weren't dug up"
     :exploring(false) => "Ancestors and changes are real. CAPITALS weren't dug up"
@@ -254,6 +269,7 @@ pub table legend(stage: Stage) -> Str {
   :arranging        => "↑↓←→ select Enter pick up s swap d dig m search u undo f finish ? help q quit"
   :holding(_)       => "↑↓←→ select  Enter drop  Esc put back  q quit"
   :confirming       => "y finish  n keep playing  q quit"
+  :quitting         => "y quit  n keep playing"
   :comparing        => "Tab explore the history  n next puzzle  q quit"
   :exploring(true)  => "↑↓←→ select  r see the truth  Tab compare the trees  n next puzzle  q quit"
   :exploring(false) => "↑↓←→ select  r see the guess  Tab compare the trees  n next puzzle  q quit"
