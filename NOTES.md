@@ -17,6 +17,8 @@
 11. A find is the real last common ancestor of the fossils that I selected, with its true traits, layer and family, and is never taken back.
 12. Going back to my best tree gives me exactly the score that the "Best so far" line showed.
 13. Going back never raises my score.
+14. Only Ctrl-C ends a game that's under way without asking, unless the window is too small.
+15. Asking to quit, and then playing on, costs me no tree, undo, dig or find.
 
 ## Other rules
 - Any form of a trait can become any other in one change, and losing a part costs the same as gaining one. No form is assumed for the first ancestor.
@@ -31,7 +33,8 @@
 - The puzzle's number stays on screen, even though it lets a player look the answer up.
 - Both trees are judged on the traits seen, so a dig can raise the history's score as well as the player's. The history's score shows from the start.
 - A change costs 3 points, and a layer of gap costs 1.
-- A winning tree doesn't end the game until the player finishes. Finishing asks first, and is final. Quitting doesn't ask.
+- A winning tree doesn't end the game until the player finishes. Finishing asks first, and is final.
+- Playing on after the question before quitting keeps the selection, the traced trait and the find that's showing, but not the last message.
 - With no digs left, d says so, even on a complete fossil.
 - Neither undo nor g gives a dig back, or takes back a find.
 - A tree that undo or g brings back counts as the one that I had last, when there's a tie for my best.
@@ -46,4 +49,4 @@
 - A find's caption lists no changes, since those would give its parent away.
 - On my tree, only a lettered fork's caption says "(guess)".
 - The question before finishing names the letters that my tree lacks, whether it wins or loses.
-- In a terminal that's too small, the game waits, and only quitting works.
+- In a terminal that's too small, the game waits, and only quitting works. There q quits at once, even if the question before quitting was showing.

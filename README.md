@@ -55,7 +55,10 @@ Each change in anatomy costs 3 points, and the digits on the branches show where
 | u | Undo a move, a swap or going back |
 | f | Finish, and reveal the history. Then Tab explores it, and n starts the next puzzle |
 | r | While you explore the history, switch between what really happened and the guess |
-| ?, q | Help, quit |
+| ? | Help |
+| q | Quit |
+
+A game is under way from your first move, swap, dig or search until you finish, even if you undo. In such a game q first does what Esc would, and then asks "Quit, and lose this game?". y quits, n or Esc goes back to arranging, and other keys do nothing. At other times q quits at once, as it does in a window that's too small. Ctrl-C never asks.
 
 ## Going back to your best tree
 

@@ -15,6 +15,7 @@ pub type Mode =
   | reading_help
   | holding(Cursor)     // a branch stays where it is, while the cursor chooses its new sister
   | confirming          // the player has asked to finish
+  | quitting            // the player has asked to quit a game that's under way
   | comparing           // the game is over, and both trees are shown
   | exploring(Version)  // the game is over, and the hidden history is on the board
 
@@ -26,6 +27,7 @@ pub type App {
   pub readonly traced: Trait? = none,
   pub readonly showing: Letter? = none,
   pub readonly notice: Text = "",
+  pub readonly has_quit: Bool = false,
 }
 
 // Whether all that differs is the hidden history of a game that's still being played.
@@ -36,10 +38,12 @@ pub spec fn differ_only_in_secret(a: App, b: App) -> Bool {
     and a.traced == b.traced
     and a.showing == b.showing
     and a.notice == b.notice
+    and a.has_quit == b.has_quit
 }
 
 pub fn App.new(number: u64) -> App {
   claim game.is_fresh(result.game, number)
+  claim not result.game.is_under_way() and not result.has_quit and result.mode is :arranging
 
   start = Game.new(number)
   App { game: start, cursor: Cursor { fossil: start.tree.fossils()[0] } }
@@ -67,6 +71,7 @@ pub type Action =
   | switch_to(Version)
   | compare
   | next_puzzle
+  | quit
 
 pub fn App.act(edit self, action: Action) {
   spec before = (old self).game
@@ -121,6 +126,27 @@ pub fn App.act(edit self, action: Action) {
 
   claim if action is :go_back { @game.score().points() <= before.score().points() }
 
+  // A game is under way from the first action that changes it until the finish.
+  claim action is :next_puzzle
+    or @game.is_under_way()
+      == (not @game.is_finished and (before.is_under_way() or @game != before))
+
+  // Only quitting ends the program or brings up the question, which comes first if there's a game
+  // to lose.
+  claim if action is :quit {
+    if before.is_under_way() and (old self).mode is not :quitting {
+      @mode is :quitting and @has_quit == (old self).has_quit
+    } else {
+      @has_quit
+    }
+  } else {
+    (not @has_quit or (old self).has_quit)
+      and (@mode is not :quitting or (old self).mode is :quitting)
+  }
+
+  // Neither asking to quit nor playing on costs anything.
+  claim if action is :quit | :cancel { @game == before and @showing == (old self).showing }
+
   @notice = ""
   match action {
     :up => @cursor.step(@shown_tree(), -1, @held_fossils())
@@ -144,6 +170,7 @@ pub fn App.act(edit self, action: Action) {
     :switch_to(version) => if @mode is :exploring(_) { @mode = :exploring(version) }
     :compare => @mode = :comparing
     :next_puzzle => self = App.new(@game.number +% 1)
+    :quit => @quit()
   }
 }
 
@@ -297,6 +324,15 @@ fn App.finish(edit self) {
   @game.finish()
   @showing = none
   @mode = :comparing
+}
+
+fn App.quit(edit self) {
+  if @game.is_under_way() and @mode is not :quitting {
+    @resume_arranging()
+    @mode = :quitting
+  } else {
+    @has_quit = true
+  }
 }
 
 fn App.explore(edit self) {

@@ -39,19 +39,22 @@ const exploring_keys: List<Binding> = [(:tab, :compare), (:char('n'), :next_puzz
 pub fn bindings(mode: Mode, find_count: Size) -> List<Binding> {
   find_keys = Letter.all[..find_count].map(letter => (Key.char(letter.key), Action.show(letter)))
   board_keys = cursor_keys + trace_keys + find_keys
-  match mode {
+  keys: List<Binding> = match mode {
     :arranging => board_keys + arranging_keys
     :reading_help => [Key.enter, :char(' '), :escape, :char('?')].map(key => (key, Action.cancel))
     :holding(_) => board_keys + holding_keys
     :confirming => [(:char('y'), :finish), (:char('n'), :cancel), (:escape, :cancel)]
+    :quitting => return [(:char('y'), :quit), (:char('n'), :cancel), (:escape, :cancel)]
     :comparing => [(:tab, :explore), (:char('n'), :next_puzzle)]
     :exploring(:real) => board_keys + exploring_keys + [(:char('r'), :switch_to(:guessed))]
     :exploring(:guessed) => board_keys + exploring_keys + [(:char('r'), :switch_to(:real))]
   }
+
+  keys + [(:char('q'), :quit)]
 }
 
 pub fn legend(mode: Mode) -> List<(Str, Str)> {
-  match mode {
+  keys: List<(Str, Str)> = match mode {
     :arranging => [
       ("↑↓←→", "select"),
       ("Enter", "pick up"),
@@ -65,6 +68,7 @@ pub fn legend(mode: Mode) -> List<(Str, Str)> {
     :reading_help => [("Enter", "play")]
     :holding(_) => [("↑↓←→", "select"), ("Enter", "drop"), ("Esc", "put back")]
     :confirming => [("y", "finish"), ("n", "keep playing")]
+    :quitting => return [("y", "quit"), ("n", "keep playing")]
     :comparing => [("Tab", "explore the history"), ("n", "next puzzle")]
     :exploring(version) => [
       ("↑↓←→", "select"),
@@ -73,4 +77,6 @@ pub fn legend(mode: Mode) -> List<(Str, Str)> {
       ("n", "next puzzle"),
     ]
   }
+
+  keys + [("q", "quit")]
 }

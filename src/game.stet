@@ -186,6 +186,11 @@ fn ladders(ids: [FossilId], fossils: Fossils) -> List<Tree> {
   })
 }
 
+// Whether the player has moved, swapped, dug or searched, and hasn't yet finished.
+pub fn Game.is_under_way(self) -> Bool {
+  not @is_finished and (@tried.size > 1 or @digs_left < digs_allowed)
+}
+
 pub fn Game.score(self) -> Score { score.of(@tree, @fossils) }
 
 // The hidden history's score, on the same evidence as the player's.

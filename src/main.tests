@@ -1,4 +1,5 @@
 // These tests run the real main on a fake terminal. Time is simulated, so waiting takes no time.
+import sim
 import sockets { FakeSignals }
 import system { FakeEnv, FakeLog, FakeStdin, FakeStdout }
 import unix { FakeTerminal }
@@ -153,9 +154,15 @@ test "after the finish, and in the next puzzle, q quits at once" {
   expect play([galella_beside_lumax, each("fy", "fyn"), "q"]).exit_code == 0
 }
 
+fn resize_after(time: Duration, columns: Int, rows: Int) {
+  Terminal.after(time, columns, rows)
+  Signals.after(time, :winch)
+}
+
 test "q goes by the size that the window has now" {
-  Terminal.after(2500ms, 60, 20)
+  sim.set_max_delay(0ms)  // Otherwise the q could overtake the signal that's sent just before it.
+  resize_after(2500ms, 60, 20)
   is_restored = each(false, true)
-  if is_restored { Terminal.after(2999ms, 80, 24) }
+  if is_restored { resize_after(2999ms, 80, 24) }
   expect play([galella_beside_lumax, "q"]).exit_code == if is_restored { 130 } else { 0 }
 }

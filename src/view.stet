@@ -14,9 +14,10 @@ import ./scoreboard
 
 // This runs again after every key, so it changes the state only inside a handler.
 pub fn show(edit app: App) {
-  if ui.is_pressed(:char('q')) { ui.quit() }
   ui.with_size((columns, rows) => {
     if columns < page.columns or rows < page.min_rows {
+      // There's no room to ask first.
+      if ui.is_pressed(:char('q')) { ui.quit() }
       return ui.text(
         "Make the terminal at least {page.columns} by {page.min_rows}, or press q to quit."
       )
@@ -31,6 +32,8 @@ fn handle_keys(edit app: App) {
   for (key, action) in controls.bindings(app.mode, app.game.finds.size) {
     if ui.is_pressed(key) { app.act(action) }
   }
+
+  if app.has_quit { ui.quit() }
 }
 
 fn draw_centered(edit frame: Frame, app: App) {
@@ -57,7 +60,7 @@ fn draw(edit frame: Frame, app: App) {
   game = app.game
   digs = game.digs_left.with_noun("dig", "digs")
   page.draw_title(edit frame, "Puzzle {game.number}   {digs} left")
-  page.draw_keys(edit frame, controls.legend(app.mode) + [("q", "quit")])
+  page.draw_keys(edit frame, controls.legend(app.mode))
   if app.mode is :reading_help { return help.draw(edit frame) }
 
   if app.mode is :comparing {
@@ -76,11 +79,7 @@ fn draw(edit frame: Frame, app: App) {
 
   scoreboard.draw(edit frame, game, app.tree_after_drop(), app.score_after_going_back())
   if app.notice.is_empty() {
-    page.draw_message(
-      edit frame,
-      hint(app),
-      if app.mode is :confirming { page.held } else { page.muted },
-    )
+    page.draw_message(edit frame, hint(app), if is_asking(app) { page.held } else { page.muted })
   } else {
     page.draw_message(edit frame, app.notice, page.strong)
   }
@@ -100,8 +99,10 @@ fn draw_board(edit frame: Frame, app: App) {
 
   shown.draw(edit frame)
   letter = app.showing else return portrait.draw(edit frame, shown)
-  portrait.draw_find(edit frame, app.find(letter), letter, has_key: app.mode is not :confirming)
+  portrait.draw_find(edit frame, app.find(letter), letter, has_key: not is_asking(app))
 }
+
+fn is_asking(app: App) -> Bool { app.mode is :confirming | :quitting }
 
 fn account(app: App) -> Account {
   match app.mode {
@@ -115,6 +116,7 @@ fn hint(app: App) -> Text {
   match app.mode {
     :holding(_) => "Choose a new sister for the » branch, and press Enter to drop it there."
     :confirming => question(app.game)
+    :quitting => "Quit, and lose this game?"
     :comparing => "A family is all that descends from one fork. ✓ marks those in both trees."
     :exploring(:real) =>
       "Ancestors and changes are real. CAPITALS weren't dug up, so aren't scored."

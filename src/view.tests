@@ -70,6 +70,17 @@ test "a screen of any size is drawn whole, or asks for more room" (columns: u8, 
   if not fits and columns >= 20 and rows >= 5 { expect screen.contains("Make the terminal") }
 }
 
+test "in a game that's under way, q right behind a resize goes by the new size" {
+  sizes = [(0, 0), (1, 1), (79, 24), (80, 23), (80, 24), (100, 40)]
+  (before, (columns, rows)) = (each(sizes), each(sizes))
+  var app = after("s"), session = ui.Session.new(before)
+  _ = render(edit session, edit app)
+  session.resize((columns, rows))
+  session.send_keys("q")
+  _ = render(edit session, edit app)
+  expect session.has_quit() == (columns < 80 or rows < 24)
+}
+
 test "the arrows choose a fossil, and then more or fewer of its relatives" {
   expect selected(after(down)) == [1] and selected(after(up)) == [11]
   expect selected(after(down + left)) == [1, 2] and selected(after("jhh")) == [0, 1, 2]
