@@ -72,6 +72,13 @@ test "without a number, it picks a puzzle at random" {
   expect main() == 0 and last_screen().contains("Puzzle 654321 ")
 }
 
+// Returns what the program has left in the terminal.
+fn left_behind() -> Text {
+  var screen = tui.Pane.new(80, 24, 0)
+  _ = screen.push(Stdout.out)
+  screen.frame(0).text().trim_end()
+}
+
 data Run { exit_code: u8, screen: Text }
 
 // Plays puzzle 1 with the help closed, typing each of `keys` a second after the last. If the
@@ -165,4 +172,31 @@ test "q goes by the size that the window has now" {
   is_restored = each(false, true)
   if is_restored { resize_after(2999ms, 80, 24) }
   expect play([galella_beside_lumax, "q"]).exit_code == if is_restored { 130 } else { 0 }
+}
+
+test "q, y and Ctrl-C leave the puzzle's number in the terminal" {
+  (keys, exit_code, number) = each(
+    (galella_beside_lumax + "qnuqy", 0, 1),
+    (Text("dmug2\r\rq"), 0, 1),
+    (galella_beside_lumax + "fyq", 0, 1),
+    (galella_beside_lumax + "fynq", 0, 2),
+    (galella_beside_lumax + "\x03", 130, 1),
+    (galella_beside_lumax + "q\x03", 130, 1),
+  )
+
+  expect play([keys]).exit_code == exit_code and left_behind() == "That was puzzle {number}."
+}
+
+test "so do q and Ctrl-C in a window that's too small" {
+  resize_after(2500ms, 60, 20)
+  (key, exit_code) = each(("q", 0), ("\x03", 130))
+  expect play([galella_beside_lumax, key]).exit_code == exit_code
+  expect left_behind() == "That was puzzle 1."
+}
+
+test "so does q on the opening help of a random puzzle" {
+  run_as_written()
+  Random.below.answer_next(654_321)
+  Stdin.after(1s, "q")
+  expect main() == 0 and left_behind() == "That was puzzle 654321."
 }
