@@ -81,11 +81,11 @@ fn left_behind() -> Text {
 
 data Run { exit_code: u8, screen: Text }
 
-// Plays puzzle 1 with the help closed, typing each of `keys` a second after the last. If the
+// Plays a puzzle with the help closed, typing each of `keys` a second after the last. If the
 // program is still running after that, it gets a Ctrl-C.
-fn play(keys: [Text]) -> Run {
+fn play(keys: [Text], number: u64 = 1) -> Run {
   run_as_written()
-  (Env.arguments, Stdout.out, Stdin.scheduled) = (["1"], [], [])
+  (Env.arguments, Stdout.out, Stdin.scheduled) = (["{number}"], [], [])
   for at, burst in [Text("\r")] + keys + [Text("\x03")] { Stdin.after(1s * (at + 1), burst) }
   exit_code = main()
   expect Terminal.mode is :normal
@@ -199,4 +199,15 @@ test "so does q on the opening help of a random puzzle" {
   Random.below.answer_next(654_321)
   Stdin.after(1s, "q")
   expect main() == 0 and left_behind() == "That was puzzle 654321."
+}
+
+const bursts: List<Text> = ["j", "\r", "s", "d", "hm", "?", "f", "y", "n", "fyn", "q", "\x03"]
+
+type Burst = Int where 0 <= it < bursts.size
+type Bursts = List<Burst> where it.size <= 12
+
+test "however keys end a session, the line names its last puzzle" (number: u64, typed: Bursts) {
+  run = play(typed.map(at => bursts[at]) + [Text(each("qy", "\x03"))], number)
+  (_, some(status)) = run.screen.cut_text("Puzzle ") else panic("the screen has no number")
+  expect left_behind() == "That was puzzle {status.cut(' ').0}."
 }
