@@ -49,4 +49,5 @@
 - A find's caption lists no changes, since those would give its parent away.
 - On my tree, only a lettered fork's caption says "(guess)".
 - The question before finishing names the letters that my tree lacks, whether it wins or loses.
+- A signal such as SIGTERM ends the program without asking, and leaves no line in the terminal.
 - In a terminal that's too small, the game waits, and only quitting works. There q quits at once, even if the question before quitting was showing.

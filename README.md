@@ -60,6 +60,8 @@ Each change in anatomy costs 3 points, and the digits on the branches show where
 
 A game is under way from your first move, swap, dig or search until you finish, even if you undo. In such a game q first does what Esc would, and then asks "Quit, and lose this game?". y quits, n or Esc goes back to arranging, and other keys do nothing. At other times q quits at once, as it does in a window that's too small. Ctrl-C never asks.
 
+Quitting leaves one line in the terminal, such as "That was puzzle 1.", so that you can start that puzzle again. The exit code is 0, or 130 after Ctrl-C.
+
 ## Going back to your best tree
 
 Your best tree is the one with the lowest score of all that you've had in this puzzle. The starting tree counts, and so do trees that you've undone, but a drop that you only previewed doesn't. In a tie, it's the one that you had last, the same way up.

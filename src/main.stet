@@ -25,7 +25,8 @@ const time_to_stop = 5s
 // The game only reads single keys, so Esc and a quick second key are two of them.
 const input_options = ui.Options { uses_mouse: false, uses_alt: false }
 
-// Takes over the terminal, runs the view until it ends, and then puts the terminal back.
+// Takes over the terminal, runs the view until it ends, and then puts the terminal back. If the
+// player ended it, the puzzle's number is left there, so that they can play it again.
 fn run_on_screen(edit app: App) -> ui.Ending {
   (ending, received) = terminal.full_screen(time_to_stop, screen => with ScreenIo = screen.io() {
     ui.run(edit app, input_options, (edit draft, edit provider) => with ui.View = edit provider {
@@ -33,8 +34,11 @@ fn run_on_screen(edit app: App) -> ui.Ending {
     })
   })
 
-  // If a signal stopped the program, it exits by that signal once main has returned.
-  if received is some(signal) { Signals.exit_with_signal(signal) }
+  match received {
+    some(signal) => Signals.exit_with_signal(signal)  // This takes effect once main has returned.
+    none => Console.print("That was puzzle {app.game.number}.")
+  }
+
   ending
 }
 

@@ -1,6 +1,6 @@
 // Types into the built program, PROGRAM, on a terminal of its own, and checks what it draws.
 // It makes a search, wins one game by going back to its best tree, sees the history both ways,
-// starts the next game and quits.
+// starts the next game and quits that when it's asked.
 import exec
 import net
 import settings
@@ -64,7 +64,10 @@ fn main() {
   wait_for(terminal, edit screen, "Ancestor A of 7")
   terminal.add("n".bytes)
   wait_for(terminal, edit screen, "Puzzle 2")
-  terminal.add("q".bytes)
+  terminal.add("sq".bytes)
+  wait_for(terminal, edit screen, "Quit, and lose this game?")
+  terminal.add("y".bytes)
+  wait_for(terminal, edit screen, "That was puzzle 2.")
 
   // Read to the end, since it can't end while the terminal's buffer is full.
   while tasks.limit_waits(10s, () => terminal.next()) is not none {}
