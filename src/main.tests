@@ -211,3 +211,13 @@ test "however keys end a session, the line names its last puzzle" (number: u64, 
   (_, some(status)) = run.screen.cut_text("Puzzle ") else panic("the screen has no number")
   expect left_behind() == "That was puzzle {status.cut(' ').0}."
 }
+
+test "Alt-d, Alt-q, Alt-f and Alt-1 leave the screen as it was" {
+  screen = screen_after([to_fenopus, escape + each("d", "q", "f", "1")])
+  expect screen == screen_after([to_fenopus]) and screen.contains("3 digs left")
+}
+
+test "Esc alone puts a branch back, and d a second later digs" {
+  expect screen_after([to_fenopus, "\r", escape]) == screen_after([to_fenopus])
+  expect screen_after([to_fenopus, "\r", escape, "d"]).contains("2 digs left")
+}
