@@ -221,3 +221,14 @@ test "Esc alone puts a branch back, and d a second later digs" {
   expect screen_after([to_fenopus, "\r", escape]) == screen_after([to_fenopus])
   expect screen_after([to_fenopus, "\r", escape, "d"]).contains("2 digs left")
 }
+
+test "wherever it's typed, an Esc with another key right behind it draws nothing new" {
+  place = Text(each("", "?", "\r", "hm", "f", "sq", "fy", "fy\t", "fy\tr"))
+  _ = screen_after([place])
+  undisturbed = Stdout.out
+
+  printable = List.filled_by(95, at => "{Char(u8(' ' + at))}")
+  keys = printable + ["\r", "\t", "\x1b[A", "\x1b[B", "\x1b[C", left]
+  _ = screen_after([place] + keys.map(key => escape + key))
+  expect Stdout.out == undisturbed
+}
