@@ -2,6 +2,7 @@
 
 ## Open questions about the spec
 - What is my best tree after a dig? The ticket for g says that it comes back "with the changes, gaps and score that it had", but a dig can raise the change count of any tree, and of some more than others. The old score would then break rule 1, or need the dig taken back, against rule 3. So a dig scores every tree that I've had again, and my best is the lowest of them on the traits that I've now seen. Its score may have risen, and it may be another tree than before.
+- Does Ctrl-C quit when it comes right behind an Esc? The ticket on stray keys says that Ctrl-C always quits, and also that an Esc with another key right behind it counts as Alt, so that neither acts. The game takes it for Alt-Ctrl-C and does nothing, since that can't lose a game, and another Ctrl-C quits.
 
 ## Rules that must always hold
 1. The change count is the true minimum for the tree on screen, in every score, and in the totals of every view but "What really happened".

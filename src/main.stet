@@ -22,8 +22,8 @@ const random_puzzles = 1_000_000
 // How long the program has to finish after a signal such as SIGTERM.
 const time_to_stop = 5s
 
-// The game only reads single keys, so Esc and a quick second key are two of them.
-const input_options = ui.Options { uses_mouse: false, uses_alt: false }
+// Esc and a quick second key are read as Alt with that key, which no shortcut answers.
+const input_options = ui.Options { uses_mouse: false, uses_alt: true }
 
 // Takes over the terminal, runs the view until it ends, and then puts the terminal back. If the
 // player ended it, the puzzle's number is left there, so that they can play it again.

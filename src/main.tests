@@ -43,12 +43,6 @@ test "a puzzle's number has to be a whole number" {
   expect main() == 2 and Terminal.mode is :normal
 }
 
-test "Esc and a quick second key are read as two keys" {
-  run_as_written()
-  Stdin.after(1s, "\x1bq")
-  expect main() == 0
-}
-
 // Returns what the terminal showed just before it was put back.
 fn last_screen() -> Text {
   var screen = tui.Pane.new(80, 24, 0)
@@ -231,4 +225,12 @@ test "wherever it's typed, an Esc with another key right behind it draws nothing
   keys = printable + ["\r", "\t", "\x1b[A", "\x1b[B", "\x1b[C", left]
   _ = screen_after([place] + keys.map(key => escape + key))
   expect Stdout.out == undisturbed
+}
+
+test "nor does Ctrl-C act right behind an Esc" {
+  expect play([escape + "\x03", "q"]).exit_code == 0
+}
+
+test "Esc twice in a row is still Esc" {
+  expect screen_after([to_fenopus, "\r", escape + escape]) == screen_after([to_fenopus])
 }

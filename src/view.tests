@@ -21,7 +21,7 @@ const escape = "\x1b"
 pub fn after(keys: Str, start: App = first_puzzle()) -> App {
   var app = start, session = ui.Session.new((80, 24))
   _ = render(edit session, edit app)
-  session.send_keys(keys, uses_alt: false)
+  session.send_keys(keys)
   _ = render(edit session, edit app)
   app
 }
