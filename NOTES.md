@@ -1,7 +1,6 @@
 # Notes
 
 ## Open questions about the spec
-- What is my best tree after a dig? The ticket for g says that it comes back "with the changes, gaps and score that it had", but a dig can raise the change count of any tree, and of some more than others. The old score would then break rule 1, or need the dig taken back, against rule 3. So a dig scores every tree that I've had again, and my best is the lowest of them on the traits that I've now seen. Its score may have risen, and it may be another tree than before.
 - Does Ctrl-C quit when it comes right behind an Esc? The ticket on stray keys says that Ctrl-C always quits, and also that an Esc with another key right behind it counts as Alt, so that neither acts. The game takes it for Alt-Ctrl-C and does nothing, since that can't lose a game, and another Ctrl-C quits.
 
 ## Rules that must always hold
@@ -20,6 +19,7 @@
 13. Going back never raises my score.
 14. Only Ctrl-C ends a game that's under way without asking, unless the window is too small.
 15. Asking to quit, and then playing on, costs me no tree, undo, dig or find.
+16. A dig scores every tree that I've had again, and my best is the lowest on what I've now seen.
 
 ## Other rules
 - Any form of a trait can become any other in one change, and losing a part costs the same as gaining one. No form is assumed for the first ancestor.
