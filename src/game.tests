@@ -119,6 +119,33 @@ test "nor does a line-up that reorders the fossils of one layer" {
   check_needs_thought(Game.new(each(0, 2, 7, 11, 16, 21)))
 }
 
+fn check_one_move_loses(game: Game) {
+  target = model.points(game.truth.tree, game.fossils)
+  for moved in model.neighbors(game.tree) { expect model.points(moved, game.fossils) > target }
+}
+
+// Digs for each choice of fossils, in every order.
+fn check_digs_alone_lose(game: Game) fails DigRefusal {
+  expect model.points(game.tree, game.fossils) > model.points(game.truth.tree, game.fossils)
+  if game.digs_left == 0 { return }
+  for id in damaged_ids(game) {
+    var next = copy game
+    next.dig(id)
+    check_digs_alone_lose(next)
+  }
+}
+
+fn check_needs_play(game: Game) {
+  check_one_move_loses(game)
+  check_digs_alone_lose(game)
+}
+
+test "numbers whose first deal is won by one move or by digs alone get a puzzle that isn't" {
+  game = Game.new(each(278, 2377, 26_157, 211_324, 790_423, 871_286, 943_200))
+  check_needs_play(game)
+  check_needs_thought(game)
+}
+
 test "a puzzle is passed over if its starting tree wins" {
   game = Game.new(1)
   expect game.needs_thought() and not with_tree(game, game.truth.tree).needs_thought()
