@@ -131,9 +131,44 @@ pub spec fn is_fresh(game: Game, number: u64) -> Bool {
     and game.best_at == 0
 }
 
+// Whether a tree scores worse than the hidden history, on these fossils.
+spec fn loses(whole: Tree, truth: History, seen: Fossils) -> Bool {
+  points_of(whole, seen) > points_of(truth.tree, seen)
+}
+
+// Whether at most this many digs can turn the fossils that have been `seen` into `later`.
+spec fn can_uncover(later: Fossils, seen: Fossils, truth: History, digs: Int) -> Bool {
+  later == seen
+    or (digs > 0 and any id: FossilId {
+      seen[id] != truth.fossils[id] and can_uncover(later, dug_up(seen, id, truth), truth, digs - 1)
+    })
+}
+
+fn dug_up(take seen: Fossils, id: FossilId, truth: History) -> Fossils {
+  claim every at: FossilId {
+    result[at] == if at == id { truth.fossils[at] } else { (old seen)[at] }
+  }
+
+  seen[id] = truth.fossils[id]
+  seen
+}
+
 // The same number always gives the same puzzle.
 pub fn Game.new(number: u64) -> Game {
   claim is_fresh(result, number)
+
+  // Neither one move alone nor digs alone win it.
+  claim every from: List<Side>, to: List<Side> {
+    if not tree.is_within(to, from) and result.tree.moved(from, to) returns next {
+      loses(next, result.truth, result.fossils)
+    }
+  }
+
+  claim every later: Fossils {
+    if can_uncover(later, result.fossils, result.truth, 3) {
+      loses(result.tree, result.truth, later)
+    }
+  }
 
   start = balanced(tree.all_ids())
   var rng = random.new(number)

@@ -140,6 +140,10 @@ fn check_needs_play(game: Game) {
   check_digs_alone_lose(game)
 }
 
+test "neither one move alone nor digs alone win a new puzzle" (number: u64) {
+  check_needs_play(Game.new(number))
+}
+
 test "numbers whose first deal is won by one move or by digs alone get a puzzle that isn't" {
   game = Game.new(each(278, 2377, 26_157, 211_324, 790_423, 871_286, 943_200))
   check_needs_play(game)
