@@ -20,6 +20,7 @@
 14. Only Ctrl-C ends a game that's under way without asking, unless the window is too small.
 15. Asking to quit, and then playing on, costs me no tree, undo, dig or find.
 16. A dig scores every tree that I've had again, and my best is the lowest on what I've now seen.
+17. Neither one move alone nor digs alone win a new puzzle.
 
 ## Other rules
 - Any form of a trait can become any other in one change, and losing a part costs the same as gaining one. No form is assumed for the first ancestor.
@@ -28,8 +29,8 @@
 - Where several accounts need equally few changes, the digits and the guessed ancestors show one of them.
 - The real first ancestor lived in layer 1, and the traits that it began with aren't changes.
 - With every trait known, no two fossils are alike, every trait varies, and no single move improves on the hidden history. Another tree may still beat it.
-- Neither the starting tree nor the fossils lined up by age wins a new puzzle before any digs, in whatever order those of one layer come.
-- A line-up by age may win after digs.
+- The fossils lined up by age don't win a new puzzle before any digs, in whatever order those of one layer come.
+- A move and digs together may win, as may a line-up by age after digs.
 - A column that looks all alike may hint at an unknown trait, since every trait varies. That's fair deduction.
 - The puzzle's number stays on screen, even though it lets a player look the answer up.
 - Both trees are judged on the traits seen, so a dig can raise the history's score as well as the player's. The history's score shows from the start.

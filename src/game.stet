@@ -203,12 +203,27 @@ fn balanced(ids: [FossilId]) -> Tree {
   :fork(balanced(ids[..ids.size / 2]), balanced(ids[ids.size / 2..]))
 }
 
-// Whether the player has to do better than leave the tree alone, or line the fossils up by age.
+// Whether the player has to do better than only dig, make one move or line the fossils up by age.
 fn Game.needs_thought(self) -> Bool {
   target = @target().points()
-  not @is_winning()
+  @loses_despite_digs(@fossils, @digs_left)
+    and not score.one_move_reaches(target, @tree, @fossils)
     and ladders(tree.all_ids(), @fossils)
       .all(ladder => score.of(ladder, @fossils).points() > target)
+}
+
+// Whether the tree loses on the fossils that have been `seen`, and after any choice of digs.
+fn Game.loses_despite_digs(self, seen: Fossils, digs: Size) -> Bool {
+  claim if result {
+    every later: Fossils {
+      if can_uncover(later, seen, @truth, digs) { loses(@tree, @truth, later) }
+    }
+  }
+
+  if is_as_good(@tree, @truth.tree, seen) { return false }
+  digs == 0 or tree.all_ids().all(id => {
+    seen[id] == @truth.fossils[id] or @loses_despite_digs(dug_up(seen, id, @truth), digs - 1)
+  })
 }
 
 // Returns every tree on which these fossils branch off one at a time, from the oldest to the

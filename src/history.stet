@@ -110,14 +110,5 @@ fn History.is_varied(self) -> Bool {
 // Whether no single move improves on it. Most other histories can be beaten by a tree that looks
 // nothing like them.
 fn History.is_hard_to_beat(self) -> Bool {
-  points = score.of(@tree, @fossils).points()
-  routes = @tree.routes()
-  for from in routes {
-    for to in routes {
-      if tree.is_within(to, from) { continue }
-      if score.of(@tree.moved(from, to), @fossils).points() < points { return false }
-    }
-  }
-
-  true
+  not score.one_move_reaches(score.of(@tree, @fossils).points() - 1, @tree, @fossils)
 }

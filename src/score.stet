@@ -2,7 +2,7 @@
 import ./changes
 import ./fossil { Fossils, Trait }
 import ./gaps
-import ./tree { Side, Tree, is_same_family }
+import ./tree { Side, Tree, is_same_family, is_within }
 
 pub const points_per_change = 3
 
@@ -30,6 +30,20 @@ pub fn of(tree: Tree, fossils: Fossils) -> Score {
     changes: Trait.all.sum(part => changes.fewest(tree, fossils, part)),
     gaps: gaps.shortest(tree, fossils),
   }
+}
+
+// Whether moving one branch can bring a tree down to this many points, or fewer.
+pub fn one_move_reaches(points: Int, tree: Tree, fossils: Fossils) -> Bool {
+  claim result or every from: List<Side>, to: List<Side> {
+    if not is_within(to, from) and tree.moved(from, to) returns next {
+      points_of(next, fossils) > points
+    }
+  }
+
+  routes = tree.routes()
+  routes.any(from => routes.any(to => {
+    not is_within(to, from) and of(tree.moved(from, to), fossils).points() <= points
+  }))
 }
 
 pub proof fn a_swap_never_changes_a_score(tree: Tree, route: [Side], fossils: Fossils) {

@@ -32,6 +32,13 @@ pub spec fn is_same_family(a: Tree, b: Tree) -> Bool {
 
 pub proof fn is_own_family(tree: Tree) { claim is_same_family(tree, tree) }
 
+// Whether a route leads to a branch of the tree.
+pub spec fn has_route(tree: Tree, route: [Side]) -> Bool {
+  [side, ..] = route else return true
+  tree is :fork(upper, lower)
+    and if side is :upper { has_route(upper, route[1..]) } else { has_route(lower, route[1..]) }
+}
+
 // Returns the fossils from top to bottom.
 pub fn Tree.fossils(self) -> List<FossilId> {
   claim every id: FossilId { result.count_of(id) == copies(self, id) }
@@ -84,6 +91,7 @@ pub fn Tree.swapped(self, route: [Side]) -> Tree {
 // Cuts off the branch at `from`, and makes it the sister of what's left of the branch at `to`.
 pub fn Tree.moved(self, from: [Side], to: [Side]) -> Tree {
   require not is_within(to, from)
+  claim has_route(self, from) and has_route(self, to)
   claim every id: FossilId { copies(result, id) == copies(self, id) }
 
   if to.is_empty() {
@@ -102,6 +110,7 @@ pub fn Tree.moved(self, from: [Side], to: [Side]) -> Tree {
 // Returns the tree without the branch at `route`, and then that branch.
 fn Tree.cut(self, route: [Side]) -> (Tree, Tree) {
   require not route.is_empty()
+  claim has_route(self, route)
   claim every id: FossilId {
     copies(result.0, id) + copies(result.1, id) == copies(self, id)
   }
@@ -114,6 +123,7 @@ fn Tree.cut(self, route: [Side]) -> (Tree, Tree) {
 }
 
 fn Tree.grafted(self, route: [Side], cutting: Tree) -> Tree {
+  claim has_route(self, route)
   claim every id: FossilId { copies(result, id) == copies(self, id) + copies(cutting, id) }
 
   [side, ..] = route else return :fork(self, copy cutting)
@@ -134,6 +144,10 @@ fn join(side: Side, near: Tree, far: Tree) -> Tree {
 
 // Returns the route to every branch, each before those inside it.
 pub fn Tree.routes(self) -> List<List<Side>> {
+  claim every route: List<Side> {
+    if has_route(self, route) { result.has(route) }
+  }
+
   var routes: List<List<Side>> = [[]]
   if self is :fork(upper, lower) {
     for route in upper.routes() { routes.push([Side.upper] + route) }
