@@ -76,6 +76,11 @@ test "a number gives the puzzle that it gave before" {
   expect game.fossils.map(found => Int(found.layer)) == layers and game.target().points() == points
 }
 
+test "puzzles 1 and 2 start with the scores that they had before" {
+  expect Game.new(1).score().points() == 82
+  expect Game.new(2).score() == Score { changes: 21, gaps: 21 }
+}
+
 fn spelled_out(fossils: Fossils) -> List<(Text, Int, List<Str>)> {
   fossils.map(found => (found.name, found.layer, found.traits.map(form => form?.name else "?")))
 }
