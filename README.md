@@ -158,6 +158,10 @@ These rules hold in every puzzle, however you play. They're about what the game 
 - Swapping sister branches, any number of times, never changes a score.
 - A tree wins exactly when it scores no more than the history does on the traits that you've seen. So the history's own tree always wins, whichever way up it's drawn.
 
+**A new puzzle**
+
+- No move of one branch wins it before any digs, and the starting tree doesn't win it after any choice of digs. Every deal is checked for that, and passed over if it fails.
+
 **Your tree**
 
 - Every puzzle starts from the same tree, with nothing to undo.
@@ -173,6 +177,12 @@ These rules hold in every puzzle, however you play. They're about what the game 
 - A find is the last common ancestor, in the hidden history, of the fossils that the search was for. It has that ancestor's traits, layer and family, and keeps its letter until the next puzzle.
 - A search changes neither your tree nor the fossils. It's refused just when you have no digs left, have selected one fossil or already have that ancestor.
 - A refused dig or search costs nothing, and is refused for the first of its reasons that applies.
+
+**Quitting**
+
+- A game is under way from the first time that you change it until you finish, and a new one isn't.
+- Asking to quit a game that's under way brings up the question, and only confirming that ends the program. With no game under way, it ends at once. That q asks and only y confirms is only tested, as are Ctrl-C and a window that's too small.
+- Asking to quit, and then playing on, leaves your tree, undos, best tree, digs and finds as they were.
 
 **The hidden history**
 
@@ -197,8 +207,8 @@ You may still work out more from those clues, or look the answer up by replaying
 - **What really happened.** On many puzzles, with any tree and digs, a test follows the changes and gaps on screen from the first ancestor to every fossil. It compares each portrait and caption with the creature that lived.
 - **Finds on screen.** In whole sessions, a model says what each search finds. Tests read back its portrait, the marks, the letters on every tree, the messages and the letters in the question before finishing. They also check that a find changes no score.
 - **Going back.** In whole sessions, a model keeps every tree and says which is best. Tests read back the "Best so far" line after every key, and check the messages, the selection, that one undo takes g back, and that g works only while arranging.
-- **The keys.** Sessions on many puzzles and window sizes are compared with a model after every key. That covers where a moved branch lands, undo, that ▸ is where the cursor is, the messages and the list of keys, that n works only after the finish and r only in the history, and that only q works in a window that's too small.
-- **Making a puzzle.** It's a random search with no proof that it ends, or that the fossils it deals don't hint at the history in unintended ways. Tests check that six fossils are damaged, whatever their traits were, that no two are alike, that no single move improves the history, that neither the starting tree nor a line-up by age wins before any digs, and that the order of the names says nothing about who are sisters. They also check that the first hundred numbers still give the same puzzles.
-- **The terminal.** A script makes a search, goes back to its best tree and wins a game in the built program.
+- **The keys.** Sessions on many puzzles and window sizes are compared with a model after every key. That covers where a moved branch lands, undo, that ▸ is where the cursor is, the messages and the list of keys, that n works only after the finish and r only in the history, which keys end the program, and that only q works in a window that's too small. Other tests run the whole program on a fake terminal, for Alt, Ctrl-C, the exit codes and the line that's left behind.
+- **Making a puzzle.** It's a random search with no proof that it ends, or that the fossils it deals don't hint at the history in unintended ways. Tests check that six fossils are damaged, whatever their traits were, that no two are alike, that no single move improves the history, that no line-up by age wins before any digs, and that the order of the names says nothing about who are sisters. A script checks that the numbers up to 2999 still give the same puzzles, apart from two whose first deal one move wins.
+- **The terminal.** A script makes a search, goes back to its best tree and wins a game in the built program, and then quits the next one through the question.
 
 Indexes, arithmetic and routes through a tree are checked at run time. So is the rule that nobody tries a move, a dig, a search, an undo or going back after the finish.
