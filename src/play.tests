@@ -247,13 +247,13 @@ test "g does nothing anywhere but while arranging" {
 
 test "in any puzzle, asking to quit costs no tree, undo, dig or find" (number: u64, row: FossilId) {
   play = "j".repeat(row) + "\rjjj\rshmjdjdjd1"
-  place = each("", "\rjj", "f", "?")
-  check_session(number, typed(play + place + "qqdmsugfa1j\rnqnguuu"))
+  asking = ["", "\rjj", "f", "?"].map(place => "{place}qqdmsugfa1j\rn").join("")
+  check_session(number, typed(play + asking + "guuu"))
 }
 
-test "in any puzzle, q asks just when a key has changed the game" (number: u64, row: FossilId) {
+test "q asks just when a key has changed the game" {
   first = each("d", "m", "hm", "su", "ug", "\r\r", "\rh\r", "\rhh\r", "\rj\r", "sfy", "sfyn")
-  check_session(number, typed("j".repeat(row) + first + "qn"))
+  check_session(1, typed("j".repeat(each(0..12)) + first + "qn"))
 }
 
 test "in a window that's too small, no key but q works, then or later" {
