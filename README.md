@@ -58,7 +58,7 @@ Each change in anatomy costs 3 points, and the digits on the branches show where
 | ? | Help |
 | q | Quit |
 
-Alt with a letter or a digit does nothing. A terminal may send that just as it sends Esc and then the key, so an Esc with another key right behind it, within 50 ms, counts as Alt, and neither acts. Esc twice is still Esc.
+Alt with a letter or a digit does nothing. A terminal may send that just as it sends Esc and then the key, so an Esc with another key right behind it, within 50 ms, counts as Alt, and neither acts. That goes for Ctrl-C too: right behind an Esc it does nothing, and another Ctrl-C quits. Esc twice is still Esc.
 
 A game is under way from your first move, swap, dig or search until you finish, even if you undo. In such a game q first does what Esc would, and then asks "Quit, and lose this game?". y quits, n or Esc goes back to arranging, and other keys do nothing. At other times q quits at once, as it does in a window that's too small. Ctrl-C never asks.
 
