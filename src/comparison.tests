@@ -1,9 +1,9 @@
 import ./app
+import ./keyboard { after, each_layout, screen_of, sheet_of }
 import ./model { Ancestor }
 import ./reader { Drawing, Sheet }
 import ./samples { random_tree }
 import ./scoreboard
-import ./view
 import ./fossil { Fossils }
 
 // Reads the tree under a heading, and checks its fossils' names and layers.
@@ -45,10 +45,10 @@ fn check_finish(start: Game, own: Tree) {
   (real, seen) = (game.secret_of(start).tree, start.fossils)
   wins = model.points(own, seen) <= model.points(real, seen)
   playing = app.playing(game.with_tree(start, own))
-  expect view.screen_of(playing).contains("Press f to finish") == wins
-  expect view.screen_of(view.after("f", playing)).contains("This tree wins.") == wins
+  expect screen_of(playing).contains("Press f to finish") == wins
+  expect screen_of(after("f", playing)).contains("This tree wins.") == wins
 
-  sheet = view.sheet_of(view.after("fy", playing), (80, each(24, 35)))
+  sheet = sheet_of(after("fy", playing), each_layout())
   check_ending(sheet, own, real, seen)
   scoreboard.check_scores(sheet, own, real, proposed: none, best: none, seen: seen)
 }
@@ -74,6 +74,6 @@ test "the history's own tree wins with all of the families, and both are drawn t
   own = game.secret_of(start).tree.swapped([])
   check_finish(start, own)
 
-  sheet = view.sheet_of(view.after("fy", app.playing(game.with_tree(start, own))), (80, 24))
+  sheet = sheet_of(after("fy", app.playing(game.with_tree(start, own))))
   expect drawing_under(sheet, "The hidden history", start.fossils).tree == own
 }

@@ -1,30 +1,12 @@
 // Going back to the best tree in puzzle 1, from the keyboard.
-import ./app { App }
+import ./keyboard { Scene, each_layout, escape, left, start }
 import ./model { tips }
 import ./reader { Sheet }
-import ./search { each_layout, letters, marked, message, start }
-import ./view
-
-const left = "\x1b[D"
-const escape = "\x1b"
+import ./search { letters, marked, message }
 
 const starting_score = "19×3 +  25 =   82"
 const went_back = "Back to your best tree."
 const already_best = "This tree is already your best."
-
-fn App.pressing(self, keys: Str) -> App { view.after(keys, self) }
-
-fn App.pointing_at(self, name: Str) -> App {
-  var next = @pressing("j")
-  while next.game.fossils[next.cursor.fossil].name != name { next = next.pressing("j") }
-  next
-}
-
-fn App.moving(self, name: Str, beside: Str) -> App {
-  @pointing_at(name).pressing("\r").pointing_at(beside).pressing("\r")
-}
-
-fn App.sheet(self, size: (Int, Int)) -> Sheet { view.sheet_of(self, size) }
 
 // Returns the scoreboard's row that's this far below the history's score.
 fn score_row(sheet: Sheet, offset: Int) -> Text {
@@ -51,7 +33,7 @@ test "the starting tree is the best so far, and g leaves nothing to undo" {
   expect selected(start().pressing(left + "g").sheet(size)) == ["Abax", "Bryura", "Corites"]
 }
 
-fn worse() -> App { start().moving("Fenopus", beside: "Abax") }
+fn worse() -> Scene { start().moving("Fenopus", beside: "Abax") }
 
 test "g brings back the starting tree, and one undo takes that back" {
   size = each_layout()
@@ -60,15 +42,16 @@ test "g brings back the starting tree, and one undo takes that back" {
 
   back = worse().pressing(left + "g")
   sheet = back.sheet(size)
-  expect sheet.listing().drawing.tree == start().game.tree and own_score(sheet) == starting_score
+  expect sheet.listing().drawing.tree == start().app.game.tree
+    and own_score(sheet) == starting_score
   expect selected(sheet) == ["Fenopus"] and message(sheet) == went_back
   expect extra_line(sheet).is_empty()
 
   expect back.pressing("u").sheet(size) == worse().sheet(size)
-  expect back.pressing("uu").game.tree == start().game.tree
+  expect back.pressing("uu").app.game.tree == start().app.game.tree
 }
 
-fn better() -> App { start().moving("Galella", beside: "Lumax") }
+fn better() -> Scene { start().moving("Galella", beside: "Lumax") }
 
 test "a tree that was undone can be the best" {
   size = each_layout()
@@ -84,7 +67,7 @@ test "a tree that was undone can be the best" {
   expect own_score(back) == "17×3 +  22 =   73"
 }
 
-fn tied() -> App { start().moving("Corites", beside: "Galella") }
+fn tied() -> Scene { start().moving("Corites", beside: "Galella") }
 
 test "in a tie the best tree is the later one, the same way up" {
   size = each_layout()
@@ -97,12 +80,12 @@ test "in a tie the best tree is the later one, the same way up" {
   expect extra_line(spoiled.sheet(size)) == best_line("20×3 +  22 =   82")
 
   back = spoiled.pressing("g").sheet(size).listing().drawing.tree
-  expect back == swapped.game.tree and tips(back) == [0, 1, 3, 4, 5, 2, 6, 7, 8, 9, 10, 11]
+  expect back == swapped.app.game.tree and tips(back) == [0, 1, 3, 4, 5, 2, 6, 7, 8, 9, 10, 11]
 }
 
 test "a tied tree that undo brings back is the later one" {
   back = tied().pressing("u").moving("Fenopus", beside: "Abax").pressing("g")
-  expect back.game.tree == start().game.tree
+  expect back.app.game.tree == start().app.game.tree
 }
 
 test "a previewed drop doesn't count, and a held branch hides the line" {
@@ -127,19 +110,20 @@ test "going back keeps the find that's showing, and the traced trait" {
 
   back = searched.pressing("g")
   sheet = back.sheet(size)
-  expect sheet.listing().drawing.tree == start().game.tree and own_score(sheet) == starting_score
+  expect sheet.listing().drawing.tree == start().app.game.tree
+    and own_score(sheet) == starting_score
   expect letters(sheet).is_empty() and marked(sheet) == "Abax Fenopus"
-  expect sheet.portrait().title == "Ancestor A of 2" and back.traced == :eyes
+  expect sheet.portrait().title == "Ancestor A of 2" and back.app.traced == :eyes
 }
 
-fn winning() -> App {
+fn winning() -> Scene {
   better()
     .moving("Iskites", beside: "Galella")
     .moving("Eldites", beside: "Jorites")
     .moving("Fenopus", beside: "Corites")
 }
 
-fn thrown_away() -> App {
+fn thrown_away() -> Scene {
   winning().moving("Lumax", beside: "Abax").moving("Huxax", beside: "Eldites")
 }
 
@@ -176,16 +160,15 @@ test "there's no going back after the finish, and the next puzzle has its own be
   expect message(next.pressing("g").sheet(size)) == already_best
 }
 
-fn App.digging(self, name: Str) -> App { @pointing_at(name).pressing("d") }
-
 // Checks that the line has `sum`, and that g brings back the tree of `had` with just that score.
-fn check_offer(played: App, had: App, sum: Str) {
+fn check_offer(played: Scene, had: Scene, sum: Str) {
   size = each_layout()
   expect extra_line(played.sheet(size)) == best_line(sum)
 
   back = played.pressing("g")
-  expect back.game.tree == had.game.tree and own_score(back.sheet(size)) == sum
-  expect back.game.fossils == played.game.fossils and back.game.digs_left == played.game.digs_left
+  expect back.app.game.tree == had.app.game.tree and own_score(back.sheet(size)) == sum
+  expect back.app.game.fossils == played.app.game.fossils
+    and back.app.game.digs_left == played.app.game.digs_left
 }
 
 test "a dig scores the best tree again, and going back doesn't take the dig back" {
@@ -194,16 +177,17 @@ test "a dig scores the best tree again, and going back doesn't take the dig back
 
 test "a dig can make the best a tree that never was before" {
   tried = start().moving("Eldites", beside: "Corites")
-  expect tried.game.score().points() == 83
-  check_offer(tried.pressing("u").digging("Corites"), tried, own_score(tried.sheet((80, 24))))
+  expect tried.app.game.score().points() == 83
+  check_offer(tried.pressing("u").digging("Corites"), tried, own_score(tried.sheet()))
 }
 
 test "g doesn't go back to a tree that a dig has made worse" {
   tried = start().moving("Abax", beside: "Dovodon")
-  expect tried.game.score().points() == 80 and tried.digging("Fenopus").game.score().points() == 86
+  expect tried.app.game.score().points() == 80
+    and tried.digging("Fenopus").app.game.score().points() == 86
   check_offer(tried.digging("Fenopus"), start(), "20×3 +  25 =   85")
 
-  sheet = tried.pressing("u").digging("Fenopus").pressing("g").sheet((80, 24))
+  sheet = tried.pressing("u").digging("Fenopus").pressing("g").sheet()
   expect own_score(sheet) == "20×3 +  25 =   85"
   expect message(sheet) == already_best and extra_line(sheet).is_empty()
 }

@@ -4,6 +4,7 @@ import sockets { FakeSignals }
 import system { FakeEnv, FakeLog, FakeStdin, FakeStdout }
 import unix { FakeTerminal }
 import extra/tui
+import ./keyboard { down, escape, left, right, up }
 
 with Env = FakeEnv.new(),
   Log = FakeLog.new(),
@@ -99,8 +100,6 @@ fn asks_to_quit(screen: Str) -> Bool {
 
 fn is_arranging(screen: Str) -> Bool { screen.lines()[23].contains("Enter pick up") }
 
-const escape = "\x1b"
-const left = "\x1b[D"
 const galella_beside_lumax = "jjjjjj\rjjjj\r"
 const to_fenopus = "jjjjj"
 const own_73 = "Your tree        17×3 +  22 =   73"
@@ -222,7 +221,7 @@ test "wherever it's typed, an Esc with another key right behind it draws nothing
   undisturbed = Stdout.out
 
   printable = List.filled_by(95, at => "{Char(u8(' ' + at))}")
-  keys = printable + ["\r", "\t", "\x1b[A", "\x1b[B", "\x1b[C", left]
+  keys = printable + ["\r", "\t", up, down, right, left]
   _ = screen_after([place] + keys.map(key => escape + key))
   expect Stdout.out == undisturbed
 }

@@ -8,6 +8,7 @@ import ./board
 import ./comparison
 import ./fossil { Fossils, Trait }
 import ./game
+import ./keyboard { after, render, sheet_of }
 import ./model { tips }
 import ./player { Player }
 import ./reader { Listing, Portrait, Sheet }
@@ -15,7 +16,6 @@ import ./samples { random_tree }
 import ./score
 import ./scoreboard
 import ./tree { FossilId, Tree }
-import ./view
 
 // Every key that ever works, and two that never do.
 const all_keys: List<Key> = [Key.up, :down, :left, :right, :enter, :escape, :tab]
@@ -40,7 +40,7 @@ type Step = press(KeyChoice) | resize(Window)
 fn check_session(number: u64, steps: [Step]) {
   var state = App.new(number), expected = Player.new(number), window = Window.smallest
   var session = ui.Session.new((window.columns, window.rows))
-  _ = view.render(edit session, edit state)
+  _ = render(edit session, edit state)
   check_ways_out(session, state, expected, window)
   for step in steps {
     match step {
@@ -54,7 +54,7 @@ fn check_session(number: u64, steps: [Step]) {
       }
     }
 
-    frame = view.render(edit session, edit state)
+    frame = render(edit session, edit state)
     expect not session.has_quit()
     check_ways_out(session, state, expected, window)
     expect session.active_events().all(event => event is :key(key, _) and is_known(key))
@@ -70,7 +70,7 @@ fn check_ways_out(session: ui.Session, state: App, expected: Player, window: Win
   for key in all_keys.filter(key => expected.quits_at(key, window.fits)) {
     var last_session = copy session, last_state = copy state
     last_session.send_event(:key(key, :plain))
-    _ = view.render(edit last_session, edit last_state)
+    _ = render(edit last_session, edit last_state)
     expect last_session.has_quit()
   }
 }
@@ -281,7 +281,7 @@ fn trees_that_tie(seen: Fossils, edit rng: random.Rng) -> (Tree, Tree) {
 // The proofs stop at `App.act` and `draw_centered`, and this goes through all of the view.
 test "until the finish, two histories with one score give the same screens" (seed: u64) {
   digs = each("", "jjd", "jjdjjjdjd", "khm", "khmhhmjjjd", "jjjjj\rkkkk\r")
-  start = view.after(digs).game
+  start = after(digs).game
   var rng = random.new(seed)
   (first, second) = trees_that_tie(start.fossils, edit rng)
   var a = app.playing(game.with_secret(start, first, :absent, seed))
@@ -290,7 +290,7 @@ test "until the finish, two histories with one score give the same screens" (see
   size = if rng.chance(0.5) { (80, 24) } else { (90, 40) }
   var a_session = ui.Session.new(size), b_session = ui.Session.new(size)
   for _ in 0..40 {
-    expect view.render(edit a_session, edit a).runs() == view.render(edit b_session, edit b).runs()
+    expect render(edit a_session, edit a).runs() == render(edit b_session, edit b).runs()
 
     // These keys are meant to tell.
     key = all_keys[rng.below(all_keys.size)]
@@ -303,7 +303,7 @@ test "until the finish, two histories with one score give the same screens" (see
 }
 
 test "a search shows the same in two histories that have only its find in common" (seed: u64) {
-  start = view.after("").game
+  start = after("").game
   var rng = random.new(seed)
   (first, second) = trees_that_tie(start.fossils, edit rng)
   a = game.with_secret(start, first, :absent, seed)
@@ -311,7 +311,7 @@ test "a search shows the same in two histories that have only its find in common
 
   // The whole tree is selected, so this finds the first ancestor, and would then find it again.
   keys = each("hhhhm", "hhhhmm", "hhhhmf")
-  (a_after, b_after) = (view.after(keys, app.playing(a)), view.after(keys, app.playing(b)))
+  (a_after, b_after) = (after(keys, app.playing(a)), after(keys, app.playing(b)))
   expect a_after.game.finds.size == 1
-  expect view.sheet_of(a_after, (80, 24)) == view.sheet_of(b_after, (80, 24))
+  expect sheet_of(a_after) == sheet_of(b_after)
 }

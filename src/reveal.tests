@@ -2,15 +2,15 @@
 import ./app { App }
 import ./fossil { Trait }
 import ./game { Game }
+import ./keyboard { after, each_layout, sheet_of, start }
 import ./model { tips }
 import ./reader { Listing, Portrait, Sheet }
 import ./samples { random_tree }
 import ./tree { FossilId, Tree }
-import ./view
 
 // Closes the help, presses the keys, and shows the result in each layout.
 fn sheet_after(keys: Str, number: u64 = 1) -> Sheet {
-  view.sheet_of(view.after("?\r" + keys, App.new(number)), (80, each(24, 35)))
+  start(number).pressing(keys).sheet(each_layout())
 }
 
 // Digs up Corites, Fenopus and Galella in puzzle 1.
@@ -59,7 +59,7 @@ test "r flips between the guess and the truth for one ancestor" {
   expect founder.title == "Ancestor of 12 (guess)" and founder.age == "lived by layer 2"
   expect words_for(founder) == "none none pair fins none none"
   expect listing.change_counts == [4, 2, 3, 1, 2, 2] and listing.gaps == 16
-  expect view.after("fy\thhhhrr") == view.after("fy\thhhh")
+  expect after("fy\thhhhrr") == after("fy\thhhh")
 }
 
 // Returns the initials of the fossils on each branch that has a 1.
@@ -96,7 +96,7 @@ test "gaps count from the first ancestor, even before the oldest fossil" {
 
 test "r does nothing before the finish, or on the two trees" {
   keys = each("", "u", "?", "\r", "f", "fy", "fy\tr\t")
-  expect view.after(keys + "r") == view.after(keys)
+  expect after(keys + "r") == after(keys)
 }
 
 test "Tab always opens what really happened" {
@@ -108,7 +108,7 @@ fn portrait_of(branch: Tree, revealed: App, whole: Tree) -> Portrait {
   id = tips(branch)[0]
   row = tips(whole).find(id) else panic("it isn't drawn")
   climbs = model.branches_of(branch).count(inner => tips(inner).has(id)) - 1
-  view.sheet_of(view.after("j".repeat(row) + "h".repeat(climbs), revealed), (80, 24)).portrait()
+  sheet_of(after("j".repeat(row) + "h".repeat(climbs), revealed)).portrait()
 }
 
 fn layer_of(creature: Portrait) -> Int {
@@ -119,7 +119,7 @@ fn layer_of(creature: Portrait) -> Int {
 // creature on the way has to be the one that lived, and each line has to end in its fossil.
 fn check_replay(revealed: App) {
   truth = game.secret_of(revealed.game)
-  listing = view.sheet_of(revealed, (80, 24)).listing()
+  listing = sheet_of(revealed).listing()
   whole = listing.drawing.tree
   creatures =
     Map.of(model.branches_of(whole), branch => (tips(branch), portrait_of(branch, revealed, whole)))
@@ -160,5 +160,5 @@ test "in any puzzle, however it was played, what's shown is what made the fossil
     played.dig(id) catch _ {}
   }
 
-  check_replay(view.after("fy\t", app.playing(played)))
+  check_replay(after("fy\t", app.playing(played)))
 }

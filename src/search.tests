@@ -1,33 +1,10 @@
 // Searching for ancestors in puzzle 1, from the keyboard.
 import ./app { App }
 import ./comparison
+import ./keyboard { Scene, each_layout, left, start, up }
 import ./model { tips }
 import ./reader { Drawing, Sheet }
 import ./reveal as revealing { score_of, words_for }
-import ./view
-
-const up = "\x1b[A"
-const down = "\x1b[B"
-const left = "\x1b[D"
-
-// The help has just been closed.
-pub fn start() -> App { view.after("?\r") }
-
-fn App.pressing(self, keys: Str) -> App { view.after(keys, self) }
-
-fn App.pointing_at(self, name: Str) -> App {
-  var next = @pressing(down)
-  while next.game.fossils[next.cursor.fossil].name != name { next = next.pressing(down) }
-  next
-}
-
-fn App.moving(self, name: Str, beside: Str) -> App {
-  @pointing_at(name).pressing("\r").pointing_at(beside).pressing("\r")
-}
-
-pub fn each_layout() -> (Int, Int) { (80, each(24, 35)) }
-
-fn App.sheet(self, size: (Int, Int)) -> Sheet { view.sheet_of(self, size) }
 
 pub fn message(sheet: Sheet) -> Text { sheet.rest(sheet.find("q quit").0 - 1, 1) }
 
@@ -64,7 +41,7 @@ const the_seven = "Corites Eldites Galella Iskites Jorites Kelites Lumax"
 const ancestor_of_three = "Ancestor B of 3, found in layer 4: none none none fins fork none"
 const ancestor_of_two = "Ancestor A of 2, found in layer 4: coil long many fins none fang"
 
-fn case_1() -> App { start().pressing(up + left + "m") }
+fn case_1() -> Scene { start().pressing(up + left + "m") }
 
 test "a search for a family that isn't real finds a larger one, and changes nothing else" {
   size = each_layout()
@@ -81,13 +58,13 @@ test "a search for a family that isn't real finds a larger one, and changes noth
   expect unmarked == before
 }
 
-fn case_2() -> App { case_1().pressing(left + "m" + left + "ma") }
+fn case_2() -> Scene { case_1().pressing(left + "m" + left + "ma") }
 
 test "a search that would repeat a find is free, and a wider one finds the first ancestor" {
   size = each_layout()
   repeated = case_1().pressing(left + "m")
   expect message(repeated.sheet(size)) == "That would only find A again."
-  expect repeated.game == case_1().game and repeated.game.digs_left == 2
+  expect repeated.app.game == case_1().app.game and repeated.app.game.digs_left == 2
 
   sheet = repeated.pressing(left + "m").sheet(size)
   expect sheet.listing().entries.count(entry => entry.is_highlighted) == 6
@@ -100,7 +77,7 @@ test "a search that would repeat a find is free, and a wider one finds the first
   expect panel(again) == ancestor_of_seven and marked(again) == the_seven
 }
 
-fn case_3() -> App {
+fn case_3() -> Scene {
   start().moving("Fenopus", beside: "Abax").pressing(left + "m")
 }
 
@@ -135,7 +112,7 @@ test "m needs a family and no branch held, and a, b and c need a find" {
   expect refused.pressing(each("a", "b", "c")) == refused
 
   holding = refused.pressing(left + "\r")
-  expect holding.pressing("m") == holding and holding.game == start().game
+  expect holding.pressing("m") == holding and holding.app.game == start().app.game
 }
 
 test "with no digs left, d and m say so before any other reason" {
@@ -144,10 +121,10 @@ test "with no digs left, d and m say so before any other reason" {
   (name, keys) = each(("Fenopus", "d"), ("Fenopus", "m"), ("Lumax", left + "m"))
   sheet = spent.pointing_at(name).pressing(keys).sheet(size)
   expect message(sheet) == "There are no digs left." and digs(sheet) == "0 digs left"
-  expect spent.showing == :a and panel(sheet) == ancestor_of_seven
+  expect spent.app.showing == :a and panel(sheet) == ancestor_of_seven
 }
 
-fn case_7() -> App {
+fn case_7() -> Scene {
   case_1()
     .moving("Galella", beside: "Lumax")
     .moving("Iskites", beside: "Galella")
@@ -169,7 +146,7 @@ test "a tree that lacks a found family can still win" {
 
   ending = played.pressing("fy").sheet(size)
   _ = (ending.find("You win!"), ending.find("You found 1 of the 10 real families."))
-  seen = played.game.fossils
+  seen = played.app.game.fossils
   expect letters_in(comparison.drawing_under(ending, "Your tree", seen)) == ["B: GIL"]
   expect letters_in(comparison.drawing_under(ending, "The hidden history", seen))
     == ["A: CEGIJKL", "B: GIL"]
@@ -178,7 +155,7 @@ test "a tree that lacks a found family can still win" {
 test "finds stay on the history in both of its views, and the next puzzle has none" {
   size = each_layout()
   revealed = case_7().pressing("fy\t")
-  expect revealed.showing is none and marked(revealed.sheet(size)).is_empty()
+  expect revealed.app.showing is none and marked(revealed.sheet(size)).is_empty()
 
   at_a = revealed.pointing_at("Kelites").pressing(left + left)
   expect panel(at_a.sheet(size)) == "Ancestor of 7, lived in layer 2: none none none fins none none"
@@ -190,11 +167,11 @@ test "finds stay on the history in both of its views, and the next puzzle has no
   next = shown.pressing("n")
   sheet = next.sheet(size)
   expect digs(sheet) == "3 digs left" and letters(sheet).is_empty() and marked(sheet).is_empty()
-  expect next == App.new(2) and next.pressing("a") == next
+  expect next.app == App.new(2) and next.pressing("a") == next
 }
 
 // Finds the ancestor of Abax and another fossil, and leaves the tree as it was.
-fn App.trying(self, name: Str) -> App { @moving(name, beside: "Abax").pressing(left + "mu") }
+fn Scene.trying(self, name: Str) -> Scene { @moving(name, beside: "Abax").pressing(left + "mu") }
 
 test "the question names each found family that the tree lacks, and has room for all three" {
   size = each_layout()

@@ -1,43 +1,15 @@
-// A Session runs the view with no terminal.
 import random
 import ./fossil { Trait }
 import ./game
+import ./keyboard { after, down, escape, left, render, right, screen_of, sheet_of, up }
 import ./reader { Sheet }
 import ./score
 import ./tree
 
 fn first_puzzle() -> App { App.new(1) }
 
-pub fn render(edit session: ui.Session, edit app: App) -> Frame {
-  session.render((edit provider) => with ui.View = edit provider { show(edit app) })
-}
-
-const up = "\x1b[A"
-const down = "\x1b[B"
-const right = "\x1b[C"
-const left = "\x1b[D"
-const escape = "\x1b"
-
-pub fn after(keys: Str, start: App = first_puzzle()) -> App {
-  var app = start, session = ui.Session.new((80, 24))
-  _ = render(edit session, edit app)
-  session.send_keys(keys)
-  _ = render(edit session, edit app)
-  app
-}
-
 fn selected(app: App) -> List<Int> {
   app.shown_tree().branch(app.selected_route()).fossils().map(id => Int(id))
-}
-
-pub fn screen_of(take app: App, size: (Int, Int) = (80, 24)) -> Text {
-  var session = ui.Session.new(size)
-  render(edit session, edit app).text()
-}
-
-pub fn sheet_of(take app: App, size: (Int, Int)) -> Sheet {
-  var session = ui.Session.new(size)
-  Sheet(render(edit session, edit app))
 }
 
 test "the board shows the tree, the traits, the gaps and what each costs" {
@@ -126,7 +98,7 @@ test "d fills in a fossil, or says why it can't" {
 }
 
 test "with no digs left, d on a complete fossil doesn't tell the player to dig elsewhere" {
-  spent = sheet_of(after("jjdjjjdjdd"), (80, 24))
+  spent = sheet_of(after("jjdjjjdjdd"))
   expect spent.rest(0, 0).ends_with("0 digs left")
   expect spent.rest(22, 1) == "There are no digs left."
 }
@@ -191,7 +163,7 @@ test "the branches are marked with every change, or with just one trait's" {
 }
 
 test "the traced trait is named, with the key that stops it" {
-  sheet = sheet_of(after("3"), (80, 24))
+  sheet = sheet_of(after("3"))
   headings = Trait.all.map(part => sheet.find(part.name))
   expect headings.filter(((row, column)) => sheet.at(row, column).style.reverse) == [headings[2]]
   expect sheet.rest(22, 1) == "Tracing eyes: each 1 on the tree is a change. Press 3 again to stop."
@@ -224,7 +196,7 @@ test "Tab and r put the history on the board, with the traits that digs would ha
 
 // The real founder of puzzle 1 had fangs and no eyes, but the fewest changes suggest the opposite.
 test "the revealed history doesn't pass a guessed ancestor off as the real one" {
-  sheet = sheet_of(after("fy\trhhhh"), (80, 24))
+  sheet = sheet_of(after("fy\trhhhh"))
   expect sheet.text(17, 16, 5) == " O O " and sheet.text(19, 20, 3) == "│  "
   expect sheet.text(17, 24, 30).trim_end() == "Ancestor of 12 (guess)"
 }
