@@ -1,51 +1,35 @@
 // Going back to the best tree in puzzle 1, from the keyboard.
 import ./keyboard { Scene, each_layout, escape, left, start }
 import ./model { tips }
-import ./reader { Sheet }
-import ./search { letters, marked, message }
 
 const starting_score = "19×3 +  25 =   82"
 const went_back = "Back to your best tree."
 const already_best = "This tree is already your best."
 
-// Returns the scoreboard's row that's this far below the history's score.
-fn score_row(sheet: Sheet, offset: Int) -> Text {
-  (row, column) = sheet.find("Hidden history", sheet.find("changes  gaps  score").0)
-  sheet.rest(row + offset, column)
-}
-
-fn own_score(sheet: Sheet) -> Text { score_row(sheet, -1).trim_prefix("Your tree").trim() }
-
-fn extra_line(sheet: Sheet) -> Text { score_row(sheet, 1) }
-
 fn best_line(sum: Str) -> Text { "Best so far (g)  {sum}" }
-
-fn selected(sheet: Sheet) -> List<Text> {
-  sheet.listing().entries.filter(entry => entry.is_highlighted).map(entry => entry.name)
-}
 
 test "the starting tree is the best so far, and g leaves nothing to undo" {
   size = each_layout()
-  expect own_score(start().sheet(size)) == starting_score
-  expect extra_line(start().sheet(size)).is_empty()
-  expect message(start().pressing("g").sheet(size)) == already_best
-  expect message(start().pressing("gu").sheet(size)) == "There's no move to undo."
-  expect selected(start().pressing(left + "g").sheet(size)) == ["Abax", "Bryura", "Corites"]
+  expect start().sheet(size).scores().own == starting_score
+  expect start().sheet(size).scores().extra.is_empty()
+  expect start().pressing("g").sheet(size).message() == already_best
+  expect start().pressing("gu").sheet(size).message() == "There's no move to undo."
+  expect start().pressing(left + "g").sheet(size).selected() == ["Abax", "Bryura", "Corites"]
 }
 
 fn worse() -> Scene { start().moving("Fenopus", beside: "Abax") }
 
 test "g brings back the starting tree, and one undo takes that back" {
   size = each_layout()
-  expect own_score(worse().sheet(size)) == "19×3 +  28 =   85"
-  expect extra_line(worse().sheet(size)) == best_line(starting_score)
+  expect worse().sheet(size).scores().own == "19×3 +  28 =   85"
+  expect worse().sheet(size).scores().extra == best_line(starting_score)
 
   back = worse().pressing(left + "g")
   sheet = back.sheet(size)
   expect sheet.listing().drawing.tree == start().app.game.tree
-    and own_score(sheet) == starting_score
-  expect selected(sheet) == ["Fenopus"] and message(sheet) == went_back
-  expect extra_line(sheet).is_empty()
+    and sheet.scores().own == starting_score
+  expect sheet.selected() == ["Fenopus"] and sheet.message() == went_back
+  expect sheet.scores().extra.is_empty()
 
   expect back.pressing("u").sheet(size) == worse().sheet(size)
   expect back.pressing("uu").app.game.tree == start().app.game.tree
@@ -55,29 +39,29 @@ fn better() -> Scene { start().moving("Galella", beside: "Lumax") }
 
 test "a tree that was undone can be the best" {
   size = each_layout()
-  expect own_score(better().sheet(size)) == "17×3 +  22 =   73"
-  expect extra_line(better().sheet(size)).is_empty()
+  expect better().sheet(size).scores().own == "17×3 +  22 =   73"
+  expect better().sheet(size).scores().extra.is_empty()
 
   undone = better().pressing("u").sheet(size)
-  expect own_score(undone) == starting_score
-  expect extra_line(undone) == best_line("17×3 +  22 =   73")
+  expect undone.scores().own == starting_score
+  expect undone.scores().extra == best_line("17×3 +  22 =   73")
 
   back = better().pressing("ug").sheet(size)
   expect back.listing() == better().sheet(size).listing()
-  expect own_score(back) == "17×3 +  22 =   73"
+  expect back.scores().own == "17×3 +  22 =   73"
 }
 
 fn tied() -> Scene { start().moving("Corites", beside: "Galella") }
 
 test "in a tie the best tree is the later one, the same way up" {
   size = each_layout()
-  expect own_score(tied().sheet(size)) == "20×3 +  22 =   82"
-  expect extra_line(tied().sheet(size)).is_empty()
+  expect tied().sheet(size).scores().own == "20×3 +  22 =   82"
+  expect tied().sheet(size).scores().extra.is_empty()
 
   swapped = tied().pressing("s")
   spoiled = swapped.moving("Lumax", beside: "Abax")
-  expect own_score(spoiled.sheet(size)) == "20×3 +  23 =   83"
-  expect extra_line(spoiled.sheet(size)) == best_line("20×3 +  22 =   82")
+  expect spoiled.sheet(size).scores().own == "20×3 +  23 =   83"
+  expect spoiled.sheet(size).scores().extra == best_line("20×3 +  22 =   82")
 
   back = spoiled.pressing("g").sheet(size).listing().drawing.tree
   expect back == swapped.app.game.tree and tips(back) == [0, 1, 3, 4, 5, 2, 6, 7, 8, 9, 10, 11]
@@ -91,28 +75,28 @@ test "a tied tree that undo brings back is the later one" {
 test "a previewed drop doesn't count, and a held branch hides the line" {
   size = each_layout()
   previewed = start().pointing_at("Galella").pressing("\r").pointing_at("Lumax")
-  expect extra_line(previewed.sheet(size)) == "If dropped here  17×3 +  22 =   73"
-  expect extra_line(previewed.pressing(escape).sheet(size)).is_empty()
+  expect previewed.sheet(size).scores().extra == "If dropped here  17×3 +  22 =   73"
+  expect previewed.pressing(escape).sheet(size).scores().extra.is_empty()
 
   moved = previewed.pressing(escape).moving("Fenopus", beside: "Abax")
-  expect extra_line(moved.sheet(size)) == best_line(starting_score)
+  expect moved.sheet(size).scores().extra == best_line(starting_score)
 
   holding = moved.pressing("\r")
-  expect extra_line(holding.sheet(size)) == "If dropped here  19×3 +  28 =   85"
+  expect holding.sheet(size).scores().extra == "If dropped here  19×3 +  28 =   85"
   expect holding.pressing("g") == holding
-  expect extra_line(holding.pressing(escape).sheet(size)) == best_line(starting_score)
+  expect holding.pressing(escape).sheet(size).scores().extra == best_line(starting_score)
 }
 
 test "going back keeps the find that's showing, and the traced trait" {
   size = each_layout()
   searched = worse().pressing(left + "m3")
-  expect letters(searched.sheet(size)) == ["A: AF"]
+  expect searched.sheet(size).letters() == ["A: AF"]
 
   back = searched.pressing("g")
   sheet = back.sheet(size)
   expect sheet.listing().drawing.tree == start().app.game.tree
-    and own_score(sheet) == starting_score
-  expect letters(sheet).is_empty() and marked(sheet) == "Abax Fenopus"
+    and sheet.scores().own == starting_score
+  expect sheet.letters().is_empty() and sheet.marked() == "Abax Fenopus"
   expect sheet.portrait().title == "Ancestor A of 2" and back.app.traced == :eyes
 }
 
@@ -129,20 +113,20 @@ fn thrown_away() -> Scene {
 
 test "the question is about the tree on screen, and going back first wins" {
   size = each_layout()
-  expect own_score(winning().sheet(size)) == "14×3 +  14 =   56"
+  expect winning().sheet(size).scores().own == "14×3 +  14 =   56"
 
   sheet = thrown_away().sheet(size)
-  expect own_score(sheet) == "17×3 +  23 =   74"
-  expect extra_line(sheet) == "Best so far (g)  14×3 +  14 =   56"
+  expect sheet.scores().own == "17×3 +  23 =   74"
+  expect sheet.scores().extra == "Best so far (g)  14×3 +  14 =   56"
   _ = sheet.find("16 points too many")
 
   asked = thrown_away().pressing("f")
-  expect message(asked.sheet(size)).starts_with("This tree would lose.")
-  expect extra_line(asked.sheet(size)).is_empty() and asked.pressing("g") == asked
+  expect asked.sheet(size).message().starts_with("This tree would lose.")
+  expect asked.sheet(size).scores().extra.is_empty() and asked.pressing("g") == asked
 
   ending = asked.pressing("ngfy").sheet(size)
   _ = ending.find("You win!")
-  expect own_score(ending) == "14×3 +  14 =   56"
+  expect ending.scores().own == "14×3 +  14 =   56"
 }
 
 test "there's no going back after the finish, and the next puzzle has its own best" {
@@ -151,22 +135,22 @@ test "there's no going back after the finish, and the next puzzle has its own be
   _ = lost.sheet(size).find("History wins.")
 
   ended = lost.pressing(each("", "\t"))
-  expect own_score(ended.sheet(size)) == "17×3 +  23 =   74"
-  expect extra_line(ended.sheet(size)).is_empty() and ended.pressing("g") == ended
+  expect ended.sheet(size).scores().own == "17×3 +  23 =   74"
+  expect ended.sheet(size).scores().extra.is_empty() and ended.pressing("g") == ended
 
   next = ended.pressing("n")
-  expect own_score(next.sheet(size)) == "21×3 +  21 =   84"
-  expect extra_line(next.sheet(size)).is_empty()
-  expect message(next.pressing("g").sheet(size)) == already_best
+  expect next.sheet(size).scores().own == "21×3 +  21 =   84"
+  expect next.sheet(size).scores().extra.is_empty()
+  expect next.pressing("g").sheet(size).message() == already_best
 }
 
 // Checks that the line has `sum`, and that g brings back the tree of `had` with just that score.
 fn check_offer(played: Scene, had: Scene, sum: Str) {
   size = each_layout()
-  expect extra_line(played.sheet(size)) == best_line(sum)
+  expect played.sheet(size).scores().extra == best_line(sum)
 
   back = played.pressing("g")
-  expect back.app.game.tree == had.app.game.tree and own_score(back.sheet(size)) == sum
+  expect back.app.game.tree == had.app.game.tree and back.sheet(size).scores().own == sum
   expect back.app.game.fossils == played.app.game.fossils
     and back.app.game.digs_left == played.app.game.digs_left
 }
@@ -178,7 +162,7 @@ test "a dig scores the best tree again, and going back doesn't take the dig back
 test "a dig can make the best a tree that never was before" {
   tried = start().moving("Eldites", beside: "Corites")
   expect tried.app.game.score().points() == 83
-  check_offer(tried.pressing("u").digging("Corites"), tried, own_score(tried.sheet()))
+  check_offer(tried.pressing("u").digging("Corites"), tried, tried.sheet().scores().own)
 }
 
 test "g doesn't go back to a tree that a dig has made worse" {
@@ -188,6 +172,6 @@ test "g doesn't go back to a tree that a dig has made worse" {
   check_offer(tried.digging("Fenopus"), start(), "20×3 +  25 =   85")
 
   sheet = tried.pressing("u").digging("Fenopus").pressing("g").sheet()
-  expect own_score(sheet) == "20×3 +  25 =   85"
-  expect message(sheet) == already_best and extra_line(sheet).is_empty()
+  expect sheet.scores().own == "20×3 +  25 =   85"
+  expect sheet.message() == already_best and sheet.scores().extra.is_empty()
 }

@@ -81,14 +81,13 @@ fn check_screen(sheet: Sheet, expected: Player, window: Window) {
     " Puzzle {expected.number}   {expected.digs.with_noun("dig", "digs")} left"
   )
 
-  last_row = sheet.find(player.legend(expected.stage)).0
-  expect sheet.rest(last_row, 1) == player.legend(expected.stage)
+  expect sheet.legend() == player.legend(expected.stage)
   if expected.stage is :reading {
     _ = sheet.find("A tie wins.")
     return
   }
 
-  expect sheet.rest(last_row - 1, 1).starts_with(expected.message())
+  expect sheet.message().starts_with(expected.message())
   scoreboard.check_scores(
     sheet,
     expected.own,

@@ -1,7 +1,8 @@
 // Reads a screen back as a player would: by following its lines, and by looking under its headings.
 // It takes no positions from the code that draws.
 import extra/tui { Frame, Style }
-import ./fossil { Form }
+import ./fossil { Form, Trait }
+import ./model { tips }
 import ./tree { FossilId, Tree }
 
 pub data Cell { char: Char = ' ', style: Style = Style {} }
@@ -46,6 +47,41 @@ pub fn Sheet.without_margin(self) -> Sheet {
   Sheet { cells: @cells.map(row => copy row[min(left, row.size)..]) }
 }
 
+// Returns the end of the title bar, such as "2 digs left".
+pub fn Sheet.digs(self) -> Text {
+  (row, column) = @find("Puzzle ")
+  @rest(row, column).cut_text("   ").1 else panic("the title bar has no digs")
+}
+
+fn Sheet.last_row(self) -> Int {
+  @cells.find_last_where(row => row.any(cell => cell.char != ' ')) else panic("it's blank")
+}
+
+// Returns the row that lists the keys.
+pub fn Sheet.legend(self) -> Text { @rest(@last_row(), 1) }
+
+pub fn Sheet.message(self) -> Text { @rest(@last_row() - 1, 1) }
+
+// `own` and `history` are sums, such as "19×3 +  25 =   82". `extra` is all of the row below those,
+// which may be empty, and `standing` says who's ahead.
+pub data Scores { own: Text, history: Text, extra: Text, standing: Text }
+
+pub fn Sheet.scores(self) -> Scores {
+  top = @find("changes  gaps  score").0
+  left = @find("Hidden history", top).1
+  rows = List.filled_by(4, at => @rest(top + 1 + at, left))
+  Scores {
+    own: sum_after("Your tree", rows[0]),
+    history: sum_after("Hidden history", rows[1]),
+    extra: rows[2],
+    standing: rows[3],
+  }
+}
+
+fn sum_after(title: Str, row: Str) -> Text {
+  (row.strip_prefix("{title} ") else panic("{row} doesn't begin with {title}")).trim()
+}
+
 // The line that leads to a branch, and what's written on it. `is_heavy` is none if the mark covers
 // all of the line. `letter` is on the fork at its end, or is empty.
 pub data Limb { branch: Tree, mark: Text, letter: Text, is_heavy: Bool?, style: Style }
@@ -55,6 +91,17 @@ pub data Label { id: FossilId, row: Int, column: Int }
 
 // `limbs` has each branch after those inside it, and `labels` runs from top to bottom.
 pub data Drawing { tree: Tree, limbs: List<Limb>, labels: List<Label> }
+
+// Returns the first letters of the fossils on a line's branch, in alphabetical order.
+pub fn Limb.initials(self) -> Text {
+  tips(@branch).sorted().map(id => "{Char(u8('A' + id))}").join("")
+}
+
+// Returns each lettered fork with its fossils, as in "A: AF".
+pub fn Drawing.letters(self) -> List<Text> {
+  lettered = @limbs.filter(limb => not limb.letter.is_empty())
+  lettered.map(limb => "{limb.letter}: {limb.initials()}").sorted()
+}
 
 // Reads the tree in this part of the sheet, which must have nothing else in it. A fossil is known
 // by the first letter of its name, from A to L.
@@ -189,6 +236,18 @@ pub fn Sheet.listing(self) -> Listing {
   }
 }
 
+// Returns the names of the selected fossils, from top to bottom.
+pub fn Sheet.selected(self) -> List<Text> {
+  @listing().entries.filter(entry => entry.is_highlighted).map(entry => entry.name)
+}
+
+// Returns the names of the fossils that have a ◆, in alphabetical order.
+pub fn Sheet.marked(self) -> Text {
+  @listing().entries.filter(entry => entry.is_marked).map(entry => entry.name).sorted().join(" ")
+}
+
+pub fn Sheet.letters(self) -> List<Text> { @listing().drawing.letters() }
+
 pub fn Listing.limb(self, branch: Tree) -> Limb {
   @drawing.limbs.first_where(limb => limb.branch == branch) else panic("that branch isn't drawn")
 }
@@ -206,6 +265,11 @@ pub data Portrait {
   age: Text,
   changed: List<Text> = [],
   advice: Text = "",
+}
+
+// Returns the six traits, in the words that the board has for them.
+pub fn Portrait.words(self) -> Text {
+  Trait.all.map(part => part.word(@forms[Int(part)])).join(" ")
 }
 
 // For each trait, what its plain and its showy form look like.

@@ -19,13 +19,9 @@ const three_digs = "jjdjjjdjd"
 // Puzzle 1 reveals the same with digs as without.
 fn revealed_after(keys: Str) -> Sheet { sheet_after("{each("", three_digs)}fy\t{keys}") }
 
-pub fn words_for(creature: Portrait) -> Text {
-  Trait.all.map(part => part.word(creature.forms[Int(part)])).join(" ")
-}
-
 test "the first ancestor of puzzle 1 is the one that lived" {
   founder = revealed_after("hhhh").portrait()
-  expect words_for(founder) == "none none none fins none fang"
+  expect founder.words() == "none none none fins none fang"
   expect founder.title == "Ancestor of 12" and founder.age == "lived in layer 1"
 }
 
@@ -36,15 +32,10 @@ test "puzzle 1 shows all 18 of its changes, and all 25 layers of gap" {
   expect listing.heading == "What really happened"
 }
 
-pub fn score_of(title: Str, sheet: Sheet) -> Text {
-  (row, column) = sheet.find(title, sheet.find("changes  gaps  score").0)
-  sheet.rest(row, column + title.size).trim()
-}
-
 test "the scoreboard still has the fewest possible, in both views" {
   sheet = sheet_after(each("fy\t", "fy\tr"))
-  expect score_of("Your tree", sheet) == "19×3 +  25 =   82"
-  expect score_of("Hidden history", sheet) == "14×3 +  16 =   58"
+  expect sheet.scores().own == "19×3 +  25 =   82"
+  expect sheet.scores().history == "14×3 +  16 =   58"
 }
 
 test "the rock shades the layers in which each lineage really lived unseen" {
@@ -57,7 +48,7 @@ test "r flips between the guess and the truth for one ancestor" {
   sheet = sheet_after("fy\thhhhr")
   (founder, listing) = (sheet.portrait(), sheet.listing())
   expect founder.title == "Ancestor of 12 (guess)" and founder.age == "lived by layer 2"
-  expect words_for(founder) == "none none pair fins none none"
+  expect founder.words() == "none none pair fins none none"
   expect listing.change_counts == [4, 2, 3, 1, 2, 2] and listing.gaps == 16
   expect after("fy\thhhhrr") == after("fy\thhhh")
 }
@@ -65,7 +56,7 @@ test "r flips between the guess and the truth for one ancestor" {
 // Returns the initials of the fossils on each branch that has a 1.
 fn marked_families(sheet: Sheet) -> List<Text> {
   limbs = sheet.listing().drawing.limbs.filter(limb => limb.mark == "1")
-  limbs.map(limb => tips(limb.branch).sorted().map(id => "{Char(u8('A' + id))}").join("")).sorted()
+  limbs.map(limb => limb.initials()).sorted()
 }
 
 test "jaws really changed four times, and are still traced in the guess, which needs two" {
@@ -75,7 +66,7 @@ test "jaws really changed four times, and are still traced in the guess, which n
 
 test "the ancestor of Abax and Fenopus had just coiled its shell" {
   ancestor = revealed_after("jh").portrait()
-  expect words_for(ancestor) == "coil long many fins none fang"
+  expect ancestor.words() == "coil long many fins none fang"
   expect ancestor.age == "lived in layer 4" and ancestor.changed == ["shell"]
 }
 
@@ -89,9 +80,9 @@ test "gaps count from the first ancestor, even before the oldest fossil" {
   sheet = sheet_after("fy\t" + "h".repeat(11), 7)
   (founder, listing) = (sheet.portrait(), sheet.listing())
   expect App.new(7).game.fossils.map(found => Int(found.layer)).min() == 3
-  expect founder.age == "lived in layer 1" and words_for(founder) == "none long none feet none fang"
+  expect founder.age == "lived in layer 1" and founder.words() == "none long none feet none fang"
   expect listing.change_counts == [2, 4, 2, 3, 3, 3] and listing.gaps == 32
-  expect score_of("Hidden history", sheet) == "15×3 +  14 =   59"
+  expect sheet.scores().history == "15×3 +  14 =   59"
 }
 
 test "r does nothing before the finish, or on the two trees" {
@@ -143,7 +134,7 @@ fn check_replay(revealed: App) {
   for entry in listing.entries {
     (creature, found) = (creatures[[entry.id]], truth.fossils[entry.id])
     expect found.traits.map(form => form) == creature.forms.map(form => some(form))
-    expect entry.words.join(" ").lower_ascii() == words_for(creature)
+    expect entry.words.join(" ").lower_ascii() == creature.words()
     expect found.layer == layer_of(creature) and entry.rock.count("░░") == waits[entry.id]
   }
 }

@@ -2,39 +2,13 @@
 import ./app { App }
 import ./comparison
 import ./keyboard { Scene, each_layout, left, start, up }
-import ./model { tips }
-import ./reader { Drawing, Sheet }
-import ./reveal as revealing { score_of, words_for }
-
-pub fn message(sheet: Sheet) -> Text { sheet.rest(sheet.find("q quit").0 - 1, 1) }
-
-fn digs(sheet: Sheet) -> Text { sheet.rest(0, sheet.find("Puzzle").1 + 8).trim() }
+import ./reader { Sheet }
 
 // Returns the panel's caption, and then the six traits in its portrait.
 fn panel(sheet: Sheet) -> Text {
   creature = sheet.portrait()
-  "{creature.title}, {creature.age}: {words_for(creature)}"
+  "{creature.title}, {creature.age}: {creature.words()}"
 }
-
-pub fn marked(sheet: Sheet) -> Text {
-  sheet.listing().entries
-    .filter(entry => entry.is_marked)
-    .map(entry => entry.name)
-    .sorted()
-    .join(" ")
-}
-
-// Returns each lettered fork, with the initials of its fossils.
-fn letters_in(drawing: Drawing) -> List<Text> {
-  drawing.limbs
-    .filter(limb => not limb.letter.is_empty())
-    .map(limb => {
-      "{limb.letter}: {tips(limb.branch).sorted().map(id => "{Char(u8('A' + id))}").join("")}"
-    })
-    .sorted()
-}
-
-pub fn letters(sheet: Sheet) -> List<Text> { letters_in(sheet.listing().drawing) }
 
 const ancestor_of_seven = "Ancestor A of 7, found in layer 2: none none none fins none none"
 const the_seven = "Corites Eldites Galella Iskites Jorites Kelites Lumax"
@@ -46,11 +20,11 @@ fn case_1() -> Scene { start().pressing(up + left + "m") }
 test "a search for a family that isn't real finds a larger one, and changes nothing else" {
   size = each_layout()
   sheet = case_1().sheet(size)
-  expect message(sheet) == "Not a real family. You found their last common ancestor, A."
-  expect digs(sheet) == "2 digs left" and panel(sheet) == ancestor_of_seven
-  expect marked(sheet) == the_seven and letters(sheet).is_empty()
-  expect score_of("Your tree", sheet) == "19×3 +  25 =   82"
-  expect score_of("Hidden history", sheet) == "14×3 +  16 =   58"
+  expect sheet.message() == "Not a real family. You found their last common ancestor, A."
+  expect sheet.digs() == "2 digs left" and panel(sheet) == ancestor_of_seven
+  expect sheet.marked() == the_seven and sheet.letters().is_empty()
+  expect sheet.scores().own == "19×3 +  25 =   82"
+  expect sheet.scores().history == "14×3 +  16 =   58"
 
   before = start().pressing(up + left).sheet(size).listing()
   var unmarked = sheet.listing()
@@ -63,18 +37,18 @@ fn case_2() -> Scene { case_1().pressing(left + "m" + left + "ma") }
 test "a search that would repeat a find is free, and a wider one finds the first ancestor" {
   size = each_layout()
   repeated = case_1().pressing(left + "m")
-  expect message(repeated.sheet(size)) == "That would only find A again."
+  expect repeated.sheet(size).message() == "That would only find A again."
   expect repeated.app.game == case_1().app.game and repeated.app.game.digs_left == 2
 
   sheet = repeated.pressing(left + "m").sheet(size)
   expect sheet.listing().entries.count(entry => entry.is_highlighted) == 6
-  expect message(sheet) == "Not a real family. You found their last common ancestor, B."
-  expect digs(sheet) == "1 dig left" and letters(sheet) == ["B: ABCDEFGHIJKL"]
+  expect sheet.message() == "Not a real family. You found their last common ancestor, B."
+  expect sheet.digs() == "1 dig left" and sheet.letters() == ["B: ABCDEFGHIJKL"]
   expect panel(sheet) == "Ancestor B of 12, found in layer 1: none none none fins none fang"
   expect sheet.listing().entries.all(entry => entry.is_marked)
 
   again = case_2().sheet(size)
-  expect panel(again) == ancestor_of_seven and marked(again) == the_seven
+  expect panel(again) == ancestor_of_seven and again.marked() == the_seven
 }
 
 fn case_3() -> Scene {
@@ -84,31 +58,31 @@ fn case_3() -> Scene {
 test "a real family's fork carries its letter, and its other ancestor is named as a guess" {
   size = each_layout()
   sheet = case_3().sheet(size)
-  expect message(sheet) == "A real family! You found its ancestor, A."
-  expect panel(sheet) == ancestor_of_two and letters(sheet) == ["A: AF"]
-  expect score_of("Your tree", sheet).ends_with("=   85")
+  expect sheet.message() == "A real family! You found its ancestor, A."
+  expect panel(sheet) == ancestor_of_two and sheet.letters() == ["A: AF"]
+  expect sheet.scores().own.ends_with("=   85")
 
   put_away = case_3().pressing("a").sheet(size)
-  expect marked(put_away).is_empty() and letters(put_away) == ["A: AF"]
+  expect put_away.marked().is_empty() and put_away.letters() == ["A: AF"]
   expect panel(put_away).starts_with("Ancestor of 2 (guess), lived by layer 4:")
 }
 
 test "a letter follows its family through a swap, undos and another move" {
   size = each_layout()
   swapped = case_3().pressing("as")
-  expect letters(swapped.sheet(size)) == ["A: AF"]
+  expect swapped.sheet(size).letters() == ["A: AF"]
 
   undone = swapped.pressing("uua")
   sheet = undone.sheet(size)
-  expect letters(sheet).is_empty() and digs(sheet) == "2 digs left"
-  expect panel(sheet) == ancestor_of_two and marked(sheet) == "Abax Fenopus"
-  expect letters(undone.moving("Abax", beside: "Fenopus").sheet(size)) == ["A: AF"]
+  expect sheet.letters().is_empty() and sheet.digs() == "2 digs left"
+  expect panel(sheet) == ancestor_of_two and sheet.marked() == "Abax Fenopus"
+  expect undone.moving("Abax", beside: "Fenopus").sheet(size).letters() == ["A: AF"]
 }
 
 test "m needs a family and no branch held, and a, b and c need a find" {
   size = each_layout()
   refused = start().pressing("m")
-  expect message(refused.sheet(size)) == "Press ← to take in a family first."
+  expect refused.sheet(size).message() == "Press ← to take in a family first."
   expect refused.pressing(each("a", "b", "c")) == refused
 
   holding = refused.pressing(left + "\r")
@@ -120,7 +94,7 @@ test "with no digs left, d and m say so before any other reason" {
   spent = case_2().pointing_at("Corites").pressing("d")
   (name, keys) = each(("Fenopus", "d"), ("Fenopus", "m"), ("Lumax", left + "m"))
   sheet = spent.pointing_at(name).pressing(keys).sheet(size)
-  expect message(sheet) == "There are no digs left." and digs(sheet) == "0 digs left"
+  expect sheet.message() == "There are no digs left." and sheet.digs() == "0 digs left"
   expect spent.app.showing == :a and panel(sheet) == ancestor_of_seven
 }
 
@@ -138,35 +112,35 @@ test "a tree that lacks a found family can still win" {
   size = each_layout()
   played = case_7()
   sheet = played.sheet(size)
-  expect message(sheet) == "A real family! You found its ancestor, B."
-  expect panel(sheet) == ancestor_of_three and marked(sheet) == "Galella Iskites Lumax"
-  expect score_of("Your tree", sheet) == "14×3 +  14 =   56"
-  expect message(played.pressing("f").sheet(size))
+  expect sheet.message() == "A real family! You found its ancestor, B."
+  expect panel(sheet) == ancestor_of_three and sheet.marked() == "Galella Iskites Lumax"
+  expect sheet.scores().own == "14×3 +  14 =   56"
+  expect played.pressing("f").sheet(size).message()
     == "This tree wins. It lacks A. Finish, and see the hidden history?"
 
   ending = played.pressing("fy").sheet(size)
   _ = (ending.find("You win!"), ending.find("You found 1 of the 10 real families."))
   seen = played.app.game.fossils
-  expect letters_in(comparison.drawing_under(ending, "Your tree", seen)) == ["B: GIL"]
-  expect letters_in(comparison.drawing_under(ending, "The hidden history", seen))
+  expect comparison.drawing_under(ending, "Your tree", seen).letters() == ["B: GIL"]
+  expect comparison.drawing_under(ending, "The hidden history", seen).letters()
     == ["A: CEGIJKL", "B: GIL"]
 }
 
 test "finds stay on the history in both of its views, and the next puzzle has none" {
   size = each_layout()
   revealed = case_7().pressing("fy\t")
-  expect revealed.app.showing is none and marked(revealed.sheet(size)).is_empty()
+  expect revealed.app.showing is none and revealed.sheet(size).marked().is_empty()
 
   at_a = revealed.pointing_at("Kelites").pressing(left + left)
   expect panel(at_a.sheet(size)) == "Ancestor of 7, lived in layer 2: none none none fins none none"
-  expect letters(at_a.pressing(each("", "r")).sheet(size)) == ["A: CEGIJKL", "B: GIL"]
+  expect at_a.pressing(each("", "r")).sheet(size).letters() == ["A: CEGIJKL", "B: GIL"]
 
   shown = at_a.pressing("rb")
   expect panel(shown.sheet(size)) == ancestor_of_three and shown.pressing("m") == shown
 
   next = shown.pressing("n")
   sheet = next.sheet(size)
-  expect digs(sheet) == "3 digs left" and letters(sheet).is_empty() and marked(sheet).is_empty()
+  expect sheet.digs() == "3 digs left" and sheet.letters().is_empty() and sheet.marked().is_empty()
   expect next.app == App.new(2) and next.pressing("a") == next
 }
 
@@ -183,7 +157,7 @@ test "the question names each found family that the tree lacks, and has room for
     (start().trying("Fenopus").trying("Dovodon").trying("Huxax"), " It lacks A, B and C."),
   )
 
-  expect message(played.pressing("f").sheet(size))
+  expect played.pressing("f").sheet(size).message()
     == "This tree would lose.{lack} Give up, and see the hidden history?"
 }
 
