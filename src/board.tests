@@ -1,6 +1,6 @@
 import ./model
 import ./reader { Listing, Sheet }
-import ./samples { random_fossils, random_tree }
+import ./samples { filled_in, random_fossils, random_tree }
 
 // For each trait, the words for its three forms.
 const words = [
@@ -92,11 +92,7 @@ test "any board reads back as its tree, its fossils and their counts" (seed: u64
 
 test "revealed traits are shown in capitals, and aren't counted" (seed: u64, unseen: Form) {
   shown = random_board(seed)
-  var real = shown.fossils
-  for edit found in real {
-    for edit form in found.traits { form = some(form else unseen) }
-  }
-
+  real = filled_in(shown.fossils, unseen)
   check_listing(
     drawn(Board { ..shown, account: :guessed(real) }, each(24, 35)),
     shown.fossils,

@@ -1,5 +1,4 @@
-import codec
-import sha256
+import /test/fingerprint { describe, digest }
 import ./fossil { Form }
 import ./model
 import ./samples { filled_in, random_fossils }
@@ -53,12 +52,8 @@ test "in any puzzle, six fossils have lost two or three traits each" (number: u6
 
 test "which traits are lost doesn't depend on what they were" (seed: u64, a: u64, b: u64) {
   patterns = [a, b].map(fossils_seed => {
-    var whole = random_fossils(fossils_seed), rng = random.new(seed)
-    for edit found in whole {
-      for edit form in found.traits { form = some(form else :absent) }
-    }
-
-    holes(damaged(whole, edit rng))
+    var rng = random.new(seed)
+    holes(damaged(filled_in(random_fossils(fossils_seed), :absent), edit rng))
   })
 
   expect patterns[0] == patterns[1]
@@ -76,22 +71,14 @@ test "a number gives the puzzle that it gave before" {
   expect game.fossils.map(found => Int(found.layer)) == layers and game.target().points() == points
 }
 
+test "so do the first hundred, down to each trait and branch" {
+  puzzles = List.filled_by(100, number => describe(number))
+  expect digest(puzzles.join("\n")) == "62bc22b151177b5e"
+}
+
 test "puzzles 1 and 2 start with the scores that they had before" {
   expect Game.new(1).score().points() == 82
   expect Game.new(2).score() == Score { changes: 21, gaps: 21 }
-}
-
-fn spelled_out(fossils: Fossils) -> List<(Text, Int, List<Str>)> {
-  fossils.map(found => (found.name, found.layer, found.traits.map(form => form?.name else "?")))
-}
-
-test "so do the first hundred, down to each trait and branch" {
-  puzzles = List.filled_by(100, number => {
-    game = Game.new(u64(number))
-    "{spelled_out(game.fossils)} {spelled_out(game.truth.fossils)} {game.truth.tree} {game.target()}"
-  })
-
-  expect codec.hex(sha256.sha256(puzzles.join("\n"))).first_bytes(16) == "62bc22b151177b5e"
 }
 
 // Returns every way to list these fossils from the oldest to the youngest.

@@ -15,11 +15,12 @@ const the_seven = "Corites Eldites Galella Iskites Jorites Kelites Lumax"
 const ancestor_of_three = "Ancestor B of 3, found in layer 4: none none none fins fork none"
 const ancestor_of_two = "Ancestor A of 2, found in layer 4: coil long many fins none fang"
 
-fn case_1() -> Scene { start().pressing(up + left + "m") }
+// Kelites and Lumax aren't a real family, so this finds A, the ancestor of seven.
+fn false_family_searched() -> Scene { start().pressing(up + left + "m") }
 
 test "a search for a family that isn't real finds a larger one, and changes nothing else" {
   size = each_layout()
-  sheet = case_1().sheet(size)
+  sheet = false_family_searched().sheet(size)
   expect sheet.message() == "Not a real family. You found their last common ancestor, A."
   expect sheet.digs() == "2 digs left" and panel(sheet) == ancestor_of_seven
   expect sheet.marked() == the_seven and sheet.letters().is_empty()
@@ -32,13 +33,14 @@ test "a search for a family that isn't real finds a larger one, and changes noth
   expect unmarked == before
 }
 
-fn case_2() -> Scene { case_1().pressing(left + "m" + left + "ma") }
+// The first ancestor is B, and A is showing again.
+fn first_ancestor_found() -> Scene { false_family_searched().pressing(left + "m" + left + "ma") }
 
 test "a search that would repeat a find is free, and a wider one finds the first ancestor" {
   size = each_layout()
-  repeated = case_1().pressing(left + "m")
+  repeated = false_family_searched().pressing(left + "m")
   expect repeated.sheet(size).message() == "That would only find A again."
-  expect repeated.app.game == case_1().app.game and repeated.app.game.digs_left == 2
+  expect repeated.app.game == false_family_searched().app.game and repeated.app.game.digs_left == 2
 
   sheet = repeated.pressing(left + "m").sheet(size)
   expect sheet.listing().entries.count(entry => entry.is_highlighted) == 6
@@ -47,29 +49,29 @@ test "a search that would repeat a find is free, and a wider one finds the first
   expect panel(sheet) == "Ancestor B of 12, found in layer 1: none none none fins none fang"
   expect sheet.listing().entries.all(entry => entry.is_marked)
 
-  again = case_2().sheet(size)
+  again = first_ancestor_found().sheet(size)
   expect panel(again) == ancestor_of_seven and again.marked() == the_seven
 }
 
-fn case_3() -> Scene {
+fn real_family_searched() -> Scene {
   start().moving("Fenopus", beside: "Abax").pressing(left + "m")
 }
 
 test "a real family's fork carries its letter, and its other ancestor is named as a guess" {
   size = each_layout()
-  sheet = case_3().sheet(size)
+  sheet = real_family_searched().sheet(size)
   expect sheet.message() == "A real family! You found its ancestor, A."
   expect panel(sheet) == ancestor_of_two and sheet.letters() == ["A: AF"]
   expect sheet.scores().own.ends_with("=   85")
 
-  put_away = case_3().pressing("a").sheet(size)
+  put_away = real_family_searched().pressing("a").sheet(size)
   expect put_away.marked().is_empty() and put_away.letters() == ["A: AF"]
   expect panel(put_away).starts_with("Ancestor of 2 (guess), lived by layer 4:")
 }
 
 test "a letter follows its family through a swap, undos and another move" {
   size = each_layout()
-  swapped = case_3().pressing("as")
+  swapped = real_family_searched().pressing("as")
   expect swapped.sheet(size).letters() == ["A: AF"]
 
   undone = swapped.pressing("uua")
@@ -91,15 +93,16 @@ test "m needs a family and no branch held, and a, b and c need a find" {
 
 test "with no digs left, d and m say so before any other reason" {
   size = each_layout()
-  spent = case_2().pointing_at("Corites").pressing("d")
+  spent = first_ancestor_found().pointing_at("Corites").pressing("d")
   (name, keys) = each(("Fenopus", "d"), ("Fenopus", "m"), ("Lumax", left + "m"))
   sheet = spent.pointing_at(name).pressing(keys).sheet(size)
   expect sheet.message() == "There are no digs left." and sheet.digs() == "0 digs left"
   expect spent.app.showing == :a and panel(sheet) == ancestor_of_seven
 }
 
-fn case_7() -> Scene {
-  case_1()
+// This tree has the family of B, and lacks that of A.
+fn winning_with_a_family_missing() -> Scene {
+  false_family_searched()
     .moving("Galella", beside: "Lumax")
     .moving("Iskites", beside: "Galella")
     .moving("Eldites", beside: "Jorites")
@@ -110,7 +113,7 @@ fn case_7() -> Scene {
 
 test "a tree that lacks a found family can still win" {
   size = each_layout()
-  played = case_7()
+  played = winning_with_a_family_missing()
   sheet = played.sheet(size)
   expect sheet.message() == "A real family! You found its ancestor, B."
   expect panel(sheet) == ancestor_of_three and sheet.marked() == "Galella Iskites Lumax"
@@ -128,7 +131,7 @@ test "a tree that lacks a found family can still win" {
 
 test "finds stay on the history in both of its views, and the next puzzle has none" {
   size = each_layout()
-  revealed = case_7().pressing("fy\t")
+  revealed = winning_with_a_family_missing().pressing("fy\t")
   expect revealed.app.showing is none and revealed.sheet(size).marked().is_empty()
 
   at_a = revealed.pointing_at("Kelites").pressing(left + left)
