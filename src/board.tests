@@ -39,7 +39,7 @@ pub fn check_listing(listing: Listing, seen: Fossils, real: Fossils?, traced: Tr
   check_rows(listing, seen, real, waits)
 
   counts = model.change_counts(whole, seen)
-  marked = listing.drawing.limbs.sum(limb => limb.count())
+  marked = listing.marked_changes()
   expect listing.change_counts == counts and listing.gaps == waits.sum()
   expect marked == if traced is some(part) { counts[Int(part)] } else { counts.sum() }
 }

@@ -57,6 +57,13 @@ test "the ending shows any tree beside the real history" (number: u64, seed: u64
   check_finish(Game.new(number), random_tree(tree.fossil_count, seed))
 }
 
+test "on the ending, my fossils keep the rows that they had on the board" (seed: u64) {
+  playing = app.playing(game.with_tree(Game.new(1), random_tree(tree.fossil_count, seed)))
+  size = each_layout()
+  ending = drawing_under(sheet_of(after("fy", playing), size), "Your tree", playing.game.fossils)
+  expect ending.labels == sheet_of(playing, size).listing().drawing.labels
+}
+
 test "a point ahead wins, a tie wins, and a point behind loses" {
   start = Game.new(3)
   real = game.secret_of(start).tree

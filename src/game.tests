@@ -95,7 +95,7 @@ fn ladder_of(order: [FossilId]) -> Tree {
   if order is [id] { :tip(id) } else { :fork(:tip(order[0]), ladder_of(order[1..])) }
 }
 
-fn check_needs_thought(game: Game) {
+fn check_start_and_line_ups_lose(game: Game) {
   target = model.points(game.truth.tree, game.fossils)
   expect model.points(game.tree, game.fossils) > target
   for order in orders_by_age(tree.all_ids(), game.fossils) {
@@ -104,11 +104,11 @@ fn check_needs_thought(game: Game) {
 }
 
 test "neither the starting tree nor any line-up by age wins a new puzzle" (number: u64) {
-  check_needs_thought(Game.new(number))
+  check_start_and_line_ups_lose(Game.new(number))
 }
 
 test "nor does a line-up that reorders the fossils of one layer" {
-  check_needs_thought(Game.new(each(0, 2, 7, 11, 16, 21)))
+  check_start_and_line_ups_lose(Game.new(each(0, 2, 7, 11, 16, 21)))
 }
 
 fn check_one_move_loses(game: Game) {
@@ -127,19 +127,17 @@ fn check_digs_alone_lose(game: Game) fails DigRefusal {
   }
 }
 
-fn check_needs_play(game: Game) {
+test "neither one move alone nor digs alone win a new puzzle" (number: u64) {
+  game = Game.new(number)
   check_one_move_loses(game)
   check_digs_alone_lose(game)
 }
 
-test "neither one move alone nor digs alone win a new puzzle" (number: u64) {
-  check_needs_play(Game.new(number))
-}
-
 test "numbers whose first deal is won by one move or by digs alone get a puzzle that isn't" {
   game = Game.new(each(278, 2377, 26_157, 211_324, 790_423, 871_286, 943_200))
-  check_needs_play(game)
-  check_needs_thought(game)
+  check_one_move_loses(game)
+  check_digs_alone_lose(game)
+  check_start_and_line_ups_lose(game)
 }
 
 test "a puzzle is passed over if its starting tree wins" {

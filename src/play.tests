@@ -37,41 +37,72 @@ table Window   | columns: Int | rows: Int | fits: Bool {
 
 type Step = press(KeyChoice) | resize(Window)
 
-fn check_session(number: u64, steps: [Step]) {
-  var state = App.new(number), expected = Player.new(number), window = Window.smallest
-  var session = ui.Session.new((window.columns, window.rows))
-  _ = render(edit session, edit state)
-  check_ways_out(session, state, expected, window)
-  for step in steps {
-    match step {
-      :press(choice) => if not expected.quits_at(all_keys[choice], window.fits) {
-        session.send_event(:key(all_keys[choice], :plain))
-        if window.fits { expected.press(all_keys[choice]) }
-      }
-      :resize(next) => {
-        window = next
-        session.resize((window.columns, window.rows))
-      }
-    }
+// The program and the model, side by side. They're compared after every step.
+type Trial { state: App, session: ui.Session, expected: Player, window: Window }
 
-    frame = render(edit session, edit state)
-    expect not session.has_quit()
-    check_ways_out(session, state, expected, window)
-    expect session.active_events().all(event => event is :key(key, _) and is_known(key))
-    expect frame.text().contains("Make the terminal") == not window.fits
-    if window.fits {
-      check_screen(Sheet(frame).without_margin(), expected, window)
-    }
+fn Trial.new(number: u64) -> Trial {
+  window = Window.smallest
+  session = ui.Session.new((window.columns, window.rows))
+  var trial = Trial { state: App.new(number), session, expected: Player.new(number), window }
+  _ = render(edit trial.session, edit trial.state)
+  trial.check_ways_out()
+  trial
+}
+
+fn Trial.press(edit self, key: Key) {
+  if not @expected.quits_at(key, @window.fits) {
+    @session.send_event(:key(key, :plain))
+    if @window.fits { @expected.press(key) }
+  }
+
+  @check()
+}
+
+fn Trial.resize(edit self, window: Window) {
+  @window = window
+  @session.resize((window.columns, window.rows))
+  @check()
+}
+
+fn Trial.check(edit self) {
+  frame = render(edit @session, edit @state)
+  expect not @session.has_quit()
+  @check_ways_out()
+  expect @session.active_events().all(event => event is :key(key, _) and is_known(key))
+  expect frame.text().contains("Make the terminal") == not @window.fits
+  if @window.fits {
+    check_screen(Sheet(frame).without_margin(), @expected, @window)
   }
 }
 
 // A key that ends the program is pressed in a copy of the session, so that the steps can go on.
-fn check_ways_out(session: ui.Session, state: App, expected: Player, window: Window) {
-  for key in all_keys.filter(key => expected.quits_at(key, window.fits)) {
-    var last_session = copy session, last_state = copy state
+fn Trial.check_ways_out(self) {
+  for key in all_keys.filter(key => @expected.quits_at(key, @window.fits)) {
+    var last_session = copy @session, last_state = copy @state
     last_session.send_event(:key(key, :plain))
     _ = render(edit last_session, edit last_state)
     expect last_session.has_quit()
+  }
+}
+
+fn check_session(number: u64, steps: [Step]) {
+  var trial = Trial.new(number)
+  for step in steps {
+    match step {
+      :press(choice) => trial.press(all_keys[choice])
+      :resize(window) => trial.resize(window)
+    }
+  }
+}
+
+// Chooses each key from those that work just then, apart from q. No step is wasted, so this gets
+// further than a session of any keys.
+fn check_working_keys(choices: [u8]) {
+  var trial = Trial.new(1)
+  for choice in choices {
+    events = trial.session.active_events().filter(event => event is not :key(:char('q'), _))
+    :key(key, _) = events[choice % events.size] else panic("only keys work")
+    trial.press(key)
   }
 }
 
@@ -104,6 +135,7 @@ fn check_screen(sheet: Sheet, expected: Player, window: Window) {
 
   listing = sheet.listing()
   expect listing.drawing.tree == expected.shown()
+  expect sheet.count("░░") == listing.gaps
   for limb in listing.drawing.limbs {
     expect limb.letter == model.letter_for(limb.branch, expected.found)
   }
@@ -214,6 +246,15 @@ test "so it does in long sessions, which go on to later puzzles" {
       :press(rng.below(all_keys.size))
     }
   }))
+}
+
+test "so it does with just the keys that work" (choices: List<u8>) {
+  check_working_keys(choices.first_items(100))
+}
+
+test "so it does in a long session of those, over several games" {
+  var rng = random.new(1)
+  check_working_keys(rng.bytes(2000))
 }
 
 test "with a fork selected, a dig is for the fossil that ▸ points at" {

@@ -41,6 +41,11 @@ pub fn Sheet.find(self, text: Str, top: Int = 0) -> (Int, Int) {
   panic("the screen doesn't show {text}")
 }
 
+// Returns how many times `text` appears.
+pub fn Sheet.count(self, text: Str) -> Int {
+  List.filled_by(@cells.size, row => @rest(row, 0).count(text)).sum()
+}
+
 // Cuts off the columns to the left of the title bar.
 pub fn Sheet.without_margin(self) -> Sheet {
   left = @find("Branches and Missing Fossils").1 - 1
@@ -256,6 +261,9 @@ pub fn Listing.limb(self, branch: Tree) -> Limb {
 pub fn Limb.count(self) -> Int {
   if @mark.is_empty() { 0 } else { number(@mark) }
 }
+
+// Adds up the digits on all of the lines.
+pub fn Listing.marked_changes(self) -> Int { @drawing.limbs.sum(limb => limb.count()) }
 
 // The creature in the panel. `forms` has one for each trait. `changed` names the "changes here",
 // and a find has `advice` in their place.

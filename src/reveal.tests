@@ -28,7 +28,7 @@ test "the first ancestor of puzzle 1 is the one that lived" {
 test "puzzle 1 shows all 18 of its changes, and all 25 layers of gap" {
   listing = revealed_after("").listing()
   expect listing.change_counts == [4, 3, 4, 1, 2, 4] and listing.gaps == 25
-  expect listing.drawing.limbs.sum(limb => limb.count()) == 18
+  expect listing.marked_changes() == 18
   expect listing.heading == "What really happened"
 }
 

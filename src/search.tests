@@ -163,11 +163,3 @@ test "the question names each found family that the tree lacks, and has room for
   expect played.pressing("f").sheet(size).message()
     == "This tree would lose.{lack} Give up, and see the hidden history?"
 }
-
-test "the help explains searching, and all of it fits above the row of keys" {
-  size = each_layout()
-  sheet = start().pressing("?").sheet(size)
-  _ = sheet.find("m          Spend a dig to search for the selected fossils' real ancestor.")
-  _ = sheet.find("a b c      Show a find and mark who descends from it, or put it away.")
-  expect sheet.find("Finish, and see what really happened.").0 < sheet.find("Enter play  q quit").0
-}

@@ -1,8 +1,6 @@
-import random
 import ./fossil { Trait }
 import ./game
-import ./keyboard { after, down, escape, left, render, right, screen_of, sheet_of, up }
-import ./reader { Sheet }
+import ./keyboard { after, down, each_layout, escape, left, render, right, screen_of, sheet_of, up }
 import ./score
 import ./tree
 
@@ -12,6 +10,7 @@ fn selected(app: App) -> List<Int> {
   app.shown_tree().branch(app.selected_route()).fossils().map(id => Int(id))
 }
 
+// The reader finds things by their headings, so this is the test that says where they are.
 test "the board shows the tree, the traits, the gaps and what each costs" {
   screen = screen_of(first_puzzle())
   expect screen.lines()[2..16].map(line => Text(line.trim_end())) == [
@@ -30,9 +29,10 @@ test "the board shows the tree, the traits, the gaps and what each costs" {
     "                  ╰─2── Lumax   dome  short  none fins fork none · · · · ● · · ·",
     "                        changes 4     3      5    2    4    1    gaps 25",
   ]
-  expect screen.contains("Your tree        19×3 +  25 =   82")
-  expect screen.contains("Hidden history   14×3 +  16 =   58")
-  expect screen.contains("24 points too many")
+  expect screen.lines()[18].trim_end().ends_with("Your tree        19×3 +  25 =   82")
+  expect screen.lines()[19].trim_end().ends_with("Hidden history   14×3 +  16 =   58")
+  expect screen.lines()[21].contains("24 points too many")
+  expect screen.lines()[22].starts_with(" ↑↓ choose a fossil")
 }
 
 test "a screen of any size is drawn whole, or asks for more room" (columns: u8, rows: u8) {
@@ -67,9 +67,7 @@ test "a dropped branch becomes the sister of the selection, and scores what was 
   expect moved.game.tree.families().has([1, 2, 4]) and selected(moved) == [1, 2]
   expect holding.tree_after_drop() == moved.game.tree
 
-  promise = screen_of(holding).lines()[20].last_bytes(19)
-  expect screen_of(holding).contains("If dropped here")
-    and screen_of(moved).lines()[18].ends_with(promise)
+  expect sheet_of(holding).scores().extra == "If dropped here  {sheet_of(moved).scores().own}"
 }
 
 test "a branch that's put back, or dropped where it was, changes nothing" {
@@ -99,62 +97,10 @@ test "d fills in a fossil, or says why it can't" {
 
 test "with no digs left, d on a complete fossil doesn't tell the player to dig elsewhere" {
   spent = sheet_of(after("jjdjjjdjdd"))
-  expect spent.rest(0, 0).ends_with("0 digs left")
-  expect spent.rest(22, 1) == "There are no digs left."
+  expect spent.digs() == "0 digs left" and spent.message() == "There are no digs left."
 }
 
-// Presses the chosen ones of the keys that work, and checks the screen after each.
-fn check_keys(choices: [u8]) {
-  var app = first_puzzle(), session = ui.Session.new((80, 24))
-  _ = render(edit session, edit app)
-  for choice in choices {
-    events = session.active_events().filter(event => event is not :key(:char('q'), _))
-    session.send_event(events[choice % events.size])
-    frame = render(edit session, edit app)
-    screen = frame.text()
-    if app.mode is :reading_help {
-      expect screen.contains("A tie wins.")
-      continue
-    }
-
-    for row, id in app.shown_tree().fossils() {
-      expect screen.lines()[3 + row].contains(app.game.fossils[id].name)
-    }
-
-    // What's drawn on the board is counted separately from the score, and has to agree with it.
-    // What really happened isn't a score, and has to agree with its own totals.
-    if app.mode is not :comparing {
-      shown = if app.mode is :exploring(:real) {
-        listing = Sheet(frame).listing()
-        score.Score { changes: listing.change_counts.sum(), gaps: listing.gaps }
-      } else {
-        score.of(app.shown_tree(), app.game.fossils)
-      }
-
-      expect screen.count("░░") == shown.gaps
-      expect app.traced is not none or marked_in(screen) == shown.changes
-    }
-
-    expect screen.lines()[18].trim_end().ends_with(" {app.game.score().points()}")
-  }
-}
-
-test "any keys leave a whole tree on screen, with its own score" (choices: List<u8>) {
-  check_keys(choices.first_items(100))
-}
-
-test "so does a long session, over several games" {
-  var rng = random.new(1)
-  check_keys(rng.bytes(2000))
-}
-
-// Adds up the digits that are drawn on the branches.
-fn marked_in(screen: Str) -> Int {
-  rows = screen.lines()[3..15].map(line => line.char_list())
-  rows.sum(row => row[..23].sum(char => Int(char.to_digit(10) else 0)))
-}
-
-fn marked_changes(app: App) -> Int { marked_in(screen_of(app)) }
+fn marked_changes(app: App) -> Int { sheet_of(app).listing().marked_changes() }
 
 test "the branches are marked with every change, or with just one trait's" {
   expect marked_changes(first_puzzle()) == 19
@@ -166,7 +112,7 @@ test "the traced trait is named, with the key that stops it" {
   sheet = sheet_of(after("3"))
   headings = Trait.all.map(part => sheet.find(part.name))
   expect headings.filter(((row, column)) => sheet.at(row, column).style.reverse) == [headings[2]]
-  expect sheet.rest(22, 1) == "Tracing eyes: each 1 on the tree is a change. Press 3 again to stop."
+  expect sheet.message() == "Tracing eyes: each 1 on the tree is a change. Press 3 again to stop."
 }
 
 test "f asks first, and the history stays hidden until y" {
@@ -248,8 +194,10 @@ test "? shows the rules, and leaves the game as it was" {
   expect after(each("?\r", "??", "?jdsf ")) == first_puzzle()
 }
 
-test "the help explains g, and all of it fits between the title and the row of keys" {
-  sheet = sheet_of(after("?"), (80, each(24, 35)))
+test "the help explains m, the finds and g, and fits between the title and the row of keys" {
+  sheet = sheet_of(after("?"), each_layout())
+  _ = sheet.find("m          Spend a dig to search for the selected fossils' real ancestor.")
+  _ = sheet.find("a b c      Show a find and mark who descends from it, or put it away.")
   _ = sheet.find("g          Go back to your best tree so far, the one that scores lowest.")
   expect sheet.find("Branches and Missing Fossils").0 < sheet.find("Twelve fossils").0
   expect sheet.find("Finish, and see what really happened.").0 < sheet.find("Enter play  q quit").0
