@@ -140,6 +140,16 @@ test "numbers whose first deal is won by one move or by digs alone get a puzzle 
   check_start_and_line_ups_lose(game)
 }
 
+test "numbers whose first deal is passed over keep the puzzle that they got instead" {
+  (number, own, target) = each(
+    (278, Score { changes: 21, gaps: 28 }, Score { changes: 13, gaps: 11 }),
+    (26_157, Score { changes: 20, gaps: 22 }, Score { changes: 15, gaps: 13 }),
+  )
+
+  game = Game.new(u64(number))
+  expect game.score() == own and game.target() == target
+}
+
 test "a puzzle is passed over if its starting tree wins" {
   game = Game.new(1)
   expect game.needs_thought() and not with_tree(game, game.truth.tree).needs_thought()

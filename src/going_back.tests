@@ -175,3 +175,14 @@ test "g doesn't go back to a tree that a dig has made worse" {
   expect sheet.scores().own == "20×3 +  25 =   85"
   expect sheet.message() == already_best and sheet.scores().extra.is_empty()
 }
+
+test "a dig can make the starting tree the best again" {
+  played = start().moving("Abax", beside: "Dovodon").moving("Lumax", beside: "Bryura")
+  expect played.sheet().scores().own.ends_with("=   85")
+  expect played.sheet().scores().extra == best_line("18×3 +  26 =   80")
+
+  dug = played.digging("Fenopus")
+  expect dug.sheet().scores().own.ends_with("=   91")
+  expect dug.sheet().scores().history.ends_with("=   61")
+  check_offer(dug, start(), "20×3 +  25 =   85")
+}

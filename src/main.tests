@@ -29,9 +29,11 @@ test "Ctrl-C isn't a success" {
 
 test "the terminal is put back after SIGTERM" {
   run_as_written()  // If the signal were lost, the program would rightly keep running.
-  Signals.after(1s, :term)
+  Stdin.after(1s, each("j", "\rs"))  // With a game under way, it still doesn't ask.
+  Signals.after(2s, :term)
   _ = main()
   expect Terminal.mode is :normal and Signals.exit_signal == :term and left_behind().is_empty()
+  expect not Stdout.out.contains("Quit, and lose")
 }
 
 test "it says so if there's no terminal" {
@@ -41,7 +43,7 @@ test "it says so if there's no terminal" {
 
 test "a puzzle's number has to be a whole number" {
   Env.arguments = [each("-1", "seven", "18446744073709551616")]
-  expect main() == 2 and Terminal.mode is :normal
+  expect main() == 2 and Terminal.mode is :normal and not Stdout.out.contains("That was puzzle")
 }
 
 // Returns what the terminal showed just before it was put back.
@@ -167,6 +169,21 @@ test "q goes by the size that the window has now" {
   expect play([galella_beside_lumax, "q"]).exit_code == if is_restored { 130 } else { 0 }
 }
 
+test "the question waits while the window is too small, where q quits at once" {
+  question = screen_after(["sq"])
+  resize_after(2500ms, 79, 24)
+  expect screen_after(["sq", "yn"])
+    .contains("Make the terminal at least 80 by 24, or press q to quit.")
+
+  Terminal.after(0s, 80, 24)  // The next run starts in a window that fits.
+  resize_after(2500ms, 79, 24)
+  resize_after(3500ms, 80, 24)
+  expect asks_to_quit(question) and screen_after(["sq", "yn"]) == question
+
+  resize_after(2500ms, 79, 24)
+  expect play(["sq", "q"]).exit_code == 0 and left_behind() == "That was puzzle 1."
+}
+
 test "q, y and Ctrl-C leave the puzzle's number in the terminal" {
   (keys, exit_code, number) = each(
     (galella_beside_lumax + "qnuqy", 0, 1),
@@ -178,6 +195,11 @@ test "q, y and Ctrl-C leave the puzzle's number in the terminal" {
   )
 
   expect play([keys]).exit_code == exit_code and left_behind() == "That was puzzle {number}."
+}
+
+test "so does q in puzzle 0, after the last puzzle" {
+  expect play(["fyn", "q"], u64.max_value()).exit_code == 0
+  expect left_behind() == "That was puzzle 0."
 }
 
 test "so do q and Ctrl-C in a window that's too small" {
@@ -228,6 +250,13 @@ test "wherever it's typed, an Esc with another key right behind it draws nothing
 
 test "nor does Ctrl-C act right behind an Esc" {
   expect play([escape + "\x03", "q"]).exit_code == 0
+}
+
+test "the game under way stays as it was then, and another Ctrl-C quits" {
+  swapped = screen_after(["s"])
+  expect play(["s", escape + "\x03", "\x03"]) == Run { exit_code: 130, screen: swapped }
+  expect left_behind() == "That was puzzle 1."
+  expect asks_to_quit(screen_after(["s", escape + "\x03", "q"]))
 }
 
 test "Esc twice in a row is still Esc" {

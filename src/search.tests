@@ -69,6 +69,19 @@ test "a real family's fork carries its letter, and its other ancestor is named a
   expect panel(put_away).starts_with("Ancestor of 2 (guess), lived by layer 4:")
 }
 
+test "the whole tree can't be picked up, but it's a real family that the tree doesn't lack" {
+  size = each_layout()
+  refused = start().pressing(left.repeat(4) + "\r")
+  expect refused.sheet(size).message()
+    == "That's the whole tree. Press → to choose a smaller branch."
+
+  sheet = refused.pressing("m").sheet(size)
+  expect sheet.message() == "A real family! You found its ancestor, A."
+  expect sheet.listing().entries.count(entry => entry.is_marked) == 12
+  expect refused.pressing("mf").sheet(size).message()
+    == "This tree would lose. Give up, and see the hidden history?"
+}
+
 test "a letter follows its family through a swap, undos and another move" {
   size = each_layout()
   swapped = real_family_searched().pressing("as")

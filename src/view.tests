@@ -1,6 +1,8 @@
 import ./fossil { Trait }
 import ./game
-import ./keyboard { after, down, each_layout, escape, left, render, right, screen_of, sheet_of, up }
+import ./keyboard {
+  after, down, each_layout, escape, left, render, right, screen_of, sheet_of, start, up,
+}
 import ./score
 import ./tree
 
@@ -70,6 +72,20 @@ test "a dropped branch becomes the sister of the selection, and scores what was 
   expect sheet_of(holding).scores().extra == "If dropped here  {sheet_of(moved).scores().own}"
 }
 
+test "a branch that's dropped on the whole tree goes below it, and u selects just one fossil" {
+  holding = start().pointing_at("Kelites").pressing(left + "\r" + left.repeat(3))
+  expect holding.sheet().scores().extra == "If dropped here  19×3 +  28 =   85"
+
+  dropped = holding.pressing("\r")
+  expect dropped.sheet().scores().own == "19×3 +  28 =   85"
+  expect dropped.sheet().listing().drawing.tree is :fork(upper, lower)
+    and upper.fossils() == [0, 1, 2, 3, 4, 5, 6, 7, 8, 9]
+    and lower.fossils() == [10, 11]
+
+  undone = dropped.pressing("u").sheet()
+  expect undone.scores().own == "19×3 +  25 =   82" and undone.selected() == ["Kelites"]
+}
+
 test "a branch that's put back, or dropped where it was, changes nothing" {
   expect after(each("j\rjj" + escape, "j\r\r", "j\rh\r")).game == first_puzzle().game
 }
@@ -93,6 +109,18 @@ test "d fills in a fossil, or says why it can't" {
   expect not dug.lines()[5].contains("?") and dug.contains("2 digs left")
   expect dug.contains("You found a whole Corites!")
   expect screen_of(after("jjdjjjdjdjd")).contains("There are no digs left.")
+}
+
+test "with a family selected, d fills in and selects just the fossil that ▸ points at" {
+  family = start().pointing_at("Corites").pressing(left + left)
+  _ = family.sheet().find("Ancestor of 3")
+
+  sheet = family.pressing("d").sheet()
+  var expected = family.sheet().listing().entries.map(entry => entry.words.join(" "))
+  expected[2] = "none none many feet none fang"
+  expect sheet.listing().entries.map(entry => entry.words.join(" ")) == expected
+  expect sheet.selected() == ["Corites"] and sheet.digs() == "2 digs left"
+  expect sheet.scores().own == "21×3 +  25 =   88" and sheet.scores().history.ends_with("=   58")
 }
 
 test "with no digs left, d on a complete fossil doesn't tell the player to dig elsewhere" {
@@ -148,6 +176,16 @@ test "the revealed history doesn't pass a guessed ancestor off as the real one" 
 }
 
 test "n starts the next puzzle afresh" { expect after("jjd1fyn") == App.new(2) }
+
+test "the last puzzle is followed by puzzle 0" {
+  last = start(u64.max_value())
+  expect last.sheet().scores().own == "21×3 +  36 =   99"
+  expect last.sheet().scores().history.ends_with("=   59")
+
+  next = last.pressing("fyn").sheet()
+  _ = next.find("Puzzle 0 ")
+  expect next.scores().own == "20×3 +  17 =   77" and next.scores().history.ends_with("=   57")
+}
 
 // Returns the keys that take the cursor to a branch.
 fn keys_to(app: App, route: [tree.Side]) -> Text {
