@@ -1,5 +1,6 @@
 // One puzzle in play. The hidden history is private to this module until the game is finished.
-import random { Rng }
+part deal
+
 import ./finds { Find, Letter }
 import ./fossil { Fossil, Fossils, trait_count }
 import ./history { History }
@@ -7,9 +8,6 @@ import ./score { Score, points_of }
 import ./tree { FossilId, Side, Tree, copies, fossil_count, is_complete, is_same_family }
 
 pub const digs_allowed = 3
-
-// How many traits each of the damaged fossils has lost. There are too many to dig for them all.
-const losses = [3, 3, 2, 2, 2, 2]
 
 // `fossils` are as the player has seen them, and `earlier` has the trees that undo goes back to.
 // `tried` has every tree that the player has had, in order, since a dig can make any of them the
@@ -116,124 +114,6 @@ pub spec fn differ_only_in_secret(a: Game, b: Game) -> Bool {
     and a.earlier == b.earlier
     and a.tried == b.tried
     and a.best_at == b.best_at
-}
-
-// Whether a game is at the start of this puzzle. All that it holds but the fossils and the history
-// is fixed here, so none of that can hint at the history.
-pub spec fn is_fresh(game: Game, number: u64) -> Bool {
-  game.number == number
-    and game.tree == balanced(tree.all_ids())
-    and game.digs_left == 3
-    and game.finds.is_empty()
-    and not game.is_finished
-    and game.earlier.is_empty()
-    and game.tried == [Frozen.of(game.tree)]
-    and game.best_at == 0
-}
-
-// Whether a tree scores worse than the hidden history, on these fossils.
-spec fn loses(whole: Tree, truth: History, seen: Fossils) -> Bool {
-  points_of(whole, seen) > points_of(truth.tree, seen)
-}
-
-// Whether at most this many digs can turn the fossils that have been `seen` into `later`.
-spec fn can_uncover(later: Fossils, seen: Fossils, truth: History, digs: Int) -> Bool {
-  later == seen
-    or (digs > 0 and any id: FossilId {
-      seen[id] != truth.fossils[id] and can_uncover(later, dug_up(seen, id, truth), truth, digs - 1)
-    })
-}
-
-fn dug_up(take seen: Fossils, id: FossilId, truth: History) -> Fossils {
-  claim every at: FossilId {
-    result[at] == if at == id { truth.fossils[at] } else { (old seen)[at] }
-  }
-
-  seen[id] = truth.fossils[id]
-  seen
-}
-
-// The same number always gives the same puzzle.
-pub fn Game.new(number: u64) -> Game {
-  claim is_fresh(result, number)
-
-  // Neither one move alone nor digs alone win it.
-  claim every from: List<Side>, to: List<Side> {
-    if not tree.is_within(to, from) and result.tree.moved(from, to) returns next {
-      loses(next, result.truth, result.fossils)
-    }
-  }
-
-  claim every later: Fossils {
-    if can_uncover(later, result.fossils, result.truth, 3) {
-      loses(result.tree, result.truth, later)
-    }
-  }
-
-  start = balanced(tree.all_ids())
-  var rng = random.new(number)
-  loop {
-    truth = history.invent(edit rng)
-    fossils = damaged(truth.fossils, edit rng)
-    game = Game { number, tree: start, fossils, tried: [Frozen.of(start)], truth }
-    if game.needs_thought() { return game }
-  }
-}
-
-fn damaged(whole: Fossils, edit rng: Rng) -> Fossils {
-  claim is_part_of(result, whole)
-
-  var fossils = whole
-  for rank, id in rng.sample(tree.all_ids(), losses.size) {
-    invariant is_part_of(fossils, whole)
-
-    for at in rng.sample(List.filled_by(trait_count, at => at), losses[rank]) {
-      fossils[id].traits[at] = none
-    }
-  }
-
-  fossils
-}
-
-fn balanced(ids: [FossilId]) -> Tree {
-  require not ids.is_empty()
-  claim every id: FossilId { copies(result, id) == ids.count_of(id) }
-
-  if ids is [id] { return :tip(id) }
-  :fork(balanced(ids[..ids.size / 2]), balanced(ids[ids.size / 2..]))
-}
-
-// Whether the player has to do better than only dig, make one move or line the fossils up by age.
-fn Game.needs_thought(self) -> Bool {
-  target = @target().points()
-  @loses_despite_digs(@fossils, @digs_left)
-    and not score.one_move_reaches(target, @tree, @fossils)
-    and ladders(tree.all_ids(), @fossils)
-      .all(ladder => score.of(ladder, @fossils).points() > target)
-}
-
-// Whether the tree loses on the fossils that have been `seen`, and after any choice of digs.
-fn Game.loses_despite_digs(self, seen: Fossils, digs: Size) -> Bool {
-  claim if result {
-    every later: Fossils {
-      if can_uncover(later, seen, @truth, digs) { loses(@tree, @truth, later) }
-    }
-  }
-
-  if is_as_good(@tree, @truth.tree, seen) { return false }
-  digs == 0 or tree.all_ids().all(id => {
-    seen[id] == @truth.fossils[id] or @loses_despite_digs(dug_up(seen, id, @truth), digs - 1)
-  })
-}
-
-// Returns every tree on which these fossils branch off one at a time, from the oldest to the
-// youngest. There are several, as those that share a layer can come in any order.
-fn ladders(ids: [FossilId], fossils: Fossils) -> List<Tree> {
-  if ids is [id] { return [:tip(id)] }
-  deepest = ids.map(id => fossils[id].layer).min()
-  ids.filter(id => fossils[id].layer == deepest).flat_map(first => {
-    ladders(ids.filter(id => id != first), fossils).map(rest => Tree.fork(:tip(first), rest))
-  })
 }
 
 // Whether the player has moved, swapped, dug or searched, and hasn't yet finished.

@@ -1,8 +1,7 @@
 // Invents the hidden history: a family that splits and changes as the rock is laid down.
 import random { Rng }
-import ./fossil { Form, Fossil, Fossils, Trait, layer_count, trait_count }
+import ./fossil { Form, Fossil, Fossils, layer_count, trait_count }
 import ./lineage { Creature, Lineage, is_same_descent, leads_to, shape_of }
-import ./score
 import ./tree { FossilId, Tree, copies, fossil_count }
 
 pub type History {
@@ -37,17 +36,8 @@ const name_starts = [
 
 const name_ends = ["odon", "ites", "ella", "opus", "aris", "ina", "ax", "ura"]
 
-const min_layers_used = 6
-
-// About one history in a thousand makes a good puzzle, and finding one takes a few milliseconds.
+// Most of these would make a poor puzzle, and deal.stet passes those over.
 pub fn invent(edit rng: Rng) -> History {
-  loop {
-    history = evolve(edit rng)
-    if history.is_varied() and history.is_hard_to_beat() { return history }
-  }
-}
-
-fn evolve(edit rng: Rng) -> History {
   blank = Fossil { name: "", layer: 1, traits: [some(Form.absent); trait_count] }
   var fossils: Fossils = [blank; fossil_count]
   for id, edit found in fossils {
@@ -99,16 +89,4 @@ fn descendant(parent: Creature, has_heirs: Bool, edit rng: Rng) -> Creature {
 fn mutate(edit creature: Creature, edit rng: Rng) {
   edit form = creature.forms[rng.below(trait_count)]
   form = Form.all[(Int(form) + rng.between(1, 2)) % 3]
-}
-
-fn History.is_varied(self) -> Bool {
-  Set.of(@fossils.map(found => found.layer)).size >= min_layers_used
-    and Set.of(@fossils.map(found => found.traits)).size == fossil_count
-    and Trait.all.all(part => @fossils.any(found => found.form(part) != @fossils[0].form(part)))
-}
-
-// Whether no single move improves on it. Most other histories can be beaten by a tree that looks
-// nothing like them.
-fn History.is_hard_to_beat(self) -> Bool {
-  not score.one_move_reaches(score.of(@tree, @fossils).points() - 1, @tree, @fossils)
 }
