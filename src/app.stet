@@ -46,7 +46,7 @@ pub fn App.new(number: u64) -> App {
   claim not result.game.is_under_way() and not result.has_quit and result.mode is :arranging
 
   start = Game.new(number)
-  App { game: start, cursor: Cursor { fossil: start.tree.fossils()[0] } }
+  App { game: start, cursor: Cursor { fossil: start.tree().fossils()[0] } }
 }
 
 pub type Action =
@@ -81,18 +81,19 @@ pub fn App.act(edit self, action: Action) {
   claim action is :next_puzzle or game.carries_on(before, @game)
   claim action is :next_puzzle or not before.is_finished or @game == before
   claim action is :next_puzzle or @game.is_finished == (before.is_finished or action is :finish)
-  claim action is :next_puzzle | :drop | :swap | :undo | :go_back or @game.tree == before.tree
+  claim action is :next_puzzle | :drop | :swap | :undo | :go_back or @game.tree() == before.tree()
   claim if action is :next_puzzle { game.is_fresh(@game, before.number +% 1) }
 
   // Only a dig fills in a fossil, only a search makes a find, and nothing else spends a dig.
-  claim action is :next_puzzle | :dig or @game.fossils == before.fossils
+  claim action is :next_puzzle | :dig or @game.fossils() == before.fossils()
   claim action is :next_puzzle | :search or @game.finds == before.finds
   claim action is :next_puzzle | :dig | :search or @game.digs_left == before.digs_left
 
   // A dig is for the fossil that ▸ points at.
   claim if action is :dig {
-    (before.digs_left == 0 or game.is_fully_known(@game, pointed_at))
-      and every id: FossilId { id == pointed_at or @game.fossils[id] == before.fossils[id] }
+    (before.digs_left == 0 or game.is_fully_known(@game, pointed_at)) and every id: FossilId {
+      id == pointed_at or @game.fossils()[id] == before.fossils()[id]
+    }
   }
 
   // A search is for the selected fossils, and leaves the player with their ancestor if it's
@@ -116,10 +117,10 @@ pub fn App.act(edit self, action: Action) {
       )
   }
 
-  claim if action is :swap { tree.is_same_family(before.tree, @game.tree) }
+  claim if action is :swap { tree.is_same_family(before.tree(), @game.tree()) }
 
   // Going back gives the best tree, with just the score that was on offer, and never a higher one.
-  claim if action is :go_back { @game.tree == game.best_tree(before) }
+  claim if action is :go_back { @game.tree() == game.best_tree(before) }
   claim if action is :go_back and (old self).score_after_going_back() is some(offered) {
     @game.score() == offered
   }
@@ -183,7 +184,7 @@ pub fn action_keeps_secret(edit a: App, edit b: App, action: Action) -> ProofOnl
   id = a.cursor.fossil
   a.act(action)
   b.act(action)
-  traits_differ = action is :dig and a.game.fossils[id] != b.game.fossils[id]
+  traits_differ = action is :dig and a.game.fossils()[id] != b.game.fossils()[id]
   proof_only(traits_differ or differ_only_in_secret(a, b))
 }
 
@@ -205,7 +206,7 @@ pub fn search_keeps_secret(edit a: App, edit b: App, find: Find) -> ProofOnly<Bo
 }
 
 pub fn App.shown_tree(self) -> Tree {
-  if @mode is :exploring(_) { @real_history().tree } else { @game.tree }
+  if @mode is :exploring(_) { @real_history().tree } else { @game.tree() }
 }
 
 pub fn App.selected_route(self) -> List<Side> { @cursor.route(@shown_tree()) }
@@ -217,12 +218,12 @@ fn App.selected_fossils(self) -> List<FossilId> {
 pub fn App.find(self, letter: Letter) -> Find { @game.finds[Int(letter)] }
 
 pub fn App.held_route(self) -> List<Side>? {
-  if @mode is :holding(held) { held.route(@game.tree) } else { none }
+  if @mode is :holding(held) { held.route(@game.tree()) } else { none }
 }
 
 fn App.held_fossils(self) -> List<FossilId> {
   route = @held_route() else return []
-  @game.tree.branch(route).fossils()
+  @game.tree().branch(route).fossils()
 }
 
 // Returns the routes of the move that a drop would make. It's none if nothing is held, or if the
@@ -237,8 +238,8 @@ fn App.pending_move(self) -> (List<Side>, List<Side>)? {
 // Returns none if nothing is held.
 pub fn App.tree_after_drop(self) -> Tree? {
   if @mode is not :holding(_) { return none }
-  (from, to) = @pending_move() else return @game.tree
-  @game.tree.moved(from, to)
+  (from, to) = @pending_move() else return @game.tree()
+  @game.tree().moved(from, to)
 }
 
 // Returns the score that going back would give, or none if that isn't on offer.
@@ -247,7 +248,7 @@ pub fn App.score_after_going_back(self) -> Score? {
 }
 
 fn App.pick_up(edit self) {
-  sister = @cursor.sister(@game.tree) else {
+  sister = @cursor.sister(@game.tree()) else {
     @notice = "That's the whole tree. Press → to choose a smaller branch."
     return
   }
@@ -268,12 +269,12 @@ fn App.resume_arranging(edit self) {
 // A fossil has no branches of its own, so it's swapped with its sister.
 fn App.swap(edit self) {
   fork = Cursor { ..@cursor, climbed: max(@cursor.climbed, 1) }
-  @game.swap_sisters(fork.route(@game.tree))
+  @game.swap_sisters(fork.route(@game.tree()))
   @notice = "Swapped. It's the same family either way up, so the score is the same."
 }
 
 fn App.dig(edit self) {
-  name = @game.fossils[@cursor.fossil].name
+  name = @game.fossils()[@cursor.fossil].name
   @game.dig(@cursor.fossil) catch refusal {
     @notice = match refusal {
       :nothing_missing => "{name} is already complete. Dig for a fossil that has a ?."
@@ -343,5 +344,5 @@ fn App.explore(edit self) {
 // Returns the hidden history, turned to match the player's tree.
 pub fn App.real_history(self) -> History {
   truth = @game.revealed() else panic("the game isn't over")
-  truth.arranged(@game.tree.fossils())
+  truth.arranged(@game.tree().fossils())
 }

@@ -9,8 +9,8 @@ import ./tree { FossilId, Tree }
 const history_column = 41
 
 pub fn draw(edit frame: Frame, game: Game, real: Tree) {
-  found = game.tree.families().filter(family => real.families().has(family))
-  draw_tree(edit frame, 0, "Your tree", game.tree, game, found)
+  found = game.tree().families().filter(family => real.families().has(family))
+  draw_tree(edit frame, 0, "Your tree", game.tree(), game, found)
   draw_tree(edit frame, history_column, "The hidden history", real, game, found)
 
   top = page.panel_top(frame)
@@ -49,7 +49,7 @@ fn draw_tree(
   })
 
   for position, id in whole.fossils() {
-    frame.put(name_column, place.row(position), game.fossils[id].name, page.plain)
-    frame.put(name_column + 8, place.row(position), "{game.fossils[id].layer}", page.muted)
+    frame.put(name_column, place.row(position), game.fossils()[id].name, page.plain)
+    frame.put(name_column + 8, place.row(position), "{game.fossils()[id].layer}", page.muted)
   }
 }

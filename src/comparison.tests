@@ -42,7 +42,7 @@ pub fn check_ending(sheet: Sheet, own: Tree, real: Tree, seen: Fossils, searched
 
 // Finishes a puzzle with this tree, and checks that all who judge it agree.
 fn check_finish(start: Game, own: Tree) {
-  (real, seen) = (game.secret_of(start).tree, start.fossils)
+  (real, seen) = (game.secret_of(start).tree, start.fossils())
   wins = model.points(own, seen) <= model.points(real, seen)
   playing = app.playing(game.with_tree(start, own))
   expect screen_of(playing).contains("Press f to finish") == wins
@@ -60,16 +60,16 @@ test "the ending shows any tree beside the real history" (number: u64, seed: u64
 test "on the ending, my fossils keep the rows that they had on the board" (seed: u64) {
   playing = app.playing(game.with_tree(Game.new(1), random_tree(tree.fossil_count, seed)))
   size = each_layout()
-  ending = drawing_under(sheet_of(after("fy", playing), size), "Your tree", playing.game.fossils)
+  ending = drawing_under(sheet_of(after("fy", playing), size), "Your tree", playing.game.fossils())
   expect ending.labels == sheet_of(playing, size).listing().drawing.labels
 }
 
 test "a point ahead wins, a tie wins, and a point behind loses" {
   start = Game.new(3)
   real = game.secret_of(start).tree
-  points = model.points(real, start.fossils) + each(-1, 0, 1)
+  points = model.points(real, start.fossils()) + each(-1, 0, 1)
   own = model.neighbors(real).first_where(other => {
-    model.points(other, start.fossils) == points
+    model.points(other, start.fossils()) == points
       and model.family_list(other) != model.family_list(real)
   })
 
@@ -82,5 +82,5 @@ test "the history's own tree wins with all of the families, and both are drawn t
   check_finish(start, own)
 
   sheet = sheet_of(after("fy", app.playing(game.with_tree(start, own))))
-  expect drawing_under(sheet, "The hidden history", start.fossils).tree == own
+  expect drawing_under(sheet, "The hidden history", start.fossils()).tree == own
 }

@@ -9,6 +9,8 @@ part of game
 
 import random { Rng }
 import ./fossil { Trait }
+import ./score { is_as_good, points_of }
+import ./tree { copies }
 
 const min_layers_used = 6
 
@@ -21,14 +23,14 @@ pub fn Game.new(number: u64) -> Game {
 
   // Neither one move alone nor digs alone win it.
   claim every from: List<Side>, to: List<Side> {
-    if not tree.is_within(to, from) and result.tree.moved(from, to) returns next {
-      loses(next, result.truth, result.fossils)
+    if not tree.is_within(to, from) and result.tree().moved(from, to) returns next {
+      loses(next, result.truth, result.fossils())
     }
   }
 
   claim every later: Fossils {
-    if can_uncover(later, result.fossils, result.truth, 3) {
-      loses(result.tree, result.truth, later)
+    if can_uncover(later, result.fossils(), result.truth, 3) {
+      loses(result.tree(), result.truth, later)
     }
   }
 
@@ -42,7 +44,7 @@ pub fn Game.new(number: u64) -> Game {
 
     fossils = damaged(truth.fossils, edit rng)
     if needs_thought(start, truth, fossils) {
-      return Game { number, tree: start, fossils, tried: [Frozen.of(start)], truth }
+      return Game { number, notebook: Notebook(start, fossils), truth }
     }
   }
 }
@@ -129,13 +131,10 @@ fn ladders(ids: [FossilId], fossils: Fossils) -> List<Tree> {
 // is fixed here, so none of that can hint at the history.
 pub spec fn is_fresh(game: Game, number: u64) -> Bool {
   game.number == number
-    and game.tree == balanced(tree.all_ids())
+    and notebook.has_only(game.notebook, balanced(tree.all_ids()))
     and game.digs_left == 3
     and game.finds.is_empty()
     and not game.is_finished
-    and game.earlier.is_empty()
-    and game.tried == [Frozen.of(game.tree)]
-    and game.best_at == 0
 }
 
 // Whether a tree scores worse than the hidden history, on these fossils.

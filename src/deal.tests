@@ -35,7 +35,7 @@ test "a new puzzle isn't won, and has more damaged fossils than digs" {
   game = Game.new(each(0, 1, 2, 3, 999_999, u64.max_value()))
   expect not game.is_winning() and game.revealed() is none
   expect damaged_ids(game).size == 6 and game.digs_left == 3
-  expect game.fossils.sum(found => found.traits.count(form => form is none)) == 14
+  expect game.fossils().sum(found => found.traits.count(form => form is none)) == 14
   expect game == Game.new(game.number)
 }
 
@@ -45,7 +45,7 @@ fn holes(fossils: Fossils) -> List<List<Bool>> {
 }
 
 test "in any puzzle, six fossils have lost two or three traits each" (number: u64) {
-  lost = holes(Game.new(number).fossils).map(row => row.count(is_lost => is_lost))
+  lost = holes(Game.new(number).fossils()).map(row => row.count(is_lost => is_lost))
   expect lost.sorted() == [0, 0, 0, 0, 0, 0, 2, 2, 2, 2, 3, 3]
 }
 
@@ -67,7 +67,8 @@ test "a number gives the puzzle that it gave before" {
   )
 
   game = Game.new(u64(number))
-  expect game.fossils.map(found => Int(found.layer)) == layers and game.target().points() == points
+  expect game.fossils().map(found => Int(found.layer)) == layers
+    and game.target().points() == points
 }
 
 test "so do the first hundred, down to each trait and branch" {
@@ -95,10 +96,10 @@ fn ladder_of(order: [FossilId]) -> Tree {
 }
 
 fn check_start_and_line_ups_lose(game: Game) {
-  target = model.points(game.truth.tree, game.fossils)
-  expect model.points(game.tree, game.fossils) > target
-  for order in orders_by_age(tree.all_ids(), game.fossils) {
-    expect model.points(ladder_of(order), game.fossils) > target
+  target = model.points(game.truth.tree, game.fossils())
+  expect model.points(game.tree(), game.fossils()) > target
+  for order in orders_by_age(tree.all_ids(), game.fossils()) {
+    expect model.points(ladder_of(order), game.fossils()) > target
   }
 }
 
@@ -111,13 +112,13 @@ test "nor does a line-up that reorders the fossils of one layer" {
 }
 
 fn check_one_move_loses(game: Game) {
-  target = model.points(game.truth.tree, game.fossils)
-  for moved in model.neighbors(game.tree) { expect model.points(moved, game.fossils) > target }
+  target = model.points(game.truth.tree, game.fossils())
+  for moved in model.neighbors(game.tree()) { expect model.points(moved, game.fossils()) > target }
 }
 
 // Digs for each choice of fossils, in every order.
 fn check_digs_alone_lose(game: Game) fails DigRefusal {
-  expect model.points(game.tree, game.fossils) > model.points(game.truth.tree, game.fossils)
+  expect model.points(game.tree(), game.fossils()) > model.points(game.truth.tree, game.fossils())
   if game.digs_left == 0 { return }
   for id in damaged_ids(game) {
     var next = copy game
@@ -151,6 +152,6 @@ test "numbers whose first deal is passed over keep the puzzle that they got inst
 
 test "a puzzle is passed over if its starting tree wins" {
   game = Game.new(1)
-  expect needs_thought(game.tree, game.truth, game.fossils)
-  expect not needs_thought(game.truth.tree, game.truth, game.fossils)
+  expect needs_thought(game.tree(), game.truth, game.fossils())
+  expect not needs_thought(game.truth.tree, game.truth, game.fossils())
 }

@@ -2,33 +2,23 @@
 part deal
 
 import ./finds { Find, Letter }
-import ./fossil { Fossil, Fossils, trait_count }
+import ./fossil { Fossils, trait_count }
 import ./history { History }
-import ./score { Score, points_of }
-import ./tree { FossilId, Side, Tree, copies, fossil_count, is_complete, is_same_family }
+import ./notebook { Notebook }
+import ./score { Score }
+import ./tree { FossilId, Side, Tree, fossil_count, is_same_family }
 
 pub const digs_allowed = 3
 
-// `fossils` are as the player has seen them, and `earlier` has the trees that undo goes back to.
-// `tried` has every tree that the player has had, in order, since a dig can make any of them the
-// best. They're frozen, as the game is copied for each key. `best_at` is where the best one is now.
 pub type Game {
   pub readonly number: u64,
-  pub readonly tree: Tree,
-  pub readonly fossils: Fossils,
   pub readonly finds: List<Find> = [],
   pub readonly digs_left: Size = digs_allowed,
   pub readonly is_finished: Bool = false,
-  earlier: List<Tree> = [],
-  tried: List<Frozen<Tree>>,
-  best_at: Size = 0,
+  notebook: Notebook,
   truth: History,
 }
-  claim is_complete(@tree)
-  claim every past in @earlier { is_complete(past) }
-  claim every past in @tried { is_complete(past) }
-  claim is_best(@tried, @best_at, @fossils) and @tried[@tried.size - 1] == @tree
-  claim is_part_of(@fossils, @truth.fossils)
+  claim is_part_of(@notebook.fossils, @truth.fossils)
   claim @finds.size + @digs_left <= 3
   claim every find in @finds { finds.lived_in(find, @truth.lineage) }
   claim every later in 0..@finds.size {
@@ -36,9 +26,9 @@ pub type Game {
   }
   claim every method {
     @truth == (old self).truth
-      and is_part_of((old self).fossils, @fossils)
+      and is_part_of((old self).fossils(), @fossils())
       and keeps_finds(old self, self)
-      and keeps_trees(old self, self)
+      and notebook.keeps_trees((old self).notebook, @notebook)
       and @digs_left <= (old self).digs_left
   }
   claim every method {
@@ -48,7 +38,9 @@ pub type Game {
   // A dig is spent just when the player learns something, and each find costs one.
   claim every method {
     (old self).digs_left - @digs_left
-      == @finds.size - (old self).finds.size + if @fossils == (old self).fossils { 0 } else { 1 }
+      == @finds.size
+        - (old self).finds.size
+        + if @fossils() == (old self).fossils() { 0 } else { 1 }
   }
 
 // Whether `whole` says all that `part` does about each fossil.
@@ -67,34 +59,21 @@ pub spec fn keeps_finds(before: Game, later: Game) -> Bool {
   before.finds.size <= later.finds.size and later.finds[..before.finds.size] == before.finds
 }
 
-// Whether `later` remembers every tree that `before` did, and at most its own besides.
-pub spec fn keeps_trees(before: Game, later: Game) -> Bool {
-  later.tried == before.tried or later.tried == before.tried + [Frozen.of(later.tree)]
-}
-
-// Whether no tree scores lower than the one at `best_at`, and no later one scores as low.
-spec fn is_best(trees: [Frozen<Tree>], best_at: Int, fossils: Fossils) -> Bool {
-  0 <= best_at < trees.size and every at in 0..trees.size {
-    (best, other) = (points_of(trees[best_at], fossils), points_of(trees[at], fossils))
-    if at <= best_at { best <= other } else { best < other }
-  }
-}
-
-pub spec fn best_tree(game: Game) -> Tree { game.tried[game.best_at] }
+pub spec fn best_tree(game: Game) -> Tree { notebook.best_tree(game.notebook) }
 
 // Whether `later` has the same history as `before`, with nothing taken back and no dig gained.
 pub spec fn carries_on(before: Game, later: Game) -> Bool {
   later.number == before.number
     and later.truth == before.truth
-    and is_part_of(before.fossils, later.fossils)
+    and is_part_of(before.notebook.fossils, later.notebook.fossils)
     and keeps_finds(before, later)
-    and keeps_trees(before, later)
+    and notebook.keeps_trees(before.notebook, later.notebook)
     and later.digs_left <= before.digs_left
 }
 
 // Whether a fossil has been seen just as it really was.
 pub spec fn is_fully_known(game: Game, id: FossilId) -> Bool {
-  game.fossils[id] == game.truth.fossils[id]
+  game.notebook.fossils[id] == game.truth.fossils[id]
 }
 
 // Whether a find is the real last common ancestor of these fossils.
@@ -107,62 +86,39 @@ pub spec fn differ_only_in_secret(a: Game, b: Game) -> Bool {
   not a.is_finished
     and not b.is_finished
     and a.number == b.number
-    and a.tree == b.tree
-    and a.fossils == b.fossils
+    and a.notebook == b.notebook
     and a.finds == b.finds
     and a.digs_left == b.digs_left
-    and a.earlier == b.earlier
-    and a.tried == b.tried
-    and a.best_at == b.best_at
 }
+
+pub fn Game.tree(self) -> read Tree { @notebook.tree }
+
+// The fossils, as the player has seen them.
+pub fn Game.fossils(self) -> read Fossils { @notebook.fossils }
 
 // Whether the player has moved, swapped, dug or searched, and hasn't yet finished.
 pub fn Game.is_under_way(self) -> Bool {
-  not @is_finished and (@tried.size > 1 or @digs_left < digs_allowed)
+  not @is_finished and (@notebook.has_been_rearranged() or @digs_left < digs_allowed)
 }
 
-pub fn Game.score(self) -> Score { score.of(@tree, @fossils) }
+pub fn Game.score(self) -> Score { @notebook.score() }
 
 // The hidden history's score, on the same evidence as the player's.
-pub fn Game.target(self) -> Score { score.of(@truth.tree, @fossils) }
+pub fn Game.target(self) -> Score { score.of(@truth.tree, @fossils()) }
 
 // Returns the score of the player's best tree, or none if the one that they have is level with it.
-pub fn Game.better_score(self) -> Score? {
-  claim (result is none)
-    == every past in @tried { points_of(@tree, @fossils) <= points_of(past, @fossils) }
-
-  best = score.of(@tried[@best_at], @fossils)
-  if best.points() < @score().points() { best } else { none }
-}
-
-// Returns the position of the tree with the lowest score, and in a tie the last.
-fn find_best(trees: [Frozen<Tree>], fossils: Fossils) -> Size {
-  require not trees.is_empty()
-  claim is_best(trees, result, fossils)
-
-  var best_at = 0
-  for at, next in trees {
-    if is_as_good(next, trees[best_at], fossils) { best_at = at }
-  }
-
-  best_at
-}
-
-fn is_as_good(a: Tree, b: Tree, fossils: Fossils) -> Bool {
-  claim result == (points_of(a, fossils) <= points_of(b, fossils))
-
-  score.of(a, fossils).points() <= score.of(b, fossils).points()
-}
+pub fn Game.better_score(self) -> Score? { @notebook.better_score() }
 
 pub fn Game.is_winning(self) -> Bool {
-  claim result == (score.of(@tree, @fossils).points() <= score.of(@truth.tree, @fossils).points())
+  claim result
+    == (score.of(@tree(), @fossils()).points() <= score.of(@truth.tree, @fossils()).points())
 
   // Nobody who has found the real family loses, whichever way up they've drawn its branches.
-  claim if is_same_family(@tree, @truth.tree) { result }
+  claim if is_same_family(@tree(), @truth.tree) { result }
 
   (own, target) = (@score(), @target())
-  prove if is_same_family(@tree, @truth.tree) { own == target } by {
-    score.order_is_ignored(@tree, @truth.tree, @fossils)
+  prove if is_same_family(@tree(), @truth.tree) { own == target } by {
+    score.order_is_ignored(@tree(), @truth.tree, @fossils())
   }
 
   own.points() <= target.points()
@@ -170,29 +126,27 @@ pub fn Game.is_winning(self) -> Bool {
 
 pub type DigRefusal = nothing_missing | no_digs_left
 
-pub fn Game.dig_refusal(self, id: FossilId) -> DigRefusal? {
-  if @digs_left == 0 { return :no_digs_left }
-  if @fossils[id].traits.has(none) { none } else { :nothing_missing }
-}
-
 // Finds a better specimen of a fossil, which shows all of its traits.
 pub fn Game.dig(edit self, id: FossilId) {
   require not @is_finished
-  claim fails == ((old self).digs_left == 0 or not (old self).fossils[id].traits.has(none))
+  claim fails == ((old self).digs_left == 0 or not (old self).fossils()[id].traits.has(none))
   claim if fails { self == old self }
   claim if succeeds {
-    @fossils[id] == @truth.fossils[id] and @digs_left == (old self).digs_left - 1
+    @fossils()[id] == @truth.fossils[id] and @digs_left == (old self).digs_left - 1
   }
 
-  claim every other: FossilId { other == id or @fossils[other] == (old self).fossils[other] }
+  claim every other: FossilId {
+    other == id or @fossils()[other] == (old self).fossils()[other]
+  }
 
   // The reason is true, and the fossil is only blamed if a damaged one could have been dug up.
   claim if fails :no_digs_left { @digs_left == 0 }
-  claim if fails :nothing_missing { @digs_left > 0 and not @fossils[id].traits.has(none) }
+  claim if fails :nothing_missing { @digs_left > 0 and not @fossils()[id].traits.has(none) }
 
-  if @dig_refusal(id) is some(refusal) { fail refusal }
-  @fossils[id] = @truth.fossils[id]
-  @best_at = find_best(@tried, @fossils)
+  if @digs_left == 0 { fail DigRefusal.no_digs_left }
+  if not @fossils()[id].traits.has(none) { fail DigRefusal.nothing_missing }
+
+  @notebook.fill_in(id, @truth.fossils[id])
   @digs_left -= 1
 }
 
@@ -201,7 +155,7 @@ pub type SearchRefusal = no_digs_left | one_fossil | already_found(Letter)
 // Spends a dig on the last common ancestor of these fossils, and returns its letter.
 pub fn Game.search(edit self, ids: [FossilId]) -> Letter {
   require not @is_finished
-  claim @tree == (old self).tree and @fossils == (old self).fossils
+  claim @tree() == (old self).tree() and @fossils() == (old self).fossils()
   claim if fails { self == old self }
   claim if succeeds {
     Int(result) == (old self).finds.size
@@ -232,47 +186,29 @@ pub fn Game.search(edit self, ids: [FossilId]) -> Letter {
 
 pub fn Game.swap_sisters(edit self, route: [Side]) {
   require not @is_finished
-  claim is_same_family((old self).tree, @tree) and @fossils == (old self).fossils
+  claim is_same_family((old self).tree(), @tree()) and @fossils() == (old self).fossils()
 
-  @earlier.push(@tree)
-  @set_tree(@tree.swapped(route))
+  @notebook.change_to(@tree().swapped(route))
 }
 
 pub fn Game.move_branch(edit self, from: [Side], to: [Side]) {
   require not @is_finished
 
-  @earlier.push(@tree)
-  @set_tree(@tree.moved(from, to))
+  @notebook.change_to(@tree().moved(from, to))
 }
 
-// Brings back the best tree, and returns false if the one that the player has is level with it.
+// Returns false if the player's tree is level with their best.
 pub fn Game.go_back(edit self) -> Bool {
   require not @is_finished
-  claim result == ((old self).better_score() is not none)
-  claim @tree == best_tree(old self) and @fossils == (old self).fossils
-  claim if result { @earlier == (old self).earlier + [(old self).tree] } else { self == old self }
 
-  if @better_score() is none { return false }
-  @earlier.push(@tree)
-  @set_tree(@tried[@best_at])
-  true
+  @notebook.go_back()
 }
 
-// Takes back the last change to the tree, and returns false if there's none. Digs stay spent.
+// Returns false if there's no change to the tree to take back. Digs stay spent.
 pub fn Game.undo(edit self) -> Bool {
   require not @is_finished
 
-  previous = @earlier.pop() else return false
-  @set_tree(previous)
-  true
-}
-
-fn Game.set_tree(edit self, take next: Tree) {
-  proved require is_complete(next) and not @is_finished
-
-  if is_as_good(next, @tried[@best_at], @fossils) { @best_at = @tried.size }
-  @tried.push(Frozen.of(next))
-  @tree = next
+  @notebook.undo()
 }
 
 pub fn Game.finish(edit self) { @is_finished = true }

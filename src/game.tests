@@ -9,7 +9,7 @@ pub fn secret_of(game: Game) -> History { game.truth }
 // Gives a game another history, in which every trait that's still unknown has the form `unseen`.
 // `seed` chooses its ancestors.
 pub fn with_secret(game: Game, real: Tree, unseen: Form, seed: u64) -> Game {
-  Game { ..game, truth: history.made_of(real, filled_in(game.fossils, unseen), seed) }
+  Game { ..game, truth: history.made_of(real, filled_in(game.fossils(), unseen), seed) }
 }
 
 // Returns `game` with the first ancestor of `donor`.
@@ -18,18 +18,17 @@ pub fn with_founder_of(donor: Game, game: Game) -> Game {
 }
 
 pub fn with_tree(take game: Game, whole: Tree) -> Game {
-  game.set_tree(whole)
+  game.notebook.change_to(whole)
   game
 }
 
 // Returns the game as it would be if the player had gone on to have these trees, each the best yet.
 pub fn having_tried(game: Game, trees: List<Tree>) -> Game {
-  tried = game.tried + trees.map(whole => Frozen.of(whole))
-  Game { ..game, tried, best_at: tried.size - 1 }
+  Game { ..game, notebook: notebook.having_tried(game.notebook, trees) }
 }
 
 fn damaged_ids(game: Game) -> List<FossilId> {
-  tree.all_ids().filter(id => game.fossils[id].traits.has(none))
+  tree.all_ids().filter(id => game.fossils()[id].traits.has(none))
 }
 
 test "three digs show what really lived, and a fourth is refused" {
@@ -37,7 +36,7 @@ test "three digs show what really lived, and a fourth is refused" {
   ids = damaged_ids(game)
   for id in ids[..3] {
     game.dig(id)
-    expect game.fossils[id] == game.truth.fossils[id]
+    expect game.fossils()[id] == game.truth.fossils[id]
   }
 
   expect game.dig(ids[3]) fails :no_digs_left
@@ -83,38 +82,38 @@ test "a find changes no tree, fossil or score, and undo doesn't take it back" {
   game.swap_sisters([])
   _ = game.search([0, 5])
   expect game.undo() and not game.undo()
-  unsearched = having_tried(start, [start.tree.swapped([]), start.tree])
+  unsearched = having_tried(start, [start.tree().swapped([]), start.tree()])
   expect game.finds.size == 1 and game == Game { ..unsearched, finds: game.finds, digs_left: 2 }
   expect game.score() == start.score() and game.target() == start.target()
 }
 
 test "undo takes back moves and swaps, but not digs" {
   var game = Game.new(1)
-  start = game.tree
+  start = copy game.tree()
   game.move_branch([:upper, :upper], [:lower, :lower])
   game.dig(damaged_ids(game)[0])
   game.swap_sisters([])
-  expect game.undo() and game.tree != start
-  expect game.undo() and game.tree == start
+  expect game.undo() and game.tree() != start
+  expect game.undo() and game.tree() == start
   expect not game.undo() and game.digs_left == 2 and damaged_ids(game).size == 5
 }
 
 test "undo goes back through every tree of a long game" {
   var game = Game.new(1), trees = List<Tree>()
   for turn in 0..200 {
-    trees.push(game.tree)
-    tip = game.tree.route_to(turn % fossil_count) else panic("it isn't on the tree")
+    trees.push(game.tree())
+    tip = game.tree().route_to(turn % fossil_count) else panic("it isn't on the tree")
     if turn % 5 == 0 { game.swap_sisters(tip[..tip.size - 1]) } else { game.move_branch(tip, []) }
   }
 
-  for _, earlier in reverse trees { expect game.undo() and game.tree == earlier }
+  for _, earlier in reverse trees { expect game.undo() and game.tree() == earlier }
   expect not game.undo()
 }
 
 test "the history wins after any number of digs, and is revealed at the end" {
   var game = Game.new(each(1, 2, 3))
   for id in damaged_ids(game)[..each(0..=3)] { game.dig(id) }
-  game.tree = game.truth.tree.swapped([])
+  game.notebook.change_to(game.truth.tree.swapped([]))
   game.finish()
   expect game.is_winning() and game.revealed() == game.truth
 }
@@ -124,8 +123,8 @@ test "another tree wins on a tie, and loses by one point" {
   routes = game.truth.tree.routes()
   for from in routes {
     for to in routes.filter(route => not tree.is_within(route, from)) {
-      game.tree = game.truth.tree.moved(from, to)
-      if game.tree.families().sorted() == game.truth.tree.families().sorted() { continue }
+      game.notebook.change_to(game.truth.tree.moved(from, to))
+      if game.tree().families().sorted() == game.truth.tree.families().sorted() { continue }
       margin = game.score().points() - game.target().points()
       expect game.is_winning() == (margin <= 0)
       margins.add(margin)
@@ -136,7 +135,7 @@ test "another tree wins on a tie, and loses by one point" {
 }
 
 fn Game.move_at_random(edit self, edit rng: Rng) {
-  routes = @tree.routes()
+  routes = @tree().routes()
   from = routes[rng.between(1, routes.size - 1)]
   targets = routes.filter(to => not tree.is_within(to, from))
   @move_branch(from, targets[rng.below(targets.size)])
@@ -144,7 +143,7 @@ fn Game.move_at_random(edit self, edit rng: Rng) {
 
 test "the best tree is the model's however the tree is changed, and after any digs" (number: u64) {
   var game = Game.new(number), rng = random.new(number)
-  var had: List<Tree> = [game.tree]
+  var had: List<Tree> = [game.tree()]
   for _ in 0..40 {
     match rng.below(10) {
       0 => game.dig(rng.below(fossil_count)) catch _ {}
@@ -154,11 +153,11 @@ test "the best tree is the model's however the tree is changed, and after any di
       else => game.move_at_random(edit rng)
     }
 
-    had.push(game.tree)
-    best = model.best_of(had, game.fossils)
-    expect game.tried[game.best_at].value == best
+    had.push(game.tree())
+    best = model.best_of(had, game.fossils())
+    expect notebook.kept_best(game.notebook) == best
 
-    (lowest, own) = (model.points(best, game.fossils), model.points(game.tree, game.fossils))
+    (lowest, own) = (model.points(best, game.fossils()), model.points(game.tree(), game.fossils()))
     expect game.better_score()?.points() == if lowest < own { some(lowest) } else { none }
   }
 }

@@ -26,13 +26,13 @@ test "g brings back the starting tree, and one undo takes that back" {
 
   back = worse().pressing(left + "g")
   sheet = back.sheet(size)
-  expect sheet.listing().drawing.tree == start().app.game.tree
+  expect sheet.listing().drawing.tree == start().app.game.tree()
     and sheet.scores().own == starting_score
   expect sheet.selected() == ["Fenopus"] and sheet.message() == went_back
   expect sheet.scores().extra.is_empty()
 
   expect back.pressing("u").sheet(size) == worse().sheet(size)
-  expect back.pressing("uu").app.game.tree == start().app.game.tree
+  expect back.pressing("uu").app.game.tree() == start().app.game.tree()
 }
 
 fn better() -> Scene { start().moving("Galella", beside: "Lumax") }
@@ -64,12 +64,12 @@ test "in a tie the best tree is the later one, the same way up" {
   expect spoiled.sheet(size).scores().extra == best_line("20×3 +  22 =   82")
 
   back = spoiled.pressing("g").sheet(size).listing().drawing.tree
-  expect back == swapped.app.game.tree and tips(back) == [0, 1, 3, 4, 5, 2, 6, 7, 8, 9, 10, 11]
+  expect back == swapped.app.game.tree() and tips(back) == [0, 1, 3, 4, 5, 2, 6, 7, 8, 9, 10, 11]
 }
 
 test "a tied tree that undo brings back is the later one" {
   back = tied().pressing("u").moving("Fenopus", beside: "Abax").pressing("g")
-  expect back.app.game.tree == start().app.game.tree
+  expect back.app.game.tree() == start().app.game.tree()
 }
 
 test "a previewed drop doesn't count, and a held branch hides the line" {
@@ -94,7 +94,7 @@ test "going back keeps the find that's showing, and the traced trait" {
 
   back = searched.pressing("g")
   sheet = back.sheet(size)
-  expect sheet.listing().drawing.tree == start().app.game.tree
+  expect sheet.listing().drawing.tree == start().app.game.tree()
     and sheet.scores().own == starting_score
   expect sheet.letters().is_empty() and sheet.marked() == "Abax Fenopus"
   expect sheet.portrait().title == "Ancestor A of 2" and back.app.traced == :eyes
@@ -150,8 +150,8 @@ fn check_offer(played: Scene, had: Scene, sum: Str) {
   expect played.sheet(size).scores().extra == best_line(sum)
 
   back = played.pressing("g")
-  expect back.app.game.tree == had.app.game.tree and back.sheet(size).scores().own == sum
-  expect back.app.game.fossils == played.app.game.fossils
+  expect back.app.game.tree() == had.app.game.tree() and back.sheet(size).scores().own == sum
+  expect back.app.game.fossils() == played.app.game.fossils()
     and back.app.game.digs_left == played.app.game.digs_left
 }
 

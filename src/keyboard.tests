@@ -48,7 +48,7 @@ pub fn Scene.pressing(self, keys: Str) -> Scene { Scene { app: after(keys, @app)
 // Selects just this fossil.
 pub fn Scene.pointing_at(self, name: Str) -> Scene {
   var next = @pressing(down)
-  while next.app.game.fossils[next.app.cursor.fossil].name != name { next = next.pressing(down) }
+  while next.app.game.fossils()[next.app.cursor.fossil].name != name { next = next.pressing(down) }
   next
 }
 

@@ -323,7 +323,7 @@ test "until the finish, two histories with one score give the same screens" (see
   digs = each("", "jjd", "jjdjjjdjd", "khm", "khmhhmjjjd", "jjjjj\rkkkk\r")
   start = after(digs).game
   var rng = random.new(seed)
-  (first, second) = trees_that_tie(start.fossils, edit rng)
+  (first, second) = trees_that_tie(start.fossils(), edit rng)
   var a = app.playing(game.with_secret(start, first, :absent, seed))
   var b = app.playing(game.with_secret(start, second, each(:plain, :showy), seed +% 1))
 
@@ -345,7 +345,7 @@ test "until the finish, two histories with one score give the same screens" (see
 test "a search shows the same in two histories that have only its find in common" (seed: u64) {
   start = after("").game
   var rng = random.new(seed)
-  (first, second) = trees_that_tie(start.fossils, edit rng)
+  (first, second) = trees_that_tie(start.fossils(), edit rng)
   a = game.with_secret(start, first, :absent, seed)
   b = game.with_founder_of(a, game.with_secret(start, second, :showy, seed +% 1))
 

@@ -45,9 +45,9 @@ pub fn Player.new(number: u64) -> Player {
   Player {
     number,
     real: game.secret_of(start),
-    own: start.tree,
-    seen: start.fossils,
-    selection: just(tips(start.tree)[0]),
+    own: start.tree(),
+    seen: start.fossils(),
+    selection: just(tips(start.tree())[0]),
   }
 }
 

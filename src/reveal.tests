@@ -79,7 +79,7 @@ test "only the fossils that weren't dug up have capitals" {
 test "gaps count from the first ancestor, even before the oldest fossil" {
   sheet = sheet_after("fy\t" + "h".repeat(11), 7)
   (founder, listing) = (sheet.portrait(), sheet.listing())
-  expect App.new(7).game.fossils.map(found => Int(found.layer)).min() == 3
+  expect App.new(7).game.fossils().map(found => Int(found.layer)).min() == 3
   expect founder.age == "lived in layer 1" and founder.words() == "none long none feet none fang"
   expect listing.change_counts == [2, 4, 2, 3, 3, 3] and listing.gaps == 32
   expect sheet.scores().history == "15×3 +  14 =   59"

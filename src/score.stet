@@ -32,6 +32,12 @@ pub fn of(tree: Tree, fossils: Fossils) -> Score {
   }
 }
 
+pub fn is_as_good(a: Tree, b: Tree, fossils: Fossils) -> Bool {
+  claim result == (points_of(a, fossils) <= points_of(b, fossils))
+
+  of(a, fossils).points() <= of(b, fossils).points()
+}
+
 // Whether moving one branch can bring a tree down to this many points, or fewer.
 pub fn one_move_reaches(points: Int, tree: Tree, fossils: Fossils) -> Bool {
   claim result or every from: List<Side>, to: List<Side> {

@@ -15,7 +15,7 @@ pub fn draw(edit frame: Frame, game: Game, proposed: Tree?, best: Score?) {
   draw_score(edit frame, top + 1, "Your tree", game.score(), page.strong)
   draw_score(edit frame, top + 2, "Hidden history", game.target(), page.plain)
   if proposed is some(next) {
-    draw_score(edit frame, top + 3, "If dropped here", score.of(next, game.fossils), page.held)
+    draw_score(edit frame, top + 3, "If dropped here", score.of(next, game.fossils()), page.held)
   } else if best is some(total) {
     draw_score(edit frame, top + 3, "Best so far (g)", total, page.plain)
   }

@@ -136,7 +136,7 @@ test "a tree that lacks a found family can still win" {
 
   ending = played.pressing("fy").sheet(size)
   _ = (ending.find("You win!"), ending.find("You found 1 of the 10 real families."))
-  seen = played.app.game.fossils
+  seen = played.app.game.fossils()
   expect comparison.drawing_under(ending, "Your tree", seen).letters() == ["B: GIL"]
   expect comparison.drawing_under(ending, "The hidden history", seen).letters()
     == ["A: CEGIJKL", "B: GIL"]

@@ -88,7 +88,7 @@ fn draw(edit frame: Frame, app: App) {
 fn draw_board(edit frame: Frame, app: App) {
   shown = Board {
     tree: app.shown_tree(),
-    fossils: app.game.fossils,
+    fossils: app.game.fossils(),
     cursor: app.cursor,
     held: app.held_route(),
     traced: app.traced,
@@ -133,7 +133,7 @@ fn hint(app: App) -> Text {
 }
 
 fn question(game: Game) -> Text {
-  lack = match finds.lacking(game.finds, game.tree).map(letter => letter.capital) {
+  lack = match finds.lacking(game.finds, game.tree()).map(letter => letter.capital) {
     [] => ""
     [only] => " It lacks {only}."
     letters => " It lacks {letters[..letters.size - 1].join(", ")} and {letters[letters.size - 1]}."

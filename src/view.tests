@@ -40,7 +40,7 @@ test "the board shows the tree, the traits, the gaps and what each costs" {
 test "a screen of any size is drawn whole, or asks for more room" (columns: u8, rows: u8) {
   screen = screen_of(first_puzzle(), (Int(columns), Int(rows)))
   fits = columns >= 80 and rows >= 24
-  expect first_puzzle().game.fossils.all(found => screen.contains(found.name)) == fits
+  expect first_puzzle().game.fossils().all(found => screen.contains(found.name)) == fits
   if not fits and columns >= 20 and rows >= 5 { expect screen.contains("Make the terminal") }
 }
 
@@ -66,8 +66,8 @@ test "a dropped branch becomes the sister of the selection, and scores what was 
   holding = after("jh\rjj")
   moved = after("jh\rjj\r")
   expect holding.game == first_puzzle().game and selected(holding) == [4]
-  expect moved.game.tree.families().has([1, 2, 4]) and selected(moved) == [1, 2]
-  expect holding.tree_after_drop() == moved.game.tree
+  expect moved.game.tree().families().has([1, 2, 4]) and selected(moved) == [1, 2]
+  expect holding.tree_after_drop() == moved.game.tree()
 
   expect sheet_of(holding).scores().extra == "If dropped here  {sheet_of(moved).scores().own}"
 }
@@ -96,10 +96,10 @@ test "the whole tree can't be picked up" {
 }
 
 test "s swaps sisters, and u takes that back" {
-  expect after("s").game.tree.fossils()[..3] == [1, 2, 0]
+  expect after("s").game.tree().fossils()[..3] == [1, 2, 0]
   expect after("s").game.score() == first_puzzle().game.score()
   expect after("su").game
-    == game.having_tried(first_puzzle().game, [after("s").game.tree, first_puzzle().game.tree])
+    == game.having_tried(first_puzzle().game, [after("s").game.tree(), first_puzzle().game.tree()])
   expect screen_of(after("u")).contains("There's no move to undo.")
 }
 
@@ -190,8 +190,8 @@ test "the last puzzle is followed by puzzle 0" {
 // Returns the keys that take the cursor to a branch.
 fn keys_to(app: App, route: [tree.Side]) -> Text {
   var walker = app, keys = ""
-  held = if app.held_route() is some(from) { app.game.tree.branch(from).fossils() } else { [] }
-  goal = app.game.tree.branch(route).fossils().filter(id => not held.has(id))[0]
+  held = if app.held_route() is some(from) { app.game.tree().branch(from).fossils() } else { [] }
+  goal = app.game.tree().branch(route).fossils().filter(id => not held.has(id))[0]
   loop {
     walker.act(:down)
     keys.add("j")
@@ -203,12 +203,12 @@ fn keys_to(app: App, route: [tree.Side]) -> Text {
 
 // Returns the keys for the move that lowers the score most.
 fn best_move(app: App) -> Text {
-  whole = app.game.tree
+  whole = app.game.tree()
   moves = whole.routes().flat_map(from => {
     whole.routes().filter(to => not tree.is_within(to, from)).map(to => (from, to))
   })
 
-  (from, to) = moves.min_by(((a, b)) => score.of(whole.moved(a, b), app.game.fossils).points())
+  (from, to) = moves.min_by(((a, b)) => score.of(whole.moved(a, b), app.game.fossils()).points())
     else panic("there's always a move")
 
   pick_up = keys_to(app, from) + "\r"

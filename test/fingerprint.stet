@@ -12,7 +12,7 @@ pub fn describe(number: Int) -> Text {
   var game = Game.new(u64(number))
   game.finish()
   truth = game.revealed() else panic("the game isn't over")
-  "{spelled_out(game.fossils)} {spelled_out(truth.fossils)} {truth.tree} {game.target()}"
+  "{spelled_out(game.fossils())} {spelled_out(truth.fossils)} {truth.tree} {game.target()}"
 }
 
 fn spelled_out(fossils: Fossils) -> List<(Text, Int, List<Str>)> {
