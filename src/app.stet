@@ -10,14 +10,16 @@ import ./tree { FossilId, Side, Tree }
 // The hidden history can be explored as it happened, or as the guess that explains its score.
 pub type Version = real | guessed
 
+// What the player is asked to confirm.
+pub type Question = finish | quit
+
 pub type Mode =
   | arranging
   | reading_help
-  | holding(Cursor)     // a branch stays where it is, while the cursor chooses its new sister
-  | confirming          // the player has asked to finish
-  | quitting            // the player has asked to quit a game that's under way
-  | comparing           // the game is over, and both trees are shown
-  | exploring(Version)  // the game is over, and the hidden history is on the board
+  | holding(Cursor)       // a branch stays where it is, while the cursor chooses its new sister
+  | confirming(Question)  // the game waits for a yes or a no
+  | comparing             // the game is over, and both trees are shown
+  | exploring(Version)    // the game is over, and the hidden history is on the board
 
 // `showing` is the find that's in the panel, and `notice` answers the last key.
 pub type App {
@@ -71,6 +73,7 @@ pub type Action =
   | switch_to(Version)
   | compare
   | next_puzzle
+  | offer_quit
   | quit
 
 pub fn App.act(edit self, action: Action) {
@@ -132,21 +135,23 @@ pub fn App.act(edit self, action: Action) {
     or @game.is_under_way()
       == (not @game.is_finished and (before.is_under_way() or @game != before))
 
-  // Only quitting ends the program or brings up the question, which comes first if there's a game
-  // to lose.
-  claim if action is :quit {
-    if before.is_under_way() and (old self).mode is not :quitting {
-      @mode is :quitting and @has_quit == (old self).has_quit
-    } else {
-      @has_quit
-    }
+  // Asking to quit brings up the question if there's a game to lose, and nothing else does.
+  spec was_asked = (old self).mode is :confirming(:quit)
+  claim if action is :offer_quit and before.is_under_way() {
+    @mode is :confirming(:quit)
   } else {
-    (not @has_quit or (old self).has_quit)
-      and (@mode is not :quitting or (old self).mode is :quitting)
+    was_asked or @mode is not :confirming(:quit)
   }
 
+  // The program ends when the player confirms that, or asks with no game to lose, and only then.
+  spec is_leaving =
+    (action is :quit and was_asked) or (action is :offer_quit and not before.is_under_way())
+  claim @has_quit == (is_leaving or ((old self).has_quit and action is not :next_puzzle))
+
   // Neither asking to quit nor playing on costs anything.
-  claim if action is :quit | :cancel { @game == before and @showing == (old self).showing }
+  claim if action is :offer_quit | :quit | :cancel {
+    @game == before and @showing == (old self).showing
+  }
 
   @notice = ""
   match action {
@@ -165,13 +170,14 @@ pub fn App.act(edit self, action: Action) {
     :trace(part) => @traced = if @traced == part { none } else { some(part) }
     :show(letter) => @showing = if @showing == letter { none } else { some(letter) }
     :open_help => @mode = :reading_help
-    :offer_finish => @mode = :confirming
+    :offer_finish => @mode = :confirming(:finish)
     :finish => @finish()
     :explore => @explore()
     :switch_to(version) => if @mode is :exploring(_) { @mode = :exploring(version) }
     :compare => @mode = :comparing
     :next_puzzle => self = App.new(@game.number +% 1)
-    :quit => @quit()
+    :offer_quit => @offer_quit()
+    :quit => if @mode is :confirming(:quit) { @has_quit = true }
   }
 }
 
@@ -327,10 +333,11 @@ fn App.finish(edit self) {
   @mode = :comparing
 }
 
-fn App.quit(edit self) {
-  if @game.is_under_way() and @mode is not :quitting {
+// With no game to lose, there's nothing to ask.
+fn App.offer_quit(edit self) {
+  if @game.is_under_way() {
     @resume_arranging()
-    @mode = :quitting
+    @mode = :confirming(:quit)
   } else {
     @has_quit = true
   }

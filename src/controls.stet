@@ -35,6 +35,11 @@ const holding_keys: List<Binding> = [(:enter, :drop), (:char(' '), :drop), (:esc
 
 const exploring_keys: List<Binding> = [(:tab, :compare), (:char('n'), :next_puzzle)]
 
+const declining_keys: List<Binding> = [(:char('n'), :cancel), (:escape, :cancel)]
+
+// q works everywhere but at its own question, so that pressing it twice can't lose a game.
+fn has_quit_key(mode: Mode) -> Bool { mode is not :confirming(:quit) }
+
 // A letter has no key until its find has been made.
 pub fn bindings(mode: Mode, find_count: Size) -> List<Binding> {
   find_keys = Letter.all[..find_count].map(letter => (Key.char(letter.key), Action.show(letter)))
@@ -43,14 +48,14 @@ pub fn bindings(mode: Mode, find_count: Size) -> List<Binding> {
     :arranging => board_keys + arranging_keys
     :reading_help => [Key.enter, :char(' '), :escape, :char('?')].map(key => (key, Action.cancel))
     :holding(_) => board_keys + holding_keys
-    :confirming => [(:char('y'), :finish), (:char('n'), :cancel), (:escape, :cancel)]
-    :quitting => return [(:char('y'), :quit), (:char('n'), :cancel), (:escape, :cancel)]
+    :confirming(:finish) => [(Key.char('y'), Action.finish)] + declining_keys
+    :confirming(:quit) => [(Key.char('y'), Action.quit)] + declining_keys
     :comparing => [(:tab, :explore), (:char('n'), :next_puzzle)]
     :exploring(:real) => board_keys + exploring_keys + [(:char('r'), :switch_to(:guessed))]
     :exploring(:guessed) => board_keys + exploring_keys + [(:char('r'), :switch_to(:real))]
   }
 
-  keys + [(:char('q'), :quit)]
+  if has_quit_key(mode) { keys + [(:char('q'), :offer_quit)] } else { keys }
 }
 
 pub fn legend(mode: Mode) -> List<(Str, Str)> {
@@ -67,8 +72,8 @@ pub fn legend(mode: Mode) -> List<(Str, Str)> {
     ]
     :reading_help => [("Enter", "play")]
     :holding(_) => [("↑↓←→", "select"), ("Enter", "drop"), ("Esc", "put back")]
-    :confirming => [("y", "finish"), ("n", "keep playing")]
-    :quitting => return [("y", "quit"), ("n", "keep playing")]
+    :confirming(:finish) => [("y", "finish"), ("n", "keep playing")]
+    :confirming(:quit) => [("y", "quit"), ("n", "keep playing")]
     :comparing => [("Tab", "explore the history"), ("n", "next puzzle")]
     :exploring(version) => [
       ("↑↓←→", "select"),
@@ -78,5 +83,5 @@ pub fn legend(mode: Mode) -> List<(Str, Str)> {
     ]
   }
 
-  keys + [("q", "quit")]
+  if has_quit_key(mode) { keys + [("q", "quit")] } else { keys }
 }

@@ -16,6 +16,7 @@ pub const strong = Style { bold: true }
 pub const good = Style { color: :green, bold: true }
 pub const bad = Style { color: :red, bold: true }
 pub const held = Style { color: :magenta, bold: true }
+pub const question = Style { color: :magenta, bold: true }
 pub const gap = Style { color: :red }
 
 // This stands beside each descendant of the find that's showing.

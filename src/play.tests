@@ -185,7 +185,7 @@ fn check_find(sheet: Sheet, listing: Listing, expected: Player) {
     forms: find.creature.forms.map(form => form),
     title: "Ancestor {letter} of {find.heirs.size}",
     age: "found in layer {find.creature.layer}",
-    advice: if expected.stage is :confirming | :quitting {
+    advice: if expected.stage is :confirming_finish | :confirming_quit {
       ""
     } else {
       "Press {letter.lower_ascii()} to put away"

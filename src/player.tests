@@ -13,8 +13,8 @@ pub type Stage =
   | reading
   | arranging
   | holding(Selection)
-  | confirming
-  | quitting
+  | confirming_finish
+  | confirming_quit
   | comparing
   | exploring(is_guess: Bool)
 
@@ -61,7 +61,7 @@ pub fn Player.held(self) -> List<FossilId> {
 
 // Whether a key ends the program, in a window that the game fits or in one that's too small.
 pub fn Player.quits_at(self, key: Key, fits: Bool) -> Bool {
-  if fits and @stage is :quitting { return key == :char('y') }
+  if fits and @stage is :confirming_quit { return key == :char('y') }
   key == :char('q') and not (fits and @is_under_way)
 }
 
@@ -74,7 +74,7 @@ pub fn Player.press(edit self, key: Key) {
   match (@stage, key) {
     (_, :char('q')) => {
       @press(:escape)
-      @stage = :quitting
+      @stage = :confirming_quit
     }
     (:arranging, :enter | :char(' ')) => @pick_up()
     (:arranging, :char('s')) => @swap()
@@ -82,15 +82,16 @@ pub fn Player.press(edit self, key: Key) {
     (:arranging, :char('m')) => @search()
     (:arranging, :char('u')) => @undo()
     (:arranging, :char('g')) => @go_back()
-    (:arranging, :char('f')) => @stage = :confirming
+    (:arranging, :char('f')) => @stage = :confirming_finish
     (:arranging, :char('?')) => @stage = :reading
     (:holding(held), :enter | :char(' ') | :escape) => {
       if key != :escape and @after_drop() is some(moved) and moved != @own { @change_to(moved) }
       (@stage, @selection) = (:arranging, held)
     }
     (:reading, :enter | :char(' ' | '?') | :escape) => @stage = :arranging
-    (:confirming | :quitting, :char('n') | :escape) => @stage = :arranging
-    (:confirming, :char('y')) => (@stage, @showing, @is_under_way) = (:comparing, none, false)
+    (:confirming_finish | :confirming_quit, :char('n') | :escape) => @stage = :arranging
+    (:confirming_finish, :char('y')) =>
+      (@stage, @showing, @is_under_way) = (:comparing, none, false)
     (:exploring(_), :tab) => @stage = :comparing
     (:comparing, :tab) => {
       @real = @real.arranged(tips(@own))  // This is proved only to swap sisters.
@@ -241,9 +242,9 @@ pub fn Player.message(self) -> Text {
   wins = model.points(@own, @seen) <= model.points(@real.tree, @seen)
   match @stage {
     :holding(_) => "Choose a new sister"
-    :confirming if wins => "This tree wins. {@lack()}Finish, and see the hidden history?"
-    :confirming => "This tree would lose. {@lack()}Give up, and see the hidden history?"
-    :quitting => "Quit, and lose this game?"
+    :confirming_finish if wins => "This tree wins. {@lack()}Finish, and see the hidden history?"
+    :confirming_finish => "This tree would lose. {@lack()}Give up, and see the hidden history?"
+    :confirming_quit => "Quit, and lose this game?"
     :comparing => "A family is"
     :exploring(true) => "Ancestors and changes are guesses. CAPITALS weren't dug up"
     :exploring(false) => "Ancestors and changes are real. CAPITALS weren't dug up"
@@ -265,12 +266,12 @@ fn Player.lack(self) -> Text {
 }
 
 pub table legend(stage: Stage) -> Str {
-  :reading          => "Enter play  q quit"
-  :arranging        => "↑↓←→ select Enter pick up s swap d dig m search u undo f finish ? help q quit"
-  :holding(_)       => "↑↓←→ select  Enter drop  Esc put back  q quit"
-  :confirming       => "y finish  n keep playing  q quit"
-  :quitting         => "y quit  n keep playing"
-  :comparing        => "Tab explore the history  n next puzzle  q quit"
-  :exploring(true)  => "↑↓←→ select  r see the truth  Tab compare the trees  n next puzzle  q quit"
-  :exploring(false) => "↑↓←→ select  r see the guess  Tab compare the trees  n next puzzle  q quit"
+  :reading           => "Enter play  q quit"
+  :arranging         => "↑↓←→ select Enter pick up s swap d dig m search u undo f finish ? help q quit"
+  :holding(_)        => "↑↓←→ select  Enter drop  Esc put back  q quit"
+  :confirming_finish => "y finish  n keep playing  q quit"
+  :confirming_quit   => "y quit  n keep playing"
+  :comparing         => "Tab explore the history  n next puzzle  q quit"
+  :exploring(true)   => "↑↓←→ select  r see the truth  Tab compare the trees  n next puzzle  q quit"
+  :exploring(false)  => "↑↓←→ select  r see the guess  Tab compare the trees  n next puzzle  q quit"
 }

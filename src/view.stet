@@ -79,7 +79,8 @@ fn draw(edit frame: Frame, app: App) {
 
   scoreboard.draw(edit frame, game, app.tree_after_drop(), app.score_after_going_back())
   if app.notice.is_empty() {
-    page.draw_message(edit frame, hint(app), if is_asking(app) { page.held } else { page.muted })
+    style = if is_asking(app) { page.question } else { page.muted }
+    page.draw_message(edit frame, hint(app), style)
   } else {
     page.draw_message(edit frame, app.notice, page.strong)
   }
@@ -102,7 +103,7 @@ fn draw_board(edit frame: Frame, app: App) {
   portrait.draw_find(edit frame, app.find(letter), letter, has_key: not is_asking(app))
 }
 
-fn is_asking(app: App) -> Bool { app.mode is :confirming | :quitting }
+fn is_asking(app: App) -> Bool { app.mode is :confirming(_) }
 
 fn account(app: App) -> Account {
   match app.mode {
@@ -115,8 +116,8 @@ fn account(app: App) -> Account {
 fn hint(app: App) -> Text {
   match app.mode {
     :holding(_) => "Choose a new sister for the » branch, and press Enter to drop it there."
-    :confirming => question(app.game)
-    :quitting => "Quit, and lose this game?"
+    :confirming(:finish) => question_before_finishing(app.game)
+    :confirming(:quit) => "Quit, and lose this game?"
     :comparing => "A family is all that descends from one fork. ✓ marks those in both trees."
     :exploring(:real) =>
       "Ancestors and changes are real. CAPITALS weren't dug up, so aren't scored."
@@ -132,7 +133,7 @@ fn hint(app: App) -> Text {
   }
 }
 
-fn question(game: Game) -> Text {
+fn question_before_finishing(game: Game) -> Text {
   lack = match finds.lacking(game.finds, game.tree()).map(letter => letter.capital) {
     [] => ""
     [only] => " It lacks {only}."

@@ -1,3 +1,4 @@
+import extra/tui { Style }
 import ./fossil { Trait }
 import ./game
 import ./keyboard {
@@ -147,6 +148,12 @@ test "f asks first, and the history stays hidden until y" {
   expect screen_of(after("f")).contains("This tree would lose.")
   expect after("f").game.revealed() is none
   expect after(each("fn", "f" + escape, "y")) == first_puzzle()
+}
+
+test "both questions stand out in bold magenta" {
+  sheet = sheet_of(after(each("f", "sq")))
+  (row, column) = sheet.find(sheet.message())
+  expect sheet.at(row, column).style == Style { color: :magenta, bold: true }
 }
 
 test "a tree that scores worse than the history loses, and can't be changed after that" {
