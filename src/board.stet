@@ -44,13 +44,11 @@ pub fn Board.form(self, id: FossilId, part: Trait) -> Form? {
 }
 
 pub fn Board.ancestry(self) -> Ancestry {
-  if @account is :real(truth) { Ancestry.real(truth.lineage) } else { Ancestry(@tree, @fossils) }
-}
-
-// Returns the layer at the young end of a branch. A guess is as late as it can be.
-pub fn Board.layer_at(self, route: [Side]) -> Layer {
-  if @account is :real(truth) { return truth.lineage.creature(route).layer }
-  @fossils[gaps.oldest(@tree.branch(route), @fossils)].layer
+  if @account is :real(truth) {
+    Ancestry.real(truth.lineage)
+  } else {
+    Ancestry.guessed(@tree, @fossils)
+  }
 }
 
 pub fn Board.letter_at(self, route: [Side]) -> Letter? {
@@ -63,7 +61,7 @@ pub fn Board.draw(self, edit frame: Frame) {
   ancestry = @ancestry()
   branches.draw(edit frame, @tree, place, route => @look(route, ancestry))
 
-  starts = gaps.lineage_starts(@tree, @fossils, route => @layer_at(route))
+  starts = gaps.lineage_starts(@tree, @fossils, route => ancestry.layer(route))
   for position, id in @tree.fossils() {
     row = place.row(position)
     @draw_name(edit frame, row, id)
@@ -75,7 +73,7 @@ pub fn Board.draw(self, edit frame: Frame) {
     draw_rock(edit frame, row, starts[id], @fossils[id].layer)
   }
 
-  draw_totals(edit frame, place.row(fossil_count - 1) + 1, @totals(ancestry, starts))
+  draw_totals(edit frame, place.row(fossil_count - 1) + 1, @totals(ancestry))
 }
 
 fn Board.is_held(self, route: [Side]) -> Bool {
@@ -161,12 +159,12 @@ fn draw_rock(edit frame: Frame, row: Int, start: Layer, found_in: Layer) {
 data Totals { changes: List<Int>, gaps: Int }
 
 // These are the minimums that make up the score, except where the board shows what happened.
-fn Board.totals(self, ancestry: Ancestry, starts: [Layer]) -> Totals {
+fn Board.totals(self, ancestry: Ancestry) -> Totals {
   if @account is :real(_) {
     changed = @tree.routes().flat_map(route => ancestry.changed(route))
     return Totals {
       changes: Trait.all.map(part => changed.count(other => other == part)),
-      gaps: tree.all_ids().sum(id => @fossils[id].layer - starts[id]),
+      gaps: @tree.routes().sum(route => ancestry.gap(route)),
     }
   }
 

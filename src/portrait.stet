@@ -1,5 +1,6 @@
 // Draws the selected creature or a find from its traits, with a caption, in the left of the panel.
 import extra/tui { Frame }
+import ./ancestry { Ancestry }
 import ./board { Board }
 import ./finds { Find, Letter }
 import ./fossil { Form, Trait }
@@ -27,7 +28,7 @@ pub fn draw(edit frame: Frame, shown: Board) {
   route = shown.cursor.route(shown.tree)
   branch = shown.tree.branch(route)
   ancestry = shown.ancestry()
-  draw_creature(edit frame, caption(route, shown, ancestry.changed(route)), part => {
+  draw_creature(edit frame, caption(route, shown, ancestry), part => {
     if branch is :tip(id) { shown.form(id, part) } else { some(ancestry.form(route, part)) }
   })
 }
@@ -63,8 +64,8 @@ fn draw_part(edit frame: Frame, top: Int, picture: Art, form: Form?) {
   }
 }
 
-fn caption(route: [Side], shown: Board, changed: [Trait]) -> List<Text> {
-  (branch, layer) = (shown.tree.branch(route), shown.layer_at(route))
+fn caption(route: [Side], shown: Board, ancestry: Ancestry) -> List<Text> {
+  (branch, layer) = (shown.tree.branch(route), ancestry.layer(route))
   ancestor = "Ancestor of {branch.fossils().size}"
   var lines: List<Text> = match shown.account {
     _ if branch is :tip(id) => [shown.fossils[id].name, "found in layer {layer}"]
@@ -75,6 +76,7 @@ fn caption(route: [Side], shown: Board, changed: [Trait]) -> List<Text> {
     :real(_) => [ancestor, "lived in layer {layer}"]
   }
 
+  changed = ancestry.changed(route)
   if not changed.is_empty() { lines.push("changes here:") }
   for parts in changed.chunks(3) { lines.push(parts.map(part => part.name).join(", ")) }
   lines

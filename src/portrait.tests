@@ -71,7 +71,7 @@ test "the caption names the selected branch, its age and its changes" (
     expect lines[0] == if climbed == 0 { fossils[id].name } else { "Ancestor of {ids.size}" }
     expect lines[1] == "{if climbed == 0 { "found in" } else { "lived by" }} layer {layer}"
 
-    changed = Ancestry(whole, fossils).changed(cursor.route(whole))
+    changed = Ancestry.guessed(whole, fossils).changed(cursor.route(whole))
     expect Trait.all.filter(part => lines[3..].any(line => line.contains(part.name))) == changed
   }
 }
