@@ -1,68 +1,41 @@
 // Draws a tree beside its fossils' traits and rock layers, with what each column costs.
 import extra/tui { Frame, Style }
-import ./ancestry { Ancestry }
+import ./account { Account, Totals }
 import ./branches { Look }
-import ./changes
 import ./cursor { Cursor }
 import ./finds { Family, Find, Letter }
-import ./fossil { Form, Fossils, Layer, Trait, layer_count }
+import ./fossil { Layer, Trait, layer_count }
 import ./gaps
-import ./history { History }
 import ./page
-import ./tree { FossilId, Side, Tree, fossil_count }
+import ./tree { FossilId, Side, fossil_count }
 
 const name_column = branches.width + 1
 const traits_column = name_column + 8
 const rock_column = page.columns - (2 * layer_count - 1)
 
-// Whose tree is on the board, and where its ancestors come from.
-pub type Account =
-  | own               // the player's, explained by the fewest changes and the shortest gaps
-  | guessed(Fossils)  // the history's, explained in the same way, beside the whole fossils
-  | real(History)     // the history's, with what really happened on it
-
 // If a trait is `traced`, the branches show just its forms and its changes. `marked` is the family
 // of the find that's showing.
 pub data Board {
-  tree: Tree,
-  fossils: Fossils,
+  account: Account,
   cursor: Cursor,
   held: List<Side>? = none,
   traced: Trait? = none,
   finds: List<Find> = [],
   marked: Family? = none,
-  account: Account = :own,
-}
-
-// Returns a fossil's form if that's known, or has been revealed.
-pub fn Board.form(self, id: FossilId, part: Trait) -> Form? {
-  match @account {
-    :own => @fossils[id].form(part)
-    :guessed(whole) => whole[id].form(part)
-    :real(truth) => truth.fossils[id].form(part)
-  }
-}
-
-pub fn Board.ancestry(self) -> Ancestry {
-  if @account is :real(truth) {
-    Ancestry.real(truth.lineage)
-  } else {
-    Ancestry.guessed(@tree, @fossils)
-  }
 }
 
 pub fn Board.letter_at(self, route: [Side]) -> Letter? {
-  finds.letter_on(@finds, @tree.branch(route))
+  finds.letter_on(@finds, @account.tree.branch(route))
 }
 
 pub fn Board.draw(self, edit frame: Frame) {
   place = page.tree_place(frame, 0)
   @draw_headings(edit frame, place.top - 1)
-  ancestry = @ancestry()
-  branches.draw(edit frame, @tree, place, route => @look(route, ancestry))
+  branches.draw(edit frame, @account.tree, place, route => @look(route))
 
-  starts = gaps.lineage_starts(@tree, @fossils, route => ancestry.layer(route))
-  for position, id in @tree.fossils() {
+  starts =
+    gaps.lineage_starts(@account.tree, @account.seen, route => @account.ancestry.layer(route))
+  for position, id in @account.tree.fossils() {
     row = place.row(position)
     @draw_name(edit frame, row, id)
     if @marked is some(family) and family[id] {
@@ -70,10 +43,10 @@ pub fn Board.draw(self, edit frame: Frame) {
     }
 
     @draw_traits(edit frame, row, id)
-    draw_rock(edit frame, row, starts[id], @fossils[id].layer)
+    draw_rock(edit frame, row, starts[id], @account.seen[id].layer)
   }
 
-  draw_totals(edit frame, place.row(fossil_count - 1) + 1, @totals(ancestry))
+  draw_totals(edit frame, place.row(fossil_count - 1) + 1, @account.totals)
 }
 
 fn Board.is_held(self, route: [Side]) -> Bool {
@@ -81,14 +54,14 @@ fn Board.is_held(self, route: [Side]) -> Bool {
 }
 
 fn Board.is_selected(self, route: [Side]) -> Bool {
-  tree.is_within(route, @cursor.route(@tree)) and not @is_held(route)
+  tree.is_within(route, @cursor.route(@account.tree)) and not @is_held(route)
 }
 
-fn Board.look(self, route: [Side], ancestry: Ancestry) -> Look {
-  count = ancestry.changed(route).count(part => @traced is none or @traced == part)
+fn Board.look(self, route: [Side]) -> Look {
+  count = @account.ancestry.changed(route).count(part => @traced is none or @traced == part)
   style = match @traced {
     _ if @is_held(route) => page.held
-    some(part) => page.form_style(ancestry.form(route, part))
+    some(part) => page.form_style(@account.ancestry.form(route, part))
     none => page.plain
   }
 
@@ -101,14 +74,14 @@ fn Board.look(self, route: [Side], ancestry: Ancestry) -> Look {
 }
 
 fn Board.draw_name(self, edit frame: Frame, row: Int, id: FossilId) {
-  route = Cursor { fossil: id }.route(@tree)
+  route = Cursor { fossil: id }.route(@account.tree)
   if @is_held(route) {
-    frame.put(name_column - 1, row, "»{@fossils[id].name}", page.held)
+    frame.put(name_column - 1, row, "»{@account.seen[id].name}", page.held)
     return
   }
 
   if id == @cursor.fossil { frame.put(name_column - 1, row, "▸", page.strong) }
-  frame.put(name_column, row, @fossils[id].name, Style { reverse: @is_selected(route) })
+  frame.put(name_column, row, @account.seen[id].name, Style { reverse: @is_selected(route) })
 }
 
 fn trait_column(part: Trait) -> Int {
@@ -117,14 +90,8 @@ fn trait_column(part: Trait) -> Int {
 
 fn layer_column(layer: Layer) -> Int { rock_column + 2 * (layer - 1) }
 
-table heading(account: Account) -> Str {
-  :own        => "Your tree"
-  :guessed(_) => "The hidden history"
-  :real(_)    => "What really happened"
-}
-
 fn Board.draw_headings(self, edit frame: Frame, row: Int) {
-  frame.put(1, row, heading(@account), page.strong)
+  frame.put(1, row, @account.heading, page.strong)
   frame.put(name_column, row - 1, "trace:", page.muted)
   for part in Trait.all {
     frame.put(trait_column(part), row - 1, "{Int(part) + 1}", page.muted)
@@ -138,9 +105,9 @@ fn Board.draw_headings(self, edit frame: Frame, row: Int) {
 fn Board.draw_traits(self, edit frame: Frame, row: Int, id: FossilId) {
   for part in Trait.all {
     column = trait_column(part)
-    match @form(id, part) {
+    match @account.revealed[id].form(part) {
       none => frame.put(column, row, "?", page.strong)
-      some(form) if @fossils[id].form(part) is none => {
+      some(form) if @account.seen[id].form(part) is none => {
         frame.put(column, row, part.word(form).upper_ascii(), page.form_style(form))
       }
       some(form) => frame.put(column, row, part.word(form), page.form_style(form))
@@ -153,25 +120,6 @@ fn draw_rock(edit frame: Frame, row: Int, start: Layer, found_in: Layer) {
   for layer in 1..=layer_count { frame.put(layer_column(layer), row, "·", page.muted) }
   frame.put(layer_column(start), row, "░░".repeat(found_in - start), page.gap)
   frame.put(layer_column(found_in), row, "●", page.strong)
-}
-
-// `changes` has a count for each trait.
-data Totals { changes: List<Int>, gaps: Int }
-
-// These are the minimums that make up the score, except where the board shows what happened.
-fn Board.totals(self, ancestry: Ancestry) -> Totals {
-  if @account is :real(_) {
-    changed = @tree.routes().flat_map(route => ancestry.changed(route))
-    return Totals {
-      changes: Trait.all.map(part => changed.count(other => other == part)),
-      gaps: @tree.routes().sum(route => ancestry.gap(route)),
-    }
-  }
-
-  Totals {
-    changes: Trait.all.map(part => changes.fewest(@tree, @fossils, part)),
-    gaps: gaps.shortest(@tree, @fossils),
-  }
 }
 
 fn draw_totals(edit frame: Frame, row: Int, totals: Totals) {

@@ -1,3 +1,5 @@
+import ./fossil { Form, Fossils }
+import ./history { History }
 import ./model
 import ./reader { Listing, Sheet }
 import ./samples { filled_in, random_fossils, random_tree }
@@ -77,8 +79,7 @@ fn drawn(shown: Board, rows: Int) -> Listing {
 
 fn random_board(seed: u64) -> Board {
   Board {
-    tree: random_tree(fossil_count, seed),
-    fossils: random_fossils(seed),
+    account: Account.own(random_tree(fossil_count, seed), random_fossils(seed)),
     cursor: Cursor { fossil: 0 },
   }
 }
@@ -86,19 +87,16 @@ fn random_board(seed: u64) -> Board {
 test "any board reads back as its tree, its fossils and their counts" (seed: u64, traced: Trait?) {
   shown = Board { ..random_board(seed), traced }
   listing = drawn(shown, each(24, 35))
-  expect listing.drawing.tree == shown.tree
-  check_listing(listing, shown.fossils, none, traced)
+  expect listing.drawing.tree == shown.account.tree
+  check_listing(listing, shown.account.seen, none, traced)
 }
 
 test "revealed traits are shown in capitals, and aren't counted" (seed: u64, unseen: Form) {
   shown = random_board(seed)
-  real = filled_in(shown.fossils, unseen)
-  check_listing(
-    drawn(Board { ..shown, account: :guessed(real) }, each(24, 35)),
-    shown.fossils,
-    real,
-    none,
-  )
+  (whole, seen) = (shown.account.tree, shown.account.seen)
+  real = filled_in(seen, unseen)
+  listing = drawn(Board { ..shown, account: Account.guessed(whole, seen, real) }, each(24, 35))
+  check_listing(listing, seen, real, none)
 }
 
 test "a traced trait's colors agree with the fossils, and change just at its digits" (seed: u64) {
@@ -108,7 +106,7 @@ test "a traced trait's colors agree with the fossils, and change just at its dig
     // A digit is bold, so the colors are all that's compared.
     for limb in listing.drawing.limbs {
       match limb.branch {
-        :tip(id) => if shown.fossils[id].traits[at] is some(form) {
+        :tip(id) => if shown.account.seen[id].traits[at] is some(form) {
           expect limb.style.color == page.form_style(form).color
         }
         :fork(upper, lower) => for child in [listing.limb(upper), listing.limb(lower)] {

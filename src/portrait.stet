@@ -1,6 +1,5 @@
 // Draws the selected creature or a find from its traits, with a caption, in the left of the panel.
 import extra/tui { Frame }
-import ./ancestry { Ancestry }
 import ./board { Board }
 import ./finds { Find, Letter }
 import ./fossil { Form, Trait }
@@ -25,11 +24,12 @@ table art(part: Trait) -> Art {
 
 // A fossil is drawn as it was found, and an ancestor as the board's account says that it was.
 pub fn draw(edit frame: Frame, shown: Board) {
-  route = shown.cursor.route(shown.tree)
-  branch = shown.tree.branch(route)
-  ancestry = shown.ancestry()
-  draw_creature(edit frame, caption(route, shown, ancestry), part => {
-    if branch is :tip(id) { shown.form(id, part) } else { some(ancestry.form(route, part)) }
+  account = shown.account
+  route = shown.cursor.route(account.tree)
+  branch = account.tree.branch(route)
+  draw_creature(edit frame, caption(route, shown), part => match branch {
+    :tip(id) => account.revealed[id].form(part)
+    :fork(_, _) => some(account.ancestry.form(route, part))
   })
 }
 
@@ -64,20 +64,26 @@ fn draw_part(edit frame: Frame, top: Int, picture: Art, form: Form?) {
   }
 }
 
-fn caption(route: [Side], shown: Board, ancestry: Ancestry) -> List<Text> {
-  (branch, layer) = (shown.tree.branch(route), ancestry.layer(route))
-  ancestor = "Ancestor of {branch.fossils().size}"
-  var lines: List<Text> = match shown.account {
-    _ if branch is :tip(id) => [shown.fossils[id].name, "found in layer {layer}"]
-    :own if shown.letter_at(route) is none => [ancestor, "lived by layer {layer}"]
-    // At a lettered fork or on the hidden history, it would otherwise be taken for the creature
-    // that really lived.
-    :own | :guessed(_) => ["{ancestor} (guess)", "lived by layer {layer}"]
-    :real(_) => [ancestor, "lived in layer {layer}"]
+fn caption(route: [Side], shown: Board) -> List<Text> {
+  account = shown.account
+  (branch, layer) = (account.tree.branch(route), account.ancestry.layer(route))
+  var lines: List<Text> = if branch is :tip(id) {
+    [account.seen[id].name, "found in layer {layer}"]
+  } else {
+    note = if says_guess(route, shown) { " (guess)" } else { "" }
+    ["Ancestor of {branch.fossils().size}{note}", "{account.dating} layer {layer}"]
   }
 
-  changed = ancestry.changed(route)
+  changed = account.ancestry.changed(route)
   if not changed.is_empty() { lines.push("changes here:") }
   for parts in changed.chunks(3) { lines.push(parts.map(part => part.name).join(", ")) }
   lines
+}
+
+fn says_guess(route: [Side], shown: Board) -> Bool {
+  match shown.account.warning {
+    :no_forks => false
+    :lettered_forks => shown.letter_at(route) is not none
+    :all_forks => true
+  }
 }

@@ -1,3 +1,4 @@
+import ./account { Account }
 import ./ancestry { Ancestry }
 import ./cursor { Cursor }
 import ./fossil { Fossils }
@@ -7,7 +8,7 @@ import ./samples { fossils_of, random_fossils, random_tree, tree_of }
 
 fn drawn(fossils: Fossils, cursor: Cursor) -> List<Text> {
   var frame = Frame.new((page.columns, 7))
-  draw(edit frame, Board { tree: tree_of("*a*bc"), fossils, cursor })
+  draw(edit frame, Board { account: Account.own(tree_of("*a*bc"), fossils), cursor })
   frame.text().lines().first_items(5).map(line => Text(line.trim_end()))
 }
 
@@ -42,7 +43,7 @@ fn picture_of(shown: Board) -> List<Text> {
 fn board_with(part: Trait, form: Form?) -> Board {
   var fossils = fossils_of()
   fossils[0].traits[Int(part)] = form
-  Board { tree: tree_of("*ab"), fossils, cursor: Cursor { fossil: 0 } }
+  Board { account: Account.own(tree_of("*ab"), fossils), cursor: Cursor { fossil: 0 } }
 }
 
 test "each form of each trait looks different, and so does an unknown one" {
@@ -53,8 +54,9 @@ test "each form of each trait looks different, and so does an unknown one" {
 
 test "a revealed trait is drawn as it really was" (part: Trait, form: Form) {
   real = board_with(part, form)
-  expect picture_of(Board { ..board_with(part, none), account: :guessed(real.fossils) })
-    == picture_of(real)
+  seen = board_with(part, none).account.seen
+  revealed = Account.guessed(real.account.tree, seen, real.account.seen)
+  expect picture_of(Board { ..real, account: revealed }) == picture_of(real)
 }
 
 test "the caption names the selected branch, its age and its changes" (
@@ -64,7 +66,7 @@ test "the caption names the selected branch, its age and its changes" (
   (whole, fossils) = (random_tree(tree.fossil_count, seed), random_fossils(seed))
   for climbed in 0..=Cursor { fossil: id }.route(whole).size {
     cursor = Cursor { fossil: id, climbed }
-    sheet = sheet_of(Board { tree: whole, fossils, cursor })
+    sheet = sheet_of(Board { account: Account.own(whole, fossils), cursor })
     lines = List.filled_by(5, row => sheet.rest(row, 24))
     ids = model.tips(whole.branch(cursor.route(whole)))
     layer = ids.map(other => fossils[other].layer).sorted()[0]

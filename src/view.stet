@@ -1,8 +1,9 @@
 // What the screen shows, and what each key does.
 import extra/term_ui as ui
 import extra/tui { Frame }
+import ./account { Account }
 import ./app { App }
-import ./board { Account, Board }
+import ./board { Board }
 import ./comparison
 import ./controls
 import ./finds
@@ -88,14 +89,12 @@ fn draw(edit frame: Frame, app: App) {
 
 fn draw_board(edit frame: Frame, app: App) {
   shown = Board {
-    tree: app.shown_tree(),
-    fossils: app.game.fossils(),
+    account: account_on_board(app),
     cursor: app.cursor,
     held: app.held_route(),
     traced: app.traced,
     finds: app.game.finds,
     marked: app.showing.map(letter => app.find(letter).family),
-    account: account(app),
   }
 
   shown.draw(edit frame)
@@ -105,11 +104,13 @@ fn draw_board(edit frame: Frame, app: App) {
 
 fn is_asking(app: App) -> Bool { app.mode is :confirming(_) }
 
-fn account(app: App) -> Account {
-  match app.mode {
-    :exploring(:real) => :real(app.real_history())
-    :exploring(:guessed) => :guessed(app.real_history().fossils)
-    else => :own
+fn account_on_board(app: App) -> Account {
+  seen = app.game.fossils()
+  :exploring(version) = app.mode else return Account.own(app.game.tree(), seen)
+  truth = app.real_history()
+  match version {
+    :real => Account.real(truth, seen)
+    :guessed => Account.guessed(truth.tree, seen, truth.fossils)
   }
 }
 
