@@ -5,19 +5,27 @@ import ./gaps
 import ./lineage { Creature, Lineage }
 import ./tree { Side, Tree }
 
-// The creature at the young end of each branch, by its route.
-pub type Ancestry { creatures: Map<List<Side>, Creature> }
+pub type Ancestry { family: Lineage }
 
 // Returns one of the ancestries that need the fewest changes, with each fork as late as it can be.
 pub fn Ancestry.guessed(whole: Tree, fossils: Fossils) -> Ancestry {
   stories = Trait.all.map(part => changes.simplest_story(whole, fossils, part))
-  creatures = Map.of(whole.routes(), route => {
-    var forms = [Form.absent; trait_count]
-    for at, story in stories { forms[at] = form_in(story, route) }
-    (route, Creature { forms, layer: fossils[gaps.oldest(whole.branch(route), fossils)].layer })
-  })
+  Ancestry { family: guessed_lineage(whole, [], fossils, stories) }
+}
 
-  Ancestry { creatures }
+// Puts creatures on the branch at `route`. `stories` has one for each trait, on the whole tree.
+fn guessed_lineage(branch: Tree, route: [Side], fossils: Fossils, stories: [Story]) -> Lineage {
+  var forms = [Form.absent; trait_count]
+  for at, story in stories { forms[at] = form_in(story, route) }
+  creature = Creature { forms, layer: fossils[gaps.oldest(branch, fossils)].layer }
+  match branch {
+    :tip(id) => :tip(creature, id)
+    :fork(upper, lower) => :fork(
+      creature,
+      guessed_lineage(upper, route + [Side.upper], fossils, stories),
+      guessed_lineage(lower, route + [Side.lower], fossils, stories),
+    )
+  }
 }
 
 fn form_in(story: Story, route: [Side]) -> Form {
@@ -26,22 +34,20 @@ fn form_in(story: Story, route: [Side]) -> Form {
   if side is :upper { form_in(upper, route[1..]) } else { form_in(lower, route[1..]) }
 }
 
-pub fn Ancestry.real(family: Lineage) -> Ancestry {
-  Ancestry { creatures: Map.of(family.tree().routes(), route => (route, family.creature(route))) }
-}
+pub fn Ancestry.real(family: Lineage) -> Ancestry { Ancestry { family } }
 
 // Returns the form at the young end of a branch.
 pub fn Ancestry.form(self, route: [Side], part: Trait) -> Form {
-  @creatures[route].forms[Int(part)]
+  @family.creature(route).forms[Int(part)]
 }
 
 // Returns the layer at the young end of a branch.
-pub fn Ancestry.layer(self, route: [Side]) -> Layer { @creatures[route].layer }
+pub fn Ancestry.layer(self, route: [Side]) -> Layer { @family.creature(route).layer }
 
 // Returns the traits that change along a branch.
 pub fn Ancestry.changed(self, route: [Side]) -> List<Trait> {
   if route.is_empty() { return [] }
-  (parent, child) = (@creatures[route[..route.size - 1]], @creatures[route])
+  (parent, child) = (@family.creature(route[..route.size - 1]), @family.creature(route))
   Trait.all.filter(part => child.forms[Int(part)] != parent.forms[Int(part)])
 }
 

@@ -1,4 +1,4 @@
-// What really happened: every creature that lived on the hidden history's tree.
+// The creatures on a tree. The hidden history's are those that really lived.
 import ./fossil { Form, Fossil, Fossils, Layer, trait_count }
 import ./tree { FossilId, Side, Tree, copies, is_same_family }
 
