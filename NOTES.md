@@ -16,8 +16,9 @@
 
 ## Other rules
 **A new puzzle**
-- With every trait known, no two fossils are alike, every trait varies, and no single move improves on the hidden history. Another tree may still beat it.
-- The fossils lined up by age don't win before any digs, in whatever order those of one layer come.
+- Every puzzle starts from the same tree, with nothing to undo, and the order of the names says nothing about who are sisters.
+- It's with every trait known that no two fossils are alike, every trait varies and no single move improves on the hidden history. Another tree may still beat it.
+- A line-up by age loses before any digs in whatever order the fossils of one layer come.
 - The real first ancestor lived in layer 1, and the traits that it began with aren't changes.
 
 **Scores**

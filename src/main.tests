@@ -106,6 +106,14 @@ const galella_beside_lumax = "jjjjjj\rjjjj\r"
 const to_fenopus = "jjjjj"
 const own_73 = "Your tree        17×3 +  22 =   73"
 
+test "the first move in README.md scores what it says" {
+  holding = down.repeat(6) + "\r" + down.repeat(4)
+  expect ["»Galella", "▸Lumax", "If dropped here  17×3 +  22 =   73"].all(
+    text => screen_after([holding]).contains(text)
+  )
+  expect screen_after([holding, "\r"]).contains(own_73)
+}
+
 test "after a move q asks, and only y, n and Esc answer" {
   question = screen_after([galella_beside_lumax, "q"])
   expect asks_to_quit(question) and question.contains(own_73)
