@@ -22,6 +22,16 @@ test "a creature has every part that it was found with" {
   ]
 }
 
+test "a plain part is drawn where the showy one would be, and an absent one leaves no mark" {
+  var fossils = fossils_of(layers: "115")
+  fossils[2].traits[Int(Trait.eyes)] = some(:plain)
+  expect drawn(fossils, Cursor { fossil: 2 })[..3] == [
+    "                 O O",
+    "     ╭─────────╮╭───╮   found in layer 5",
+    "     │ ) ) ) ) ╰╯   │   changes here:",
+  ]
+}
+
 test "a fossil's unknown part is a question mark, but its ancestor's is worked out" {
   fossils = fossils_of("-?s", "143")
   expect drawn(fossils, Cursor { fossil: 1 })[1] == "     ╭────?────╮╭───╮   found in layer 4"

@@ -44,6 +44,7 @@ test "the rock shades the layers in which each lineage really lived unseen" {
   expect entries.all(entry => entry.rock.contains("░░●"))
 }
 
+// The real founder of puzzle 1 had fangs and no eyes, but the fewest changes suggest the opposite.
 test "r flips between the guess and the truth for one ancestor" {
   sheet = sheet_after("fy\thhhhr")
   (founder, listing) = (sheet.portrait(), sheet.listing())

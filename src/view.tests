@@ -4,6 +4,7 @@ import ./game
 import ./keyboard {
   after, down, each_layout, escape, left, render, right, screen_of, sheet_of, start, up,
 }
+import ./reader { Sheet }
 import ./score
 import ./tree
 
@@ -36,6 +37,7 @@ test "the board shows the tree, the traits, the gaps and what each costs" {
   expect screen.lines()[19].trim_end().ends_with("Hidden history   14×3 +  16 =   58")
   expect screen.lines()[21].contains("24 points too many")
   expect screen.lines()[22].starts_with(" ↑↓ choose a fossil")
+  expect screen.lines()[23].contains("q quit")
 }
 
 test "a screen of any size is drawn whole, or asks for more room" (columns: u8, rows: u8) {
@@ -104,11 +106,17 @@ test "s swaps sisters, and u takes that back" {
   expect screen_of(after("u")).contains("There's no move to undo.")
 }
 
+// Returns the traits on a fossil's row.
+fn words_of(name: Str, sheet: Sheet) -> Text {
+  row = sheet.listing().entries.first_where(entry => entry.name == name) else panic("it's missing")
+  row.words.join(" ")
+}
+
 test "d fills in a fossil, or says why it can't" {
   expect screen_of(after("d")).contains("Abax is already complete.")
-  dug = screen_of(after("jjd"))
-  expect not dug.lines()[5].contains("?") and dug.contains("2 digs left")
-  expect dug.contains("You found a whole Corites!")
+  dug = sheet_of(after("jjd"))
+  expect not words_of("Corites", dug).contains("?") and dug.digs() == "2 digs left"
+  expect dug.message().starts_with("You found a whole Corites!")
   expect screen_of(after("jjdjjjdjdjd")).contains("There are no digs left.")
 }
 
@@ -163,23 +171,15 @@ test "a tree that scores worse than the history loses, and can't be changed afte
 }
 
 test "Tab and r put the history on the board, with the traits that digs would have shown" {
-  screen = screen_of(after("fy\tr"))
-  expect screen.contains("The hidden history")
-    and not screen.lines()[3..15].any(line => line.contains("?"))
-  expect marked_changes(after("fy\tr")) == first_puzzle().game.target().changes
+  sheet = sheet_of(after("fy\tr"))
+  listing = sheet.listing()
+  expect listing.heading == "The hidden history"
+  expect not listing.entries.any(entry => entry.words.has("?"))
+  expect listing.marked_changes() == first_puzzle().game.target().changes
 
-  dug = screen_of(after("jjd")).lines()[5].cut_text("Corites").1 else panic("it's in the third row")
-  revealed =
-    screen.lines().first_where(line => line.contains("Corites none")) else panic("it's missing")
-  expect revealed.lower_ascii().contains(dug[..33]) and not revealed.contains(dug[..33])
+  (dug, revealed) = (words_of("Corites", sheet_of(after("jjd"))), words_of("Corites", sheet))
+  expect revealed.lower_ascii() == dug and revealed != dug
   expect screen_of(after("fy\thhh\t")) == screen_of(after("fy"))
-}
-
-// The real founder of puzzle 1 had fangs and no eyes, but the fewest changes suggest the opposite.
-test "the revealed history doesn't pass a guessed ancestor off as the real one" {
-  sheet = sheet_of(after("fy\trhhhh"))
-  expect sheet.text(17, 16, 5) == " O O " and sheet.text(19, 20, 3) == "│  "
-  expect sheet.text(17, 24, 30).trim_end() == "Ancestor of 12 (guess)"
 }
 
 test "n starts the next puzzle afresh" { expect after("jjd1fyn") == App.new(2) }
@@ -231,7 +231,7 @@ test "a puzzle can be won from the keyboard" {
   expect screen_of(after("f", app)).contains("This tree wins.")
   ending = screen_of(after("fy", app))
   expect ending.contains("You win!") and ending.contains("You found 1 of the 10 real families.")
-  expect ending.lines()[3..15].sum(line => line.count("✓")) == 2
+  expect ending.count("✓") == 3  // One is on each tree, and one is in the message.
 }
 
 test "? shows the rules, and leaves the game as it was" {
@@ -249,7 +249,7 @@ test "the help explains m, the finds and g, and fits between the title and the r
 }
 
 test "the last row has room for every key" {
-  expect screen_of(after(each("", "?", "\r", "f", "fy", "fy\t", "fy\tr")))
-    .lines()[23]
+  expect sheet_of(after(each("", "?", "\r", "f", "fy", "fy\t", "fy\tr")))
+    .legend()
     .contains("q quit")
 }
